@@ -1,0 +1,2 @@
+# weekdrag
+Creates, moves and stretches appointments by dragging on a week view.
