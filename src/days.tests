@@ -1,0 +1,59 @@
+import ./samples { at, between, date, new_york, zone_named }
+
+fn piece_lengths(span: Span, zone: Zone) -> List<Duration> {
+  daily_pieces(span, zone).map(piece => piece.length())
+}
+
+test "an overnight span is cut at midnight" {
+  expect daily_pieces(between("2027-03-01 22:00", "2027-03-02 06:00"), Zone.new_utc()) == [
+    between("2027-03-01 22:00", "2027-03-02 00:00"),
+    between("2027-03-02 00:00", "2027-03-02 06:00"),
+  ]
+}
+
+test "a span that ends at midnight has no piece on the next day" {
+  expect piece_lengths(between("2027-03-01 22:00", "2027-03-02 00:00"), Zone.new_utc()) == [2h]
+}
+
+test "an empty span has one piece" {
+  expect piece_lengths(between("2027-03-01 00:00", "2027-03-01 00:00"), Zone.new_utc()) == [0s]
+}
+
+test "a day has 23 or 25 hours when the clocks change" {
+  spring = between("2027-03-13 22:00-05:00", "2027-03-15 01:00-04:00")
+  autumn = between("2027-11-06 22:00-04:00", "2027-11-08 01:00-05:00")
+  expect piece_lengths(spring, new_york()) == [2h, 23h, 1h]
+  expect piece_lengths(autumn, new_york()) == [2h, 25h, 1h]
+}
+
+test "a day that never happened has no piece" {
+  span = between("2011-12-29 22:00-10:00", "2011-12-31 03:00+14:00")
+  expect piece_lengths(span, zone_named("Pacific/Apia")) == [2h, 3h]
+}
+
+test "a day isn't left again when the clocks go back across midnight" {
+  st_johns = zone_named("America/St_Johns")
+  expect day_at(st_johns, at("2006-10-28 23:30-03:30")) == date("2006-10-29").day_number()
+}
+
+test "a skipped time means the jump, and a repeated one means its first occurrence" {
+  spring = midnight(date("2027-03-14").day_number())
+  autumn = midnight(date("2027-11-07").day_number())
+  expect moment_at(new_york(), spring + 150m) == at("2027-03-14 03:00-04:00")
+  expect moment_at(new_york(), autumn + 90m) == at("2027-11-07 01:30-04:00")
+}
+
+test "wall time converts back to the same moment, even outside the years 0 to 9999" (
+  moment: Moment,
+) {
+  expect moment_at(Zone.new_utc(), wall_time_at(Zone.new_utc(), moment)) == moment
+}
+
+test "each piece is on one date, and the next is on a later one" (hours: u16, minutes: u16) {
+  zone = zone_named(each("America/Sao_Paulo", "Australia/Lord_Howe", "Asia/Kathmandu"))
+  start = at("2012-01-01 00:00") + 1h * Int(hours)
+  pieces = daily_pieces(Span { start, end: start + 1m * Int(minutes) + 1s }, zone)
+  dates = pieces.map(piece => zone.to_local(piece.start).date)
+  expect dates == pieces.map(piece => zone.to_local(piece.end - 1ms).date)
+  expect dates == dates[0].through(dates[dates.size - 1])
+}

@@ -1,0 +1,20 @@
+// Helpers that the tests share. Times are written as "2027-03-01 09:00", in UTC unless they end
+// with an offset.
+import time { Date }
+import tzdata
+import zone { Zone }
+import ./span { Span }
+
+pub fn date(text: Str) -> Date { Date.parse(text) else panic("not a date") }
+
+pub fn at(text: Str) -> Moment {
+  offset = if text.size > 16 { text[16..] } else { "Z" }
+  time.parse("{text[..10]}T{text[11..16]}:00{offset}") else panic("not a time")
+}
+
+pub fn between(start: Str, end: Str) -> Span { Span { start: at(start), end: at(end) } }
+
+pub fn zone_named(name: Str) -> Zone { tzdata.load(name) else panic("not a zone") }
+
+// In 2027 its clocks skip 02:00 to 03:00 on March 14, and repeat 01:00 to 02:00 on November 7.
+pub fn new_york() -> Zone { zone_named("America/New_York") }

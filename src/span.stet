@@ -1,0 +1,26 @@
+// Stretches of real time. Nothing here knows about days, zones or pixels.
+
+// The time from start up to, but not including, end. A reminder's span may be empty.
+pub data Span { start: Moment, end: Moment } where start <= end
+
+// Returns none if the end is before the start.
+pub fn Span.of(start: Moment, end: Moment) -> Span? {
+  if start <= end { Span { start, end } } else { none }
+}
+
+// Returns none if the length is negative, or the end would be past the last Moment.
+pub fn Span.lasting(start: Moment, length: Duration) -> Span? {
+  claim if result is some(span) { span.start == start and span.end - span.start == length }
+
+  span = try Span.of(start, start + length)
+  if span.length() == length { span } else { none }
+}
+
+pub fn Span.length(self) -> Duration { @end - @start }
+
+// Returns the time that's in both spans. Spans that only touch have none.
+pub fn Span.overlap(self, other: Span) -> Span? {
+  start = max(@start, other.start)
+  end = min(@end, other.end)
+  if start < end { Span { start, end } } else { none }
+}
