@@ -3,10 +3,19 @@
 pub module
 
 import zone { Zone }
+import ./src/appointment
+import ./src/change
 import ./src/days
 import ./src/span
 
+pub type Length = appointment.Length
+
 pub type Span = span.Span
+pub type AllDay = appointment.AllDay
+pub type When = appointment.When
+pub type Appointment = appointment.Appointment
+pub type Action = change.Action
+pub type Change = change.Change
 
 // Cuts a span at each of the zone's midnights inside it, and returns the pieces in order.
 pub fn daily_pieces(whole: Span, zone: Zone) -> List<Span> { days.daily_pieces(whole, zone) }

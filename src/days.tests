@@ -1,4 +1,4 @@
-import ./samples { at, between, date, new_york, zone_named }
+import ./samples { at, between, day, new_york, zone_named }
 
 fn piece_lengths(span: Span, zone: Zone) -> List<Duration> {
   daily_pieces(span, zone).map(piece => piece.length())
@@ -33,12 +33,12 @@ test "a day that never happened has no piece" {
 
 test "a day isn't left again when the clocks go back across midnight" {
   st_johns = zone_named("America/St_Johns")
-  expect day_at(st_johns, at("2006-10-28 23:30-03:30")) == date("2006-10-29").day_number()
+  expect day_at(st_johns, at("2006-10-28 23:30-03:30")) == day("2006-10-29")
 }
 
 test "a skipped time means the jump, and a repeated one means its first occurrence" {
-  spring = midnight(date("2027-03-14").day_number())
-  autumn = midnight(date("2027-11-07").day_number())
+  spring = midnight(day("2027-03-14"))
+  autumn = midnight(day("2027-11-07"))
   expect moment_at(new_york(), spring + 150m) == at("2027-03-14 03:00-04:00")
   expect moment_at(new_york(), autumn + 90m) == at("2027-11-07 01:30-04:00")
 }

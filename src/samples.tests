@@ -3,6 +3,7 @@
 import time { Date }
 import tzdata
 import zone { Zone }
+import ./appointment { AllDay, Appointment, When }
 import ./span { Span }
 
 pub fn date(text: Str) -> Date { Date.parse(text) else panic("not a date") }
@@ -18,3 +19,13 @@ pub fn zone_named(name: Str) -> Zone { tzdata.load(name) else panic("not a zone"
 
 // In 2027 its clocks skip 02:00 to 03:00 on March 14, and repeat 01:00 to 02:00 on November 7.
 pub fn new_york() -> Zone { zone_named("America/New_York") }
+
+pub fn day(text: Str) -> Int { date(text).day_number() }
+
+pub fn timed(start: Str, end: Str) -> When { :timed(between(start, end)) }
+
+pub fn whole_days(first: Str, last: Str, timed_length: Duration? = none) -> When {
+  :all_day(AllDay { first: date(first), last: date(last), timed_length })
+}
+
+pub fn booked(id: Str, when: When) -> Appointment { Appointment { id, when } }
