@@ -6,6 +6,7 @@ import zone { Zone }
 import ./src/appointment
 import ./src/change
 import ./src/days
+import ./src/hours
 import ./src/span
 
 pub type Length = appointment.Length
@@ -16,6 +17,10 @@ pub type When = appointment.When
 pub type Appointment = appointment.Appointment
 pub type Action = change.Action
 pub type Change = change.Change
+pub type ClockTime = hours.ClockTime
+pub type Hours = hours.Hours
+pub type Weekday = hours.Weekday
+pub type ForbiddenHours = hours.ForbiddenHours
 
 // Cuts a span at each of the zone's midnights inside it, and returns the pieces in order.
 pub fn daily_pieces(whole: Span, zone: Zone) -> List<Span> { days.daily_pieces(whole, zone) }
