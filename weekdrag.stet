@@ -7,7 +7,11 @@ import ./src/appointment
 import ./src/change
 import ./src/days
 import ./src/hours
+import ./src/rules
 import ./src/span
+import ./src/stretch
+
+pub type PositiveDuration = rules.PositiveDuration
 
 pub type Length = appointment.Length
 
@@ -21,6 +25,8 @@ pub type ClockTime = hours.ClockTime
 pub type Hours = hours.Hours
 pub type Weekday = hours.Weekday
 pub type ForbiddenHours = hours.ForbiddenHours
+pub type Rules = rules.Rules
+pub type Edge = stretch.Edge
 
 // Cuts a span at each of the zone's midnights inside it, and returns the pieces in order.
 pub fn daily_pieces(whole: Span, zone: Zone) -> List<Span> { days.daily_pieces(whole, zone) }

@@ -1,7 +1,12 @@
 // The change that a drag would make. Only this module can build one, so its claim covers every
 // drag.
 
+import zone { Zone }
 import ./appointment { Appointment, When }
+import ./hours { forbidden_parts }
+import ./rules { Rules }
+import ./span { Span }
+import ./stretch { Edge, is_fair_stretch, stretched, stretched_days }
 
 // A change that's both moved and stretched, as keys can do, counts as a stretch.
 pub type Action = create | move | stretch
@@ -53,4 +58,35 @@ internal fn Change.moved_to_day(self, first: Int) -> Change? {
   }
 
   Change { ..self, when: try @when.moved_to_day(first) }
+}
+
+// Returns none if it's all-day.
+internal fn Change.stretched_to_time(
+  self,
+  edge: Edge,
+  target: Moment,
+  rules: Rules,
+  zone: Zone,
+) -> Change? {
+  claim if @when is :timed(before) {
+    result is some(change)
+      and change.when is :timed(after)
+      and is_fair_stretch(before, after, edge, rules.min_length)
+  }
+
+  :timed(span) = @when else return none
+  reach = Span { start: min(span.start, target), end: max(span.end, target) }
+  forbidden = forbidden_parts(reach, rules.forbidden, zone)
+  @resized(:timed(stretched(span, edge, target, rules.min_length, forbidden)))
+}
+
+// Returns none if it's timed, or the day is outside the years 0 to 9999.
+internal fn Change.stretched_to_day(self, edge: Edge, target: Int) -> Change? {
+  :all_day(dates) = @when else return none
+  @resized(:all_day(try stretched_days(dates, edge, target)))
+}
+
+fn Change.resized(self, when: When) -> Change {
+  if when == @when { return self }
+  Change { action: if @action == :create { :create } else { :stretch }, original: @original, when }
 }

@@ -1,3 +1,4 @@
+import ./hours { ForbiddenHours, Hours }
 import ./samples { at, booked, day, timed, whole_days }
 
 fn holding(when: When) -> Change { Change.picking_up(booked("a", when)) }
@@ -37,4 +38,48 @@ test "an all-day appointment gets the default length in the grid, and its days b
 
 test "nothing is moved off the end of the calendar" {
   expect holding(whole_days("2027-03-01", "2027-03-02")).moved_to_day(day("9999-12-31")) is none
+}
+
+const lunch = ForbiddenHours { hours: Hours { from: 12h, to: 13h } }
+
+// Stretches an appointment within one day, and returns its times as "09:00-10:00".
+fn stretch(from: Str, to: Str, edge: Edge, target: Str) -> Text {
+  rules = Rules { min_length: 30m, forbidden: [lunch] }
+  change = holding(timed("2027-03-01 {from}", "2027-03-01 {to}"))
+  result = change.stretched_to_time(edge, at("2027-03-01 {target}"), rules, Zone.new_utc())
+  some(:timed(span)) = result?.when else panic("it's timed")
+  "{zone.format("%R", span.start)}-{zone.format("%R", span.end)}"
+}
+
+test stretch {
+  "09:00", "10:00", :end, "11:00"   => "09:00-11:00"
+  "09:00", "10:00", :start, "08:00" => "08:00-10:00"
+
+  // It stops at the minimum length, and doesn't flip over.
+  "09:00", "10:00", :end, "07:00"   => "09:00-09:30"
+  "09:00", "10:00", :start, "11:00" => "09:30-10:00"
+
+  // It stops at lunch, even if the target is beyond it.
+  "09:00", "10:00", :end, "15:00"   => "09:00-12:00"
+  "14:00", "15:00", :start, "09:00" => "13:00-15:00"
+
+  // One that's already too short can only grow.
+  "09:00", "09:10", :end, "09:05"   => "09:00-09:10"
+  "09:00", "09:10", :end, "09:15"   => "09:00-09:15"
+
+  // An edge that's already in forbidden hours can only retreat, but one that's past them is free.
+  "11:00", "12:30", :end, "14:00"   => "11:00-12:30"
+  "11:00", "12:30", :end, "12:15"   => "11:00-12:15"
+  "11:00", "13:00", :end, "14:00"   => "11:00-14:00"
+  "12:00", "14:00", :start, "11:00" => "11:00-14:00"
+}
+
+test "an all-day stretch keeps at least one day, and the length that it remembers" {
+  trip = holding(whole_days("2027-03-02", "2027-03-04", 2h))
+  expect trip.stretched_to_day(:end, day("2027-03-06"))?.when
+    == whole_days("2027-03-02", "2027-03-06", 2h)
+  expect trip.stretched_to_day(:end, day("2027-03-01"))?.when
+    == whole_days("2027-03-02", "2027-03-02", 2h)
+  expect trip.stretched_to_day(:start, day("2027-03-06"))?.when
+    == whole_days("2027-03-04", "2027-03-04", 2h)
 }

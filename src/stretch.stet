@@ -1,0 +1,89 @@
+// Moves one edge of an appointment, and stops it where it has to.
+
+import ./appointment { AllDay, all_day }
+import ./span { Span }
+
+pub type Edge = start | end
+
+pub fn edge_of(span: Span, edge: Edge) -> Moment {
+  if edge == :start { span.start } else { span.end }
+}
+
+pub fn edge_day(dates: AllDay, edge: Edge) -> Int {
+  if edge == :start { dates.first.day_number() } else { dates.last.day_number() }
+}
+
+// Moves an edge toward target. It stops at the minimum length, and before it would take in any
+// forbidden time. A span that's already too short can only grow, and one whose edge is already in
+// forbidden time can only shrink.
+pub fn stretched(
+  span: Span,
+  edge: Edge,
+  target: Moment,
+  min_length: Duration,
+  forbidden: [Span],
+) -> Span {
+  require min_length > 0s
+
+  claim is_fair_stretch(span, result, edge, min_length)
+
+  // Any forbidden moment that it covers was covered before.
+  claim every part in forbidden {
+    every moment: Moment {
+      if covers(part, moment) and covers(result, moment) { covers(span, moment) }
+    }
+  }
+
+  // The edge heads for the target, and stops short only for one of the two reasons.
+  spec from = if edge == :start { span.start } else { span.end }
+  spec to = if edge == :start { result.start } else { result.end }
+
+  claim min(from, target) <= to <= max(from, target)
+  claim if to != target {
+    if (edge == :start) == (target < from) {
+      any part in forbidden { part.start <= to <= part.end }
+    } else {
+      result.end - result.start <= min_length
+    }
+  }
+
+  shortest = min(min_length, span.length())
+  match edge {
+    :start => {
+      var start = min(target, span.end - shortest)
+      for part in forbidden {
+        if part.start < span.start { start = max(start, min(part.end, span.start)) }
+      }
+
+      Span { start, end: span.end }
+    }
+    :end => {
+      var end = max(target, span.start + shortest)
+      for part in forbidden {
+        if part.end > span.end { end = min(end, max(part.start, span.end)) }
+      }
+
+      Span { start: span.start, end }
+    }
+  }
+}
+
+// Moves an edge toward a day, and keeps at least one. Returns none if that's outside the years 0
+// to 9999.
+pub fn stretched_days(dates: AllDay, edge: Edge, target: Int) -> AllDay? {
+  first = dates.first.day_number()
+  last = dates.last.day_number()
+  match edge {
+    :start => all_day(min(target, last), last, dates.timed_length)
+    :end => all_day(first, max(target, first), dates.timed_length)
+  }
+}
+
+// The other edge stays put, and the span is at least the minimum length or else hasn't shrunk.
+pub spec fn is_fair_stretch(before: Span, after: Span, edge: Edge, min_length: Duration) -> Bool {
+  (if edge == :start { after.end == before.end } else { after.start == before.start })
+    and (after.end - after.start >= min_length
+      or after.end - after.start >= before.end - before.start)
+}
+
+spec fn covers(span: Span, moment: Moment) -> Bool { span.start <= moment < span.end }
