@@ -4,6 +4,7 @@ pub module
 
 import zone { Zone }
 import ./src/appointment
+import ./src/axis
 import ./src/change
 import ./src/days
 import ./src/hours
@@ -27,6 +28,7 @@ pub type Weekday = hours.Weekday
 pub type ForbiddenHours = hours.ForbiddenHours
 pub type Rules = rules.Rules
 pub type Edge = stretch.Edge
+pub type Extent = axis.Extent
 
 // Cuts a span at each of the zone's midnights inside it, and returns the pieces in order.
 pub fn daily_pieces(whole: Span, zone: Zone) -> List<Span> { days.daily_pieces(whole, zone) }

@@ -15,6 +15,10 @@ pub type Weekday = monday | tuesday | wednesday | thursday | friday | saturday |
 // Hours that run overnight belong to the weekday that they begin on.
 pub data ForbiddenHours { hours: Hours, weekdays: List<Weekday> = Weekday.all }
 
+internal fn Hours.includes(self, time: ClockTime) -> Bool {
+  if @from <= @to { @from <= time < @to } else { time >= @from or time < @to }
+}
+
 // Day 0 was a Thursday.
 fn weekday_of(day: Int) -> Weekday { Weekday.all[(day.floor_mod(7) + 3) % 7] }
 

@@ -1,0 +1,41 @@
+const night_and_lunch = [Hours { from: 12h, to: 13h }, Hours { from: 22h, to: 7h }]
+
+test "folded hours take one band's height, however long they are" {
+  axis = Axis.new(night_and_lunch, 60, 10)
+  expect axis.height == 14 * 60 + 3 * 10
+  expect [0h, 7h, 12h, 13h, 22h, 24h].map(time => axis.y_of(time)) == [0, 10, 310, 320, 860, 870]
+}
+
+test "a pointer in a fold gets its nearer end" {
+  axis = Axis.new(night_and_lunch, 60, 10)
+  expect [309, 310, 314, 315, 319, 321].map(y => axis.time_at(y))
+    == [11h + 59m, 12h, 12h, 13h, 13h, 13h + 1m]
+}
+
+test "folds that overlap or touch share a band, and empty ones have none" {
+  folds = [(5h, 7h), (0h, 3h), (9h, 9h), (2h, 5h)].map(((from, to)) => Hours { from, to })
+  expect Axis.new(folds, 60, 10).bands.map(band => (band.from, band.to, band.is_folded))
+    == [(0h, 7h, true), (7h, 24h, false)]
+}
+
+test "a whole day can be folded" {
+  expect Axis.new([Hours { from: 0h, to: 24h }], 60, 10).height == 10
+}
+
+test "later times are never higher up" (
+  folds: List<Hours>,
+  hour_height: Extent,
+  fold_height: Extent,
+  a: ClockTime,
+  b: ClockTime,
+) {
+  axis = Axis.new(folds, hour_height, fold_height)
+  expect 0 == axis.y_of(0s) <= axis.y_of(min(a, b)) <= axis.y_of(max(a, b)) <= axis.y_of(24h)
+  expect axis.y_of(24h) == axis.height
+}
+
+test "a row's time is drawn on that row" (folds: List<Hours>, hour_height: Extent, row: u32) {
+  axis = Axis.new(folds, hour_height, 10)
+  y = Int(row) % axis.height
+  if not axis.band_at(y).is_folded { expect axis.y_of(axis.time_at(y)) == y }
+}
