@@ -7,10 +7,12 @@ import ./src/appointment
 import ./src/axis
 import ./src/change
 import ./src/days
+import ./src/grid
 import ./src/hours
 import ./src/rules
 import ./src/span
 import ./src/stretch
+import ./src/view
 
 pub type PositiveDuration = rules.PositiveDuration
 
@@ -29,6 +31,13 @@ pub type ForbiddenHours = hours.ForbiddenHours
 pub type Rules = rules.Rules
 pub type Edge = stretch.Edge
 pub type Extent = axis.Extent
+pub type Coordinate = view.Coordinate
+pub type Point = view.Point
+pub type Rect = view.Rect
+pub type Layout = view.Layout
+pub type View = view.View
+pub type ViewError = view.ViewError
+pub type Piece = grid.Piece
 
 // Cuts a span at each of the zone's midnights inside it, and returns the pieces in order.
 pub fn daily_pieces(whole: Span, zone: Zone) -> List<Span> { days.daily_pieces(whole, zone) }

@@ -5,6 +5,7 @@ import tzdata
 import zone { Zone }
 import ./appointment { AllDay, Appointment, When }
 import ./span { Span }
+import ./view { Layout, Point, Rect, View }
 
 pub fn date(text: Str) -> Date { Date.parse(text) else panic("not a date") }
 
@@ -29,3 +30,19 @@ pub fn whole_days(first: Str, last: Str, timed_length: Duration? = none) -> When
 }
 
 pub fn booked(id: Str, when: When) -> Appointment { Appointment { id, when } }
+
+// Columns are 100 pixels wide and a minute is a pixel. The grid's top is at y = 0, so the strip is
+// above that.
+pub fn view_of(first: Str, last: Str, take zone: Zone = Zone.new_utc()) -> View {
+  layout = Layout { top: -30, day_width: 100, strip_height: 30, hour_height: 60, fold_height: 10 }
+  View { days: date(first).through(date(last)), zone, layout }
+}
+
+pub fn first_week() -> View { view_of("2027-03-01", "2027-03-07") }
+
+// The middle of a column, at a time of day, in a view with no folds.
+pub fn slot(column: Int, time: Duration) -> Point { Point { x: column * 100 + 50, y: time / 1m } }
+
+pub fn strip(column: Int) -> Point { slot(column, -15m) }
+
+pub fn rect(x: Int, y: Int, width: Int, height: Int) -> Rect { Rect { x, y, width, height } }

@@ -1,0 +1,115 @@
+// Converts points on a view to times, and times to rectangles.
+
+import ./appointment { When }
+import ./axis { Axis }
+import ./days { WallTime, daily_pieces, day_at, midnight, start_of_day, wall_time_at }
+import ./span { Span }
+import ./view { Point, Rect, View, ViewError }
+
+pub type Grid { pub readonly view: View, pub readonly axis: Axis } where view.days.size > 0
+
+// What a point means. day is its column's day, while wall runs on into tomorrow below the grid,
+// and back into yesterday above it.
+pub data Spot { day: Int, wall: WallTime, is_above_grid: Bool, is_in_fold: Bool }
+
+// A rectangle for part of an appointment. has_start and has_end say which of the appointment's own
+// edges it has, as opposed to cuts at midnight or at the side of the page.
+pub data Piece { rect: Rect, has_start: Bool, has_end: Bool }
+
+pub fn Grid.new(take view: View) -> Grid fails ViewError {
+  if view.days.is_empty() { fail :no_days }
+  for i in 1..view.days.size {
+    if not view.days[i].is_after(view.days[i - 1]) { fail :out_of_order(view.days[i]) }
+  }
+
+  Grid { axis: Axis.new(view.folds, view.layout.hour_height, view.layout.fold_height), view }
+}
+
+pub fn Grid.day_of(self, column: Int) -> Int { @view.days[column].day_number() }
+
+// The strip and the grid together.
+pub fn Grid.bounds(self) -> Rect {
+  layout = @view.layout
+  width = layout.day_width * @view.days.size
+  Rect { x: layout.left, y: layout.top, width, height: layout.strip_height + @axis.height }
+}
+
+// Where the strip ends and the timed slots begin.
+pub fn Grid.top(self) -> Int { @view.layout.top + @view.layout.strip_height }
+
+// A point beyond a side belongs to the column at that side.
+pub fn Grid.spot_at(self, point: Point) -> Spot {
+  layout = @view.layout
+  column = (point.x - layout.left).floor_div(layout.day_width).clamp(0, @view.days.size - 1)
+  day = @day_of(column)
+  depth = point.y - @top()
+  y = depth.floor_mod(@axis.height)
+  Spot {
+    day,
+    wall: midnight(day + depth.floor_div(@axis.height)) + @axis.time_at(y),
+    is_above_grid: depth < 0,
+    is_in_fold: @axis.band_at(y).is_folded,
+  }
+}
+
+// Returns the pieces that are on this page, from left to right.
+pub fn Grid.pieces(self, when: When) -> List<Piece> {
+  match when {
+    :timed(span) => @timed_pieces(span)
+    :all_day(dates) => {
+      bar = @strip_piece(dates.first.day_number(), dates.last.day_number()) else return []
+      [bar]
+    }
+  }
+}
+
+// Returns the bar across the visible days from first to last, if there are any.
+pub fn Grid.strip_piece(self, first: Int, last: Int) -> Piece? {
+  left = try @view.days.find_where(date => first <= date.day_number() <= last)
+  right = try @view.days.find_last_where(date => date.day_number() <= last)
+  layout = @view.layout
+  width = (right - left + 1) * layout.day_width
+  Piece {
+    rect: Rect { x: @x_of(left), y: layout.top, width, height: layout.strip_height },
+    has_start: @day_of(left) == first,
+    has_end: @day_of(right) == last,
+  }
+}
+
+fn Grid.timed_pieces(self, span: Span) -> List<Piece> {
+  zone = @view.zone
+
+  // Only the part on this page is cut up, since a span may last for years.
+  start = max(span.start, start_of_day(zone, @day_of(0)))
+  end = min(span.end, start_of_day(zone, @day_of(@view.days.size - 1) + 1))
+  shown = Span.of(start, end) else return []
+  if shown.length() == 0s and span.length() > 0s { return [] }
+
+  daily_pieces(shown, zone).filter_map(part => {
+    day = day_at(zone, part.start)
+    column = try @view.days.find_where(date => date.day_number() == day)
+    Piece {
+      rect: @timed_rect(column, part),
+      has_start: part.start == span.start,
+      has_end: part.end == span.end,
+    }
+  })
+}
+
+fn Grid.timed_rect(self, column: Int, part: Span) -> Rect {
+  zone = @view.zone
+  top = @row_of(column, wall_time_at(zone, part.start))
+
+  // A part that ends just as the clocks change ends at the time that they were about to show.
+  bottom = @row_of(column, wall_time_at(zone, max(part.end - 1us, part.start)) + 1us)
+  height = max(bottom - top, min(@view.layout.min_tile_height, @axis.height))
+  y = @top() + min(top, @axis.height - height)
+  Rect { x: @x_of(column), y, width: @view.layout.day_width, height }
+}
+
+// Clocks that go back across midnight show a time before their day's, which is drawn at the top.
+fn Grid.row_of(self, column: Int, wall: WallTime) -> Int {
+  @axis.y_of((wall - midnight(@day_of(column))).clamp(0s, 24h))
+}
+
+fn Grid.x_of(self, column: Int) -> Int { @view.layout.left + column * @view.layout.day_width }

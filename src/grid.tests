@@ -1,0 +1,72 @@
+import ./hours { Hours }
+import ./samples { date, day, first_week, new_york, rect, slot, strip, timed, view_of, whole_days }
+
+fn rects(view: View, when: When) -> List<Rect> {
+  Grid.new(view).pieces(when).map(piece => piece.rect)
+}
+
+test "a view needs days, in order" {
+  expect Grid.new(View { ..first_week(), days: [] }) fails :no_days
+  twice = date("2027-03-01")
+  expect Grid.new(View { ..first_week(), days: [twice, twice] }) fails :out_of_order(_)
+}
+
+test "below the grid is tomorrow, and above it is yesterday" {
+  grid = Grid.new(first_week())
+  tuesday = midnight(day("2027-03-02"))
+  expect grid.spot_at(slot(1, 9h)).wall == tuesday + 9h
+  expect grid.spot_at(slot(1, 26h)).wall == tuesday + 26h
+  expect grid.spot_at(strip(1)).wall == tuesday - 15m
+  expect grid.spot_at(strip(1)).is_above_grid and not grid.spot_at(slot(1, 0h)).is_above_grid
+}
+
+test "tomorrow's hours are folded like today's" {
+  grid = Grid.new(View { ..first_week(), folds: [Hours { from: 22h, to: 7h }] })
+  bottom = 10 + 15 * 60 + 10
+  expect grid.spot_at(Point { x: 50, y: bottom + 10 + 60 }).wall == midnight(day("2027-03-02")) + 8h
+}
+
+test "beyond a side is the column at that side" {
+  grid = Grid.new(first_week())
+  expect grid.spot_at(slot(-3, 9h)).day == day("2027-03-01")
+  expect grid.spot_at(slot(9, 9h)).day == day("2027-03-07")
+}
+
+test "an overnight span has a piece in each column" {
+  expect Grid.new(first_week()).pieces(timed("2027-03-01 22:00", "2027-03-02 06:00")) == [
+    Piece { rect: rect(0, 1320, 100, 120), has_start: true, has_end: false },
+    Piece { rect: rect(100, 0, 100, 360), has_start: false, has_end: true },
+  ]
+}
+
+test "only the visible days have pieces" {
+  view = View { ..first_week(), days: [date("2027-03-05"), date("2027-03-08")] }
+  expect rects(view, timed("2027-03-05 23:00", "2027-03-08 01:00"))
+    == [rect(0, 1380, 100, 60), rect(100, 0, 100, 60)]
+  expect rects(view, timed("2027-03-04 23:00", "2027-03-05 00:00")) == []
+  expect rects(view, timed("2027-03-09 00:00", "2027-03-09 00:00")) == []
+  expect rects(view, whole_days("2027-03-06", "2027-03-07")) == []
+  expect Grid.new(view).pieces(whole_days("2027-03-01", "2027-03-08"))
+    == [Piece { rect: rect(0, -30, 200, 30), has_start: false, has_end: true }]
+}
+
+test "a short or folded appointment is still tall enough to grab, and stays in the grid" {
+  expect rects(first_week(), timed("2027-03-01 00:00", "2027-03-01 00:00")) == [rect(0, 0, 100, 12)]
+  expect rects(first_week(), timed("2027-03-01 23:59", "2027-03-02 00:00"))
+    == [rect(0, 1428, 100, 12)]
+  folded = View { ..first_week(), folds: [Hours { from: 0h, to: 10h }] }
+  expect rects(folded, timed("2027-03-01 03:00", "2027-03-01 04:00")) == [rect(0, 3, 100, 12)]
+}
+
+test "pieces are drawn by the clock when it changes" {
+  spring = view_of("2027-03-14", "2027-03-14", new_york())
+  expect rects(spring, timed("2027-03-14 01:00-05:00", "2027-03-14 03:00-04:00"))
+    == [rect(0, 60, 100, 60)]
+  expect rects(spring, timed("2027-03-14 01:00-05:00", "2027-03-14 04:00-04:00"))
+    == [rect(0, 60, 100, 180)]
+  autumn = view_of("2027-11-07", "2027-11-07", new_york())
+  expect rects(autumn, timed("2027-11-07 01:00-04:00", "2027-11-07 01:00-05:00"))
+    == [rect(0, 60, 100, 60)]
+  expect rects(autumn, timed("2027-11-07 01:40-04:00", "2027-11-07 01:10-05:00"))
+    == [rect(0, 100, 100, 12)]
+}
