@@ -12,6 +12,7 @@ import ./src/hours
 import ./src/rules
 import ./src/span
 import ./src/stretch
+import ./src/tiles
 import ./src/view
 
 pub type PositiveDuration = rules.PositiveDuration
@@ -38,6 +39,9 @@ pub type Layout = view.Layout
 pub type View = view.View
 pub type ViewError = view.ViewError
 pub type Piece = grid.Piece
+pub type Tile = tiles.Tile
+pub type Grip = tiles.Grip
+pub type Hit = tiles.Hit
 
 // Cuts a span at each of the zone's midnights inside it, and returns the pieces in order.
 pub fn daily_pieces(whole: Span, zone: Zone) -> List<Span> { days.daily_pieces(whole, zone) }
