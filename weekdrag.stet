@@ -6,6 +6,7 @@ import zone { Zone }
 import ./src/appointment
 import ./src/axis
 import ./src/change
+import ./src/conflicts
 import ./src/days
 import ./src/grid
 import ./src/hours
@@ -42,6 +43,8 @@ pub type Piece = grid.Piece
 pub type Tile = tiles.Tile
 pub type Grip = tiles.Grip
 pub type Hit = tiles.Hit
+pub type Cause = conflicts.Cause
+pub type Conflict = conflicts.Conflict
 
 // Cuts a span at each of the zone's midnights inside it, and returns the pieces in order.
 pub fn daily_pieces(whole: Span, zone: Zone) -> List<Span> { days.daily_pieces(whole, zone) }

@@ -20,7 +20,32 @@ pub fn Span.length(self) -> Duration { @end - @start }
 
 // Returns the time that's in both spans. Spans that only touch have none.
 pub fn Span.overlap(self, other: Span) -> Span? {
+  claim every moment: Moment {
+    (result is some(shared) and covers(shared, moment))
+      == (covers(self, moment) and covers(other, moment))
+  }
+
   start = max(@start, other.start)
   end = min(@end, other.end)
   if start < end { Span { start, end } } else { none }
 }
+
+// Returns the parts of this span that are before and after the other.
+internal fn Span.without(self, other: Span) -> List<Span> {
+  claim every moment: Moment {
+    result.any(part => covers(part, moment)) == (covers(self, moment) and not covers(other, moment))
+  }
+
+  var parts = List<Span>()
+  if @start < other.start {
+    parts.push(Span { start: @start, end: min(@end, other.start) })
+  }
+
+  if other.end < @end {
+    parts.push(Span { start: max(@start, other.end), end: @end })
+  }
+
+  parts
+}
+
+pub spec fn covers(span: Span, moment: Moment) -> Bool { span.start <= moment < span.end }

@@ -1,7 +1,7 @@
 // Moves one edge of an appointment, and stops it where it has to.
 
 import ./appointment { AllDay, all_day }
-import ./span { Span }
+import ./span { Span, covers }
 
 pub type Edge = start | end
 
@@ -85,5 +85,3 @@ pub spec fn is_fair_stretch(before: Span, after: Span, edge: Edge, min_length: D
     and (after.end - after.start >= min_length
       or after.end - after.start >= before.end - before.start)
 }
-
-spec fn covers(span: Span, moment: Moment) -> Bool { span.start <= moment < span.end }
