@@ -1,0 +1,110 @@
+// Works out the change that a pointer asks for, from where it was pressed and where it is now.
+// Nothing in between matters, so dragging back always undoes dragging away.
+
+import zone { Zone }
+import ./appointment { Appointment, all_day }
+import ./change { Change }
+import ./days { WallTime, moment_at, wall_time_at }
+import ./grid { Spot }
+import ./rules { Rules }
+import ./span { Span }
+import ./stretch { Edge, edge_day, edge_of, is_fair_stretch }
+import ./tiles { Grip }
+
+pub type Held = empty_slot | appointment(Appointment, Grip)
+
+pub data Grab { held: Held, pressed: Spot }
+
+// Returns none if the change would run off the calendar.
+pub fn Grab.change_at(self, spot: Spot, rules: Rules, zone: Zone) -> Change? {
+  claim if result is some(change) and @held is :appointment(appointment, grip) {
+    change.original == some(appointment) and match grip {
+      :body => change.action == :move
+      :edge(edge) => if appointment.when is :timed(before) {
+        change.when is :timed(after) and is_fair_stretch(before, after, edge, rules.min_length)
+      }
+    }
+  }
+
+  claim if result is some(change) and @held is :empty_slot and change.when is :timed(span) {
+    span.end - span.start >= rules.min_length
+  }
+
+  match @held {
+    :empty_slot => create(@pressed, spot, rules, zone)
+    :appointment(appointment, :body) => move(appointment, @pressed, spot, rules, zone)
+    :appointment(appointment, :edge(edge)) =>
+      stretch(appointment, edge, @pressed, spot, rules, zone)
+  }
+}
+
+// A new appointment begins at the minimum length, and is stretched away from the pressed slot.
+fn create(pressed: Spot, spot: Spot, rules: Rules, zone: Zone) -> Change? {
+  if pressed.is_above_grid {
+    dates = try all_day(min(pressed.day, spot.day), max(pressed.day, spot.day))
+    return Change.creating(:all_day(dates))
+  }
+
+  // A press in a fold is at one end of it, and not in a slot.
+  top = if pressed.is_in_fold {
+    rules.snapped(pressed.wall)
+  } else {
+    rules.slot_start(pressed.wall)
+  }
+
+  bottom = if pressed.is_in_fold { top } else { rules.slot_end(pressed.wall) }
+  target = moment_at(zone, rules.snapped(spot.wall))
+  if spot.wall < top {
+    seed = try Span.lasting(moment_at(zone, bottom) - rules.min_length, rules.min_length)
+    Change.creating(:timed(seed)).stretched_to_time(:start, target, rules, zone)
+  } else {
+    seed = try Span.lasting(moment_at(zone, top), rules.min_length)
+    Change.creating(:timed(seed)).stretched_to_time(:end, target, rules, zone)
+  }
+}
+
+fn move(appointment: Appointment, pressed: Spot, spot: Spot, rules: Rules, zone: Zone) -> Change? {
+  change = Change.picking_up(appointment)
+  match appointment.when {
+    :timed(_) if spot.is_above_grid => change.moved_to_day(spot.day)
+    :all_day(dates) if spot.is_above_grid => {
+      change.moved_to_day(dates.first.day_number() + spot.day - pressed.day)
+    }
+    :all_day(_) =>
+      change.moved_to_time(moment_at(zone, rules.snapped(spot.wall)), rules.starting_length())
+    :timed(span) => {
+      // The time that was grabbed stays under the pointer. A tile can be drawn taller than its
+      // times, so the press may have been outside them.
+      grabbed = max(wall_time_at(zone, span.start), min(pressed.wall, wall_time_at(zone, span.end)))
+      wanted = spot.wall - (grabbed - wall_time_at(zone, span.start))
+      start = follow(span.start, wanted, spot.wall - pressed.wall, rules, zone)
+      change.moved_to_time(start, rules.starting_length())
+    }
+  }
+}
+
+fn stretch(
+  appointment: Appointment,
+  edge: Edge,
+  pressed: Spot,
+  spot: Spot,
+  rules: Rules,
+  zone: Zone,
+) -> Change? {
+  change = Change.picking_up(appointment)
+  match appointment.when {
+    :all_day(dates) => change.stretched_to_day(edge, edge_day(dates, edge) + spot.day - pressed.day)
+    :timed(span) => {
+      target = follow(edge_of(span, edge), spot.wall, spot.wall - pressed.wall, rules, zone)
+      change.stretched_to_time(edge, target, rules, zone)
+    }
+  }
+}
+
+// Snaps a dragged time to where it's wanted. But if the pointer has only traveled sideways, to
+// within half a slot, it keeps its time of day, so that 09:07 can move to another day or stay put.
+fn follow(from: Moment, wanted: WallTime, travel: Duration, rules: Rules, zone: Zone) -> Moment {
+  sideways = (travel + 12h).round_down(24h)
+  if (travel - sideways).abs() * 2 >= rules.snap { return moment_at(zone, rules.snapped(wanted)) }
+  if sideways == 0s { from } else { moment_at(zone, wall_time_at(zone, from) + sideways) }
+}
