@@ -15,6 +15,7 @@ import ./src/span
 import ./src/stretch
 import ./src/tiles
 import ./src/view
+import ./src/week
 
 pub type PositiveDuration = rules.PositiveDuration
 
@@ -45,6 +46,11 @@ pub type Grip = tiles.Grip
 pub type Hit = tiles.Hit
 pub type Cause = conflicts.Cause
 pub type Conflict = conflicts.Conflict
+pub type Week = week.Week
+pub type Event = week.Event
+pub type Outcome = week.Outcome
+pub type Preview = week.Preview
+pub type DuplicateId = week.DuplicateId
 
 // Cuts a span at each of the zone's midnights inside it, and returns the pieces in order.
 pub fn daily_pieces(whole: Span, zone: Zone) -> List<Span> { days.daily_pieces(whole, zone) }

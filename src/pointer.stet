@@ -9,9 +9,16 @@ import ./grid { Spot }
 import ./rules { Rules }
 import ./span { Span }
 import ./stretch { Edge, edge_day, edge_of, is_fair_stretch }
-import ./tiles { Grip }
+import ./tiles { Grip, Hit }
 
 pub type Held = empty_slot | appointment(Appointment, Grip)
+
+pub fn Held.hit(self) -> Hit? {
+  match self {
+    :empty_slot => none
+    :appointment(appointment, grip) => Hit { id: appointment.id, grip }
+  }
+}
 
 pub data Grab { held: Held, pressed: Spot }
 

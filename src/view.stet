@@ -26,6 +26,12 @@ pub data Layout {
 
   // A short appointment is drawn this tall, so that it can be seen and grabbed.
   min_tile_height: Extent = 12,
+
+  // A press this close to an appointment's edge stretches it.
+  handle_size: Extent = 6,
+
+  // A press is a click until the pointer has gone this far from it.
+  drag_distance: Extent = 4,
 }
 
 pub data View {

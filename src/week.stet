@@ -1,0 +1,166 @@
+// The state of one week view: what it shows, and the drag that's under way.
+
+import ./appointment { Appointment }
+import ./change { Change }
+import ./conflicts { Conflict, conflicts_of, trespasses }
+import ./grid { Grid, Piece }
+import ./hours { ClockTime }
+import ./pointer { Grab, Held }
+import ./rules { Rules }
+import ./tiles { Hit, Tile, hit_at, lay_out }
+import ./view { Point, Rect, View, ViewError }
+
+pub type Event = press(Point) | move(Point) | release(Point) | cancel
+
+pub type Outcome =
+  | nothing
+  | clicked(Hit?)  // The pointer was released without a drag, on an appointment or an empty place.
+  | proposed(Change)  // Save it and call set_appointments, or ignore it to turn it down.
+  | forbidden(Change)  // It was dropped where it would take up forbidden hours.
+  | canceled  // The drag was given up, or ended where it began.
+
+// What to draw over the view during a drag.
+pub data Preview { change: Change, ghosts: List<Piece>, conflicts: List<Conflict> }
+
+pub data DuplicateId { id: Text }
+
+DuplicateId is Shown {
+  fn text(self) -> Text { "two appointments have the id {@id}" }
+}
+
+// A drag has its own copy of its appointment, which may leave the caller's list when a page turns.
+type Gesture = idle | pressed(Press) | dragging(Drag)
+
+data Press { point: Point, grab: Grab }
+
+// change is the latest one that was inside the calendar.
+data Drag { grab: Grab, change: Change? }
+
+pub type Week { grid: Grid, rules: Rules, appointments: List<Appointment>, gesture: Gesture }
+
+pub fn Week.new(take view: View, take rules: Rules = Rules {}) -> Week fails ViewError {
+  Week { grid: Grid.new(view), rules, appointments: [], gesture: :idle }
+}
+
+pub fn Week.view(self) -> read View { @grid.view }
+
+// A drag carries on, and follows the new view from its next event.
+pub fn Week.set_view(edit self, take view: View) fails ViewError { @grid = Grid.new(view) }
+
+// Conflicts are only found among these, so include the days around the page too. This may be called
+// during a drag.
+pub fn Week.set_appointments(edit self, take appointments: List<Appointment>) fails DuplicateId {
+  var ids = Set<Text>()
+  for appointment in appointments {
+    if not ids.add(appointment.id) { fail DuplicateId { id: appointment.id } }
+  }
+
+  @appointments = appointments
+}
+
+// The strip and the grid together.
+pub fn Week.bounds(self) -> Rect { @grid.bounds() }
+
+// Where to draw the line for a time of day.
+pub fn Week.y_of(self, time: ClockTime) -> Int { @grid.top() + @grid.axis.y_of(time) }
+
+// Where to draw the folded hours, from top to bottom.
+pub fn Week.fold_rects(self) -> List<Rect> {
+  @grid.axis.bands.filter(band => band.is_folded).map(band => {
+    Rect { ..@bounds(), y: @grid.top() + band.top, height: band.height }
+  })
+}
+
+// Where to draw the existing appointments. One that's being dragged is still in its old place.
+pub fn Week.tiles(self) -> List<Tile> { lay_out(@appointments, @grid) }
+
+// Says what a press here would grab, so that the caller can choose a cursor.
+pub fn Week.hit_at(self, point: Point) -> Hit? {
+  hit_at(@tiles(), point, @view().layout.handle_size)
+}
+
+// Returns none if nothing is being dragged.
+pub fn Week.preview(self) -> Preview? {
+  change = try @change()
+  conflicts = conflicts_of(change, @appointments, @rules.forbidden, @grid)
+  Preview { change, ghosts: @grid.pieces(change.when), conflicts }
+}
+
+pub fn Week.handle(edit self, event: Event) -> Outcome {
+  match event {
+    :press(point) => @press(point)
+    :move(point) => {
+      @follow(point)
+      :nothing
+    }
+    :release(point) => @release(point)
+    :cancel => @cancel()
+  }
+}
+
+fn Week.change(self) -> Change? {
+  match @gesture {
+    :idle | :pressed(_) => none
+    :dragging(drag) => drag.change
+  }
+}
+
+// A drag that's still under way has lost its release, so it's canceled.
+fn Week.press(edit self, point: Point) -> Outcome {
+  outcome = @cancel()
+  if @bounds().contains(point) {
+    grab = Grab { held: @held_at(point), pressed: @grid.spot_at(point) }
+    @gesture = :pressed(Press { point, grab })
+  }
+
+  outcome
+}
+
+fn Week.held_at(self, point: Point) -> Held {
+  hit = @hit_at(point) else return :empty_slot
+  appointment =
+    @appointments.first_where(each => each.id == hit.id) else panic("a tile has an appointment")
+  :appointment(appointment, hit.grip)
+}
+
+fn Week.follow(edit self, point: Point) {
+  if @gesture is :pressed(press) {
+    distance = max((point.x - press.point.x).abs(), (point.y - press.point.y).abs())
+    if distance < @view().layout.drag_distance { return }
+    @gesture = :dragging(Drag { grab: press.grab, change: none })
+  }
+
+  if edit @gesture is :dragging(drag) {
+    change = drag.grab.change_at(@grid.spot_at(point), @rules, @grid.view.zone)
+    if change?.is_in_calendar(@grid.view.zone) == true { drag.change = change }
+  }
+}
+
+fn Week.release(edit self, point: Point) -> Outcome {
+  @follow(point)
+  match @gesture {
+    :idle => :nothing
+    :pressed(press) => {
+      hit = press.grab.held.hit()
+      @gesture = :idle
+      :clicked(hit)
+    }
+    :dragging(_) => @drop()
+  }
+}
+
+fn Week.drop(edit self) -> Outcome {
+  dropped = @change()
+  @gesture = :idle
+  change = dropped else return :canceled
+  if change.changes_nothing() { return :canceled }
+  is_allowed = trespasses(change, @rules.forbidden, @view().zone).is_empty()
+  if is_allowed { :proposed(change) } else { :forbidden(change) }
+}
+
+fn Week.cancel(edit self) -> Outcome {
+  match replace(edit @gesture, :idle) {
+    :idle | :pressed(_) => :nothing
+    :dragging(_) => :canceled
+  }
+}

@@ -1,0 +1,90 @@
+import weekdrag { DuplicateId, Event, Hit, Hours, Rules, View, Week }
+import ../src/samples { between, booked, date, first_week, rect, slot, strip, timed, whole_days }
+import ./driver { meeting, nights, play, proposal, week_with }
+
+test "a drag shows ghosts and conflicts, and its release proposes the change" {
+  var week = week_with([meeting(), booked("flight", timed("2027-03-03 00:00", "2027-03-03 04:00"))])
+  expect play(edit week, [:press(slot(0, 9h + 30m)), :move(slot(1, 24h))]) == :nothing
+
+  preview = week.preview() else panic("it's being dragged")
+  expect preview.ghosts.map(ghost => ghost.rect)
+    == [rect(100, 1410, 100, 30), rect(200, 0, 100, 60)]
+  expect preview.conflicts.map(conflict => (conflict.cause, conflict.marks))
+    == [(:appointment("flight"), [rect(200, 0, 100, 60)])]
+  expect preview.change.action == :move and preview.change.original == meeting()
+  expect preview.change.when == timed("2027-03-02 23:30", "2027-03-03 01:00")
+
+  expect week.handle(:release(slot(1, 24h))) == :proposed(preview.change)
+  expect week.preview() is none
+}
+
+test "a press that hardly moves is a click" {
+  var week = week_with([meeting()])
+  expect play(edit week, [:press(slot(0, 570m)), :move(slot(0, 573m))]) == :nothing
+  expect week.preview() is none
+  expect week.handle(:release(slot(0, 573m))) == :clicked(Hit { id: "meeting", grip: :body })
+  expect play(edit week, [:press(slot(3, 9h)), :release(slot(3, 9h))]) == :clicked(none)
+}
+
+test "a press outside the view starts nothing" {
+  var week = week_with([])
+  expect play(edit week, [:press(slot(7, 9h)), :move(slot(3, 9h)), :release(slot(3, 11h))])
+    == :nothing
+}
+
+test "a drag proposes nothing if it's canceled, loses its release or ends where it began" {
+  var week = week_with([meeting()])
+  ending = each(Event.cancel, :press(slot(7, 9h)), :release(slot(0, 570m)))
+  expect play(edit week, [:press(slot(0, 570m)), :move(slot(2, 14h)), ending]) == :canceled
+  expect week.preview() is none and week.handle(:release(slot(2, 14h))) == :nothing
+}
+
+test "a drag into the strip and back restores the length" {
+  var week = week_with([meeting()])
+  _ = play(edit week, [:press(slot(0, 570m)), :move(strip(2))])
+  expect week.preview()?.change.when == whole_days("2027-03-03", "2027-03-03", 90m)
+  expect proposal(week.handle(:release(slot(2, 870m))))
+    == timed("2027-03-03 14:00", "2027-03-03 15:30")
+}
+
+test "so does a drop in the strip, and a later drag back" {
+  var week = week_with([meeting()])
+  saved =
+    proposal(play(edit week, [:press(slot(0, 570m)), :release(strip(2))])) else panic("proposed")
+  week = week_with([booked("meeting", saved)])
+  expect proposal(play(edit week, [:press(strip(2)), :release(slot(4, 8h))]))
+    == timed("2027-03-05 08:00", "2027-03-05 09:30")
+}
+
+test "a stretch stops at forbidden hours, while a move into them is marked and not proposed" {
+  var week = week_with([meeting()], Rules { forbidden: [nights] })
+  expect proposal(play(edit week, [:press(slot(0, 628m)), :release(slot(1, 9h))]))
+    == timed("2027-03-01 09:00", "2027-03-01 22:00")
+
+  _ = play(edit week, [:press(slot(0, 570m)), :move(slot(0, 21h + 30m))])
+  expect week.preview()?.conflicts.map(conflict => (conflict.cause, conflict.span))
+    == some([(:forbidden_hours, between("2027-03-01 22:00", "2027-03-01 22:30"))])
+  expect week.handle(:release(slot(0, 21h + 30m))) is :forbidden(_)
+  expect play(edit week, [:press(slot(2, 2h)), :release(slot(2, 9h))]) is :forbidden(_)
+}
+
+test "the ghost stays behind when the pointer leaves the calendar" {
+  var week = Week.new(View { ..first_week(), days: [date("9999-12-31")] })
+  week.set_appointments([booked("last", whole_days("9999-12-30", "9999-12-31"))])
+  _ = play(edit week, [:press(strip(0)), :move(slot(0, 9h)), :move(slot(0, 40h))])
+  expect week.preview()?.change.when == timed("9999-12-31 09:00", "9999-12-31 10:00")
+}
+
+test "appointments that share an id are refused, and the old ones are kept" {
+  var week = week_with([meeting()])
+  expect week.set_appointments([meeting(), meeting()]) fails DuplicateId { id: "meeting" }
+  expect week.tiles().size == 1
+}
+
+test "the caller is told where to draw the grid" {
+  var week = week_with([])
+  week.set_view(View { ..week.view(), folds: [Hours { from: 22h, to: 7h }] })
+  expect week.bounds() == rect(0, -30, 700, 950)
+  expect week.fold_rects() == [rect(0, 0, 700, 10), rect(0, 910, 700, 10)]
+  expect week.y_of(9h) == 130
+}

@@ -1,0 +1,30 @@
+// Helpers for the tests in this folder, which use the package as a caller would.
+import weekdrag { Appointment, Event, ForbiddenHours, Hours, Outcome, Rules, View, Week, When }
+import ../src/samples { booked, first_week, timed }
+
+pub const nights = ForbiddenHours { hours: Hours { from: 22h, to: 6h } }
+
+pub fn meeting() -> Appointment {
+  booked("meeting", timed("2027-03-01 09:00", "2027-03-01 10:30"))
+}
+
+pub fn week_with(
+  appointments: List<Appointment>,
+  rules: Rules = Rules {},
+  view: View = first_week(),
+) -> Week {
+  var week = Week.new(view, rules)
+  week.set_appointments(appointments)
+  week
+}
+
+// Returns the outcome of the last event.
+pub fn play(edit week: Week, events: [Event]) -> Outcome {
+  var outcome = Outcome.nothing
+  for event in events { outcome = week.handle(event) }
+  outcome
+}
+
+pub fn proposal(outcome: Outcome) -> When? {
+  if outcome is :proposed(change) { change.when } else { none }
+}
