@@ -38,6 +38,7 @@ pub type Coordinate = view.Coordinate
 pub type Point = view.Point
 pub type Rect = view.Rect
 pub type Layout = view.Layout
+pub type PageLength = view.PageLength
 pub type View = view.View
 pub type ViewError = view.ViewError
 pub type Piece = grid.Piece

@@ -3,6 +3,7 @@
 import ./appointment { When }
 import ./axis { Axis }
 import ./days { WallTime, daily_pieces, day_at, midnight, start_of_day, wall_time_at }
+import ./paging { Side, turned_days }
 import ./span { Span }
 import ./view { Point, Rect, View, ViewError }
 
@@ -50,6 +51,21 @@ pub fn Grid.spot_at(self, point: Point) -> Spot {
     is_above_grid: depth < 0,
     is_in_fold: @axis.band_at(y).is_folded,
   }
+}
+
+// The middle third is never a side, however narrow the view is.
+pub fn Grid.side_at(self, point: Point) -> Side? {
+  bounds = @bounds()
+  margin = min(@view.layout.side_width, bounds.width / 3)
+  if point.x < bounds.x + margin { return :left }
+  if point.x >= bounds.x + bounds.width - margin { :right } else { none }
+}
+
+// Returns false, and stays on this page, if the other is outside the years 0 to 9999.
+pub fn Grid.turn(edit self, pages: Int) -> Bool {
+  days = turned_days(@view, pages) else return false
+  @view.days = days
+  true
 }
 
 // Returns the pieces that are on this page, from left to right.

@@ -16,6 +16,9 @@ pub data Rules {
   default_length: PositiveDuration = 1h,
 
   forbidden: List<ForbiddenHours> = [],
+
+  // How long the pointer stays at a side for each turn of the page.
+  linger: PositiveDuration = 600ms,
 }
 
 // Returns the default length, unless that's below the minimum.

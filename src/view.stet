@@ -32,7 +32,13 @@ pub data Layout {
 
   // A press is a click until the pointer has gone this far from it.
   drag_distance: Extent = 4,
+
+  // A drag that lingers this close to a side, or beyond it, turns the page.
+  side_width: Extent = 16,
 }
+
+// A number of days. The limit is all of those in the years 0 to 9999.
+pub type PageLength = Int where 1 <= it <= 3_652_425
 
 pub data View {
   // One for each column, in order. They may skip days, such as a weekend.
@@ -40,6 +46,9 @@ pub data View {
   zone: Zone,
   folds: List<Hours> = [],
   layout: Layout = Layout {},
+
+  // How far a turn of the page moves each day. A view of three days would set it to 3.
+  page_length: PageLength = 7,
 }
 
 pub type ViewError = no_days | out_of_order(Date)

@@ -1,19 +1,27 @@
 // The state of one week view: what it shows, and the drag that's under way.
 
+import time { Date }
 import ./appointment { Appointment }
 import ./change { Change }
 import ./conflicts { Conflict, conflicts_of, trespasses }
 import ./grid { Grid, Piece }
 import ./hours { ClockTime }
+import ./paging { Linger, watch }
 import ./pointer { Grab, Held }
 import ./rules { Rules }
 import ./tiles { Hit, Tile, hit_at, lay_out }
 import ./view { Point, Rect, View, ViewError }
 
-pub type Event = press(Point) | move(Point) | release(Point) | cancel
+pub type Event =
+  | press(Point)
+  | move(Point)
+  | release(Point)
+  | tick  // Send this at the time that wake_at gives, since a resting pointer has no events.
+  | cancel
 
 pub type Outcome =
   | nothing
+  | turned(List<Date>)  // The view has these days now, and the drag goes on.
   | clicked(Hit?)  // The pointer was released without a drag, on an appointment or an empty place.
   | proposed(Change)  // Save it and call set_appointments, or ignore it to turn it down.
   | forbidden(Change)  // It was dropped where it would take up forbidden hours.
@@ -33,8 +41,16 @@ type Gesture = idle | pressed(Press) | dragging(Drag)
 
 data Press { point: Point, grab: Grab }
 
-// change is the latest one that was inside the calendar.
-data Drag { grab: Grab, change: Change? }
+data Drag {
+  grab: Grab,
+  point: Point,
+  change: Change? = none,  // The latest one that was inside the calendar.
+  linger: Linger? = none,
+
+  // A press that happens to be near a side doesn't ask for a new page. So this is false until
+  // the pointer has been away from the sides, or off the view.
+  may_turn: Bool,
+}
 
 pub type Week { grid: Grid, rules: Rules, appointments: List<Appointment>, gesture: Gesture }
 
@@ -86,14 +102,22 @@ pub fn Week.preview(self) -> Preview? {
   Preview { change, ghosts: @grid.pieces(change.when), conflicts }
 }
 
-pub fn Week.handle(edit self, event: Event) -> Outcome {
+// Returns when the page will turn if the pointer stays where it is.
+pub fn Week.wake_at(self) -> Duration? {
+  :dragging(drag) = @gesture else return none
+  (try drag.linger).since + @rules.linger
+}
+
+// now is the time since any fixed moment, by a clock that doesn't jump.
+pub fn Week.handle(edit self, event: Event, now: Duration) -> Outcome {
   match event {
     :press(point) => @press(point)
     :move(point) => {
       @follow(point)
-      :nothing
+      @turn_if_due(now)
     }
     :release(point) => @release(point)
+    :tick => @turn_if_due(now)
     :cancel => @cancel()
   }
 }
@@ -127,13 +151,28 @@ fn Week.follow(edit self, point: Point) {
   if @gesture is :pressed(press) {
     distance = max((point.x - press.point.x).abs(), (point.y - press.point.y).abs())
     if distance < @view().layout.drag_distance { return }
-    @gesture = :dragging(Drag { grab: press.grab, change: none })
+    @gesture =
+      :dragging(Drag { grab: press.grab, point, may_turn: @grid.side_at(press.point) is none })
   }
 
   if edit @gesture is :dragging(drag) {
+    drag.point = point
     change = drag.grab.change_at(@grid.spot_at(point), @rules, @grid.view.zone)
     if change?.is_in_calendar(@grid.view.zone) == true { drag.change = change }
   }
+}
+
+fn Week.turn_if_due(edit self, now: Duration) -> Outcome {
+  :dragging(drag) = edit @gesture else return :nothing
+  point = drag.point
+  side = @grid.side_at(point)
+  if side is none or not @grid.bounds().contains(point) { drag.may_turn = true }
+  if not drag.may_turn { return :nothing }
+
+  toward = watch(edit drag.linger, side, now, @rules.linger) else return :nothing
+  if not @grid.turn(if toward == :left { -1 } else { 1 }) { return :nothing }
+  @follow(point)
+  :turned(@view().days)
 }
 
 fn Week.release(edit self, point: Point) -> Outcome {

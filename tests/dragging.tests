@@ -14,7 +14,7 @@ test "a drag shows ghosts and conflicts, and its release proposes the change" {
   expect preview.change.action == :move and preview.change.original == meeting()
   expect preview.change.when == timed("2027-03-02 23:30", "2027-03-03 01:00")
 
-  expect week.handle(:release(slot(1, 24h))) == :proposed(preview.change)
+  expect week.handle(:release(slot(1, 24h)), 0s) == :proposed(preview.change)
   expect week.preview() is none
 }
 
@@ -22,7 +22,7 @@ test "a press that hardly moves is a click" {
   var week = week_with([meeting()])
   expect play(edit week, [:press(slot(0, 570m)), :move(slot(0, 573m))]) == :nothing
   expect week.preview() is none
-  expect week.handle(:release(slot(0, 573m))) == :clicked(Hit { id: "meeting", grip: :body })
+  expect week.handle(:release(slot(0, 573m)), 0s) == :clicked(Hit { id: "meeting", grip: :body })
   expect play(edit week, [:press(slot(3, 9h)), :release(slot(3, 9h))]) == :clicked(none)
 }
 
@@ -36,14 +36,14 @@ test "a drag proposes nothing if it's canceled, loses its release or ends where 
   var week = week_with([meeting()])
   ending = each(Event.cancel, :press(slot(7, 9h)), :release(slot(0, 570m)))
   expect play(edit week, [:press(slot(0, 570m)), :move(slot(2, 14h)), ending]) == :canceled
-  expect week.preview() is none and week.handle(:release(slot(2, 14h))) == :nothing
+  expect week.preview() is none and week.handle(:release(slot(2, 14h)), 0s) == :nothing
 }
 
 test "a drag into the strip and back restores the length" {
   var week = week_with([meeting()])
   _ = play(edit week, [:press(slot(0, 570m)), :move(strip(2))])
   expect week.preview()?.change.when == whole_days("2027-03-03", "2027-03-03", 90m)
-  expect proposal(week.handle(:release(slot(2, 870m))))
+  expect proposal(week.handle(:release(slot(2, 870m)), 0s))
     == timed("2027-03-03 14:00", "2027-03-03 15:30")
 }
 
@@ -64,7 +64,7 @@ test "a stretch stops at forbidden hours, while a move into them is marked and n
   _ = play(edit week, [:press(slot(0, 570m)), :move(slot(0, 21h + 30m))])
   expect week.preview()?.conflicts.map(conflict => (conflict.cause, conflict.span))
     == some([(:forbidden_hours, between("2027-03-01 22:00", "2027-03-01 22:30"))])
-  expect week.handle(:release(slot(0, 21h + 30m))) is :forbidden(_)
+  expect week.handle(:release(slot(0, 21h + 30m)), 0s) is :forbidden(_)
   expect play(edit week, [:press(slot(2, 2h)), :release(slot(2, 9h))]) is :forbidden(_)
 }
 

@@ -18,10 +18,10 @@ pub fn week_with(
   week
 }
 
-// Returns the outcome of the last event.
+// Sends the events with no time between them, and returns the outcome of the last.
 pub fn play(edit week: Week, events: [Event]) -> Outcome {
   var outcome = Outcome.nothing
-  for event in events { outcome = week.handle(event) }
+  for event in events { outcome = week.handle(event, 0s) }
   outcome
 }
 
