@@ -10,6 +10,7 @@ import ./src/conflicts
 import ./src/days
 import ./src/grid
 import ./src/hours
+import ./src/keys
 import ./src/rules
 import ./src/span
 import ./src/stretch
@@ -47,6 +48,8 @@ pub type Grip = tiles.Grip
 pub type Hit = tiles.Hit
 pub type Cause = conflicts.Cause
 pub type Conflict = conflicts.Conflict
+pub type Direction = keys.Direction
+pub type Key = keys.Key
 pub type Week = week.Week
 pub type Event = week.Event
 pub type Outcome = week.Outcome

@@ -51,9 +51,7 @@ internal fn Change.changes_nothing(self) -> Bool { @original?.when == @when }
 // Says whether all of its days are in the years 0 to 9999, beyond which no caller could show them.
 internal fn Change.is_in_calendar(self, zone: Zone) -> Bool {
   span = @when.span(zone)
-  [span.start, max(span.end - 1us, span.start)].all(
-    moment => date_of(day_at(zone, moment)) is not none
-  )
+  [span.start, span.last_moment()].all(moment => date_of(day_at(zone, moment)) is not none)
 }
 
 internal fn Change.moved_to_time(self, start: Moment, default_length: Duration) -> Change? {

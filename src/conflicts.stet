@@ -57,6 +57,6 @@ fn marks(span: Span, ghost: When, grid: Grid) -> List<Rect> {
   if ghost is :timed(_) { return grid.pieces(:timed(span)).map(piece => piece.rect) }
 
   zone = grid.view.zone
-  bar = grid.strip_piece(day_at(zone, span.start), day_at(zone, span.end - 1us)) else return []
+  bar = grid.strip_piece(day_at(zone, span.start), day_at(zone, span.last_moment())) else return []
   [bar.rect]
 }

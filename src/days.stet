@@ -35,6 +35,12 @@ pub fn moment_at(zone: Zone, wall: WallTime) -> Moment {
 
 pub fn start_of_day(zone: Zone, day: Int) -> Moment { moment_at(zone, midnight(day)) }
 
+// Returns the same time on the clock, some days later.
+pub fn days_later(zone: Zone, moment: Moment, count: Int) -> Moment {
+  // With no days to add, the second occurrence of a repeated time has to stay the second.
+  if count == 0 { moment } else { moment_at(zone, wall_time_at(zone, moment) + 24h * count) }
+}
+
 // Returns the day that a moment belongs to. Where the clocks go back across midnight, the new day
 // has begun even though they show the old one again.
 pub fn day_at(zone: Zone, moment: Moment) -> Int {

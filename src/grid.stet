@@ -117,7 +117,7 @@ fn Grid.timed_rect(self, column: Int, part: Span) -> Rect {
   top = @row_of(column, wall_time_at(zone, part.start))
 
   // A part that ends just as the clocks change ends at the time that they were about to show.
-  bottom = @row_of(column, wall_time_at(zone, max(part.end - 1us, part.start)) + 1us)
+  bottom = @row_of(column, wall_time_at(zone, part.last_moment()) + 1us)
   height = max(bottom - top, min(@view.layout.min_tile_height, @axis.height))
   y = @top() + min(top, @axis.height - height)
   Rect { x: @x_of(column), y, width: @view.layout.day_width, height }

@@ -4,7 +4,7 @@
 import zone { Zone }
 import ./appointment { Appointment, all_day }
 import ./change { Change }
-import ./days { WallTime, moment_at, wall_time_at }
+import ./days { WallTime, days_later, moment_at, wall_time_at }
 import ./grid { Spot }
 import ./rules { Rules }
 import ./span { Span }
@@ -113,5 +113,5 @@ fn stretch(
 fn follow(from: Moment, wanted: WallTime, travel: Duration, rules: Rules, zone: Zone) -> Moment {
   sideways = (travel + 12h).round_down(24h)
   if (travel - sideways).abs() * 2 >= rules.snap { return moment_at(zone, rules.snapped(wanted)) }
-  if sideways == 0s { from } else { moment_at(zone, wall_time_at(zone, from) + sideways) }
+  days_later(zone, from, sideways / 24h)
 }

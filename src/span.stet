@@ -18,6 +18,9 @@ pub fn Span.lasting(start: Moment, length: Duration) -> Span? {
 
 pub fn Span.length(self) -> Duration { @end - @start }
 
+// Returns the last moment inside it, or its start if it's empty.
+internal fn Span.last_moment(self) -> Moment { max(@end - 1us, @start) }
+
 // Returns the time that's in both spans. Spans that only touch have none.
 pub fn Span.overlap(self, other: Span) -> Span? {
   claim every moment: Moment {

@@ -1,0 +1,140 @@
+// Works out what each key does to an appointment that has been picked up.
+
+import zone { Zone }
+import ./appointment { When }
+import ./change { Change }
+import ./days { WallTime, day_at, days_later, midnight, moment_at, wall_day, wall_time_at }
+import ./grid { Grid }
+import ./rules { Rules }
+import ./stretch { Edge, edge_day, edge_of, is_fair_stretch }
+
+// Up and down go by one slot, or over a fold. Left and right go by one column.
+pub type Direction = up | down | left | right
+
+pub type Key = move(Direction) | stretch(Edge, Direction) | toggle_all_day
+
+// last_start is where it was in the grid before it went to the strip.
+pub data Carry { change: Change, last_start: Moment? = none }
+
+// Returns none if the key means nothing here, or would run off the calendar.
+pub fn Carry.after(self, key: Key, rules: Rules, grid: Grid) -> Carry? {
+  claim if result is some(next) {
+    next.change.original == @change.original and match key {
+      :move(_) | :toggle_all_day => next.change.action == @change.action
+      :stretch(edge, _) => if @change.when is :timed(before) {
+        next.change.when is :timed(after) and is_fair_stretch(before, after, edge, rules.min_length)
+      }
+    }
+  }
+
+  match key {
+    :move(direction) => Carry { ..self, change: try move(@change, direction, rules, grid) }
+    :stretch(edge, direction) => Carry {
+      ..self,
+      change: try stretch(@change, edge, direction, rules, grid),
+    }
+    :toggle_all_day => @toggled(rules, grid)
+  }
+}
+
+// Returns the day of the edge that a key acts on, which the page should show.
+pub fn focus_day(when: When, key: Key, zone: Zone) -> Int {
+  day_of_edge(when, if key is :stretch(edge, _) { edge } else { :start }, zone)
+}
+
+fn move(change: Change, direction: Direction, rules: Rules, grid: Grid) -> Change? {
+  match change.when {
+    :timed(span) => {
+      start = step(span.start, day_at(grid.view.zone, span.start), direction, rules, grid)
+      change.moved_to_time(start, rules.starting_length())
+    }
+    :all_day(dates) => change.moved_to_day(try next_day(edge_day(dates, :start), direction, grid))
+  }
+}
+
+fn stretch(change: Change, edge: Edge, direction: Direction, rules: Rules, grid: Grid) -> Change? {
+  zone = grid.view.zone
+  day = day_of_edge(change.when, edge, zone)
+  match change.when {
+    :timed(span) => {
+      target = step(edge_of(span, edge), day, direction, rules, grid)
+      change.stretched_to_time(edge, target, rules, zone)
+    }
+    :all_day(_) => change.stretched_to_day(edge, try next_day(day, direction, grid))
+  }
+}
+
+// It comes back to the time of day that it left, or else to the first one that isn't folded.
+fn Carry.toggled(self, rules: Rules, grid: Grid) -> Carry? {
+  zone = grid.view.zone
+  day = day_of_edge(@change.when, :start, zone)
+  if @change.when is :timed(span) {
+    return Carry { change: try @change.moved_to_day(day), last_start: span.start }
+  }
+
+  start = match @last_start {
+    some(last) => days_later(zone, last, day - day_at(zone, last))
+    none => {
+      opening = grid.axis.bands.first_where(band => not band.is_folded)?.from else 0s
+      moment_at(zone, rules.slot_end(midnight(day) + opening - 1us))
+    }
+  }
+
+  Carry { change: try @change.moved_to_time(start, rules.starting_length()) }
+}
+
+fn day_of_edge(when: When, edge: Edge, zone: Zone) -> Int {
+  span = when.span(zone)
+  day_at(zone, if edge == :start { span.start } else { span.last_moment() })
+}
+
+// Returns the moment that's one step from an edge that's drawn on this day.
+fn step(from: Moment, day: Int, direction: Direction, rules: Rules, grid: Grid) -> Moment {
+  zone = grid.view.zone
+  wall = wall_time_at(zone, from)
+  next = match next_day(day, direction, grid) {
+    some(column_day) => wall + 24h * (column_day - day)
+    none => if direction == :up {
+      line_above(wall, rules, grid)
+    } else {
+      line_below(wall, rules, grid)
+    }
+  }
+
+  // Where the clocks change, that time may lead nowhere or backward. Then it steps in real time.
+  to = moment_at(zone, next)
+  if to != from and (to > from) == (next > wall) { to } else { from + (next - wall) }
+}
+
+fn line_below(wall: WallTime, rules: Rules, grid: Grid) -> WallTime {
+  line = rules.slot_end(wall)
+  (_, fold_end) = fold_around(line, grid) else return line
+  rules.slot_end(fold_end - 1us)
+}
+
+fn line_above(wall: WallTime, rules: Rules, grid: Grid) -> WallTime {
+  line = rules.slot_start(wall - 1us)
+  (fold_start, _) = fold_around(line, grid) else return line
+  rules.slot_start(fold_start)
+}
+
+fn fold_around(wall: WallTime, grid: Grid) -> (WallTime, WallTime)? {
+  day = midnight(wall_day(wall))
+  fold =
+    try grid.axis.bands.first_where(band => band.is_folded and band.from < wall - day < band.to)
+  (day + fold.from, day + fold.to)
+}
+
+// Returns the day of the next column to that side, on this page or another.
+fn next_day(day: Int, direction: Direction, grid: Grid) -> Int? {
+  sign = match direction {
+    :left => -1
+    :right => 1
+    :up | :down => return none
+  }
+
+  view = grid.view
+  gaps =
+    view.days.map(date => (sign * (date.day_number() - day) - 1).floor_mod(view.page_length) + 1)
+  day + sign * (gaps.min() else panic("a grid has days"))
+}

@@ -1,0 +1,70 @@
+import ./hours { ForbiddenHours, Hours }
+import ./samples { booked, first_week, new_york, timed, view_of, whole_days }
+import ./view { View }
+
+const lunch = ForbiddenHours { hours: Hours { from: 12h, to: 13h } }
+
+fn after(when: When, keys: [Key], view: View = first_week()) -> When? {
+  grid = Grid.new(view)
+  var carry = Carry { change: Change.picking_up(booked("a", when)) }
+  for key in keys {
+    carry = try carry.after(key, Rules { forbidden: [lunch] }, grid)
+  }
+
+  carry.change.when
+}
+
+test "up and down go to the next line, even across midnight" {
+  odd = timed("2027-03-01 23:50", "2027-03-01 23:57")
+  expect after(odd, [:move(:up)]) == timed("2027-03-01 23:45", "2027-03-01 23:52")
+  expect after(odd, [:move(:down)]) == timed("2027-03-02 00:00", "2027-03-02 00:07")
+}
+
+test "a fold is one step" {
+  view = View { ..first_week(), folds: [Hours { from: 14h, to: 17h }] }
+  before = timed("2027-03-01 14:00", "2027-03-01 15:00")
+  beyond = timed("2027-03-01 17:00", "2027-03-01 18:00")
+  expect after(before, [:move(:down)], view) == beyond
+    and after(beyond, [:move(:up)], view) == before
+}
+
+test "left and right skip the days that no page shows" {
+  view = view_of("2027-03-01", "2027-03-05")
+  friday = timed("2027-03-05 23:07", "2027-03-06 00:00")
+  monday = timed("2027-03-08 23:07", "2027-03-09 00:00")
+  expect after(friday, [:move(:right)], view) == monday
+    and after(monday, [:move(:left)], view) == friday
+  expect after(whole_days("2027-03-05", "2027-03-05"), [:stretch(:end, :right)], view)
+    == whole_days("2027-03-05", "2027-03-08")
+}
+
+test "a stretch by keys stops at the minimum length and at forbidden hours" {
+  late = timed("2027-03-01 11:00", "2027-03-01 11:30")
+  expect after(late, [:stretch(:end, :right)]) == timed("2027-03-01 11:00", "2027-03-01 12:00")
+  expect after(late, [:stretch(:start, :down), :stretch(:start, :down)])
+    == timed("2027-03-01 11:15", "2027-03-01 11:30")
+}
+
+test "a visit to the strip keeps the length and the time of day" {
+  odd = timed("2027-03-01 09:07", "2027-03-01 09:59")
+  expect after(odd, [:toggle_all_day, :move(:right), :toggle_all_day])
+    == timed("2027-03-02 09:07", "2027-03-02 09:59")
+  expect after(odd, [:toggle_all_day, :move(:down)]) is none
+}
+
+test "an all-day appointment enters the grid at the first open slot" {
+  view = View { ..first_week(), folds: [Hours { from: 22h, to: 7h }] }
+  trip = whole_days("2027-03-01", "2027-03-03")
+  expect after(trip, [:toggle_all_day], view) == timed("2027-03-01 07:00", "2027-03-01 08:00")
+  expect after(trip, [:toggle_all_day, :toggle_all_day], view) == trip
+}
+
+test "a step gets past a change of the clocks" {
+  view = view_of("2027-03-14", "2027-03-20", new_york())
+  winter = timed("2027-03-14 01:45-05:00", "2027-03-14 04:00-04:00")
+  summer = timed("2027-03-14 03:00-04:00", "2027-03-14 04:15-04:00")
+  expect after(winter, [:move(:down)], view) == summer
+    and after(summer, [:move(:up)], view) == winter
+  expect after(timed("2027-11-07 01:30-05:00", "2027-11-07 02:00-05:00"), [:move(:down)], view)
+    == timed("2027-11-07 01:45-05:00", "2027-11-07 02:15-05:00")
+}
