@@ -54,6 +54,7 @@ pub type Week = week.Week
 pub type Event = week.Event
 pub type Outcome = week.Outcome
 pub type Preview = week.Preview
+pub type PickUpError = week.PickUpError
 pub type DuplicateId = week.DuplicateId
 
 // Cuts a span at each of the zone's midnights inside it, and returns the pieces in order.

@@ -41,3 +41,11 @@ pub fn turned_days(view: View, pages: Int) -> List<Date>? {
 
   days
 }
+
+// Returns how many pages away a day is, or none if no page shows it.
+pub fn pages_to(view: View, day: Int) -> Int? {
+  distances = view.days.map(date => day - date.day_number())
+  nearest =
+    try distances.filter(distance => distance % view.page_length == 0).min_by(each => each.abs())
+  nearest / view.page_length
+}

@@ -4,11 +4,14 @@ import time { Date }
 import ./appointment { Appointment }
 import ./change { Change }
 import ./conflicts { Conflict, conflicts_of, trespasses }
+import ./days { midnight, moment_at }
 import ./grid { Grid, Piece }
 import ./hours { ClockTime }
-import ./paging { Linger, watch }
+import ./keys { Carry, Key, focus_day }
+import ./paging { Linger, pages_to, watch }
 import ./pointer { Grab, Held }
 import ./rules { Rules }
+import ./span { Span }
 import ./tiles { Hit, Tile, hit_at, lay_out }
 import ./view { Point, Rect, View, ViewError }
 
@@ -16,8 +19,10 @@ pub type Event =
   | press(Point)
   | move(Point)
   | release(Point)
-  | tick  // Send this at the time that wake_at gives, since a resting pointer has no events.
-  | cancel
+  | tick      // Send this at the time that wake_at gives, since a resting pointer has no events.
+  | key(Key)  // It acts on what pick_up or begin_new has put in hand.
+  | drop      // For the Enter key.
+  | cancel    // For the Escape key, or a pointer that's been lost.
 
 pub type Outcome =
   | nothing
@@ -36,8 +41,19 @@ DuplicateId is Shown {
   fn text(self) -> Text { "two appointments have the id {@id}" }
 }
 
+pub type PickUpError = unknown_id(Text) | off_calendar
+
+PickUpError is Shown {
+  fn text(self) -> Text {
+    match self {
+      :unknown_id(id) => "no appointment has the id {id}"
+      :off_calendar => "the appointment would end after the year 9999"
+    }
+  }
+}
+
 // A drag has its own copy of its appointment, which may leave the caller's list when a page turns.
-type Gesture = idle | pressed(Press) | dragging(Drag)
+type Gesture = idle | pressed(Press) | dragging(Drag) | carrying(Carry)
 
 data Press { point: Point, grab: Grab }
 
@@ -108,6 +124,22 @@ pub fn Week.wake_at(self) -> Duration? {
   (try drag.linger).since + @rules.linger
 }
 
+// Begins a drag by keys, in place of any that's under way.
+pub fn Week.pick_up(edit self, id: Str) fails PickUpError {
+  appointment = @appointments.first_where(each => each.id == id) else fail :unknown_id(id)
+  @gesture = :carrying(Carry { change: Change.picking_up(appointment) })
+}
+
+// Begins a drag by keys, of a new appointment that has the default length.
+pub fn Week.begin_new(edit self, date: Date, start: ClockTime) fails PickUpError {
+  zone = @view().zone
+  moment = moment_at(zone, @rules.snapped(midnight(date.day_number()) + start))
+  span = Span.lasting(moment, @rules.starting_length()) else fail :off_calendar
+  change = Change.creating(:timed(span))
+  if not change.is_in_calendar(zone) { fail :off_calendar }
+  @gesture = :carrying(Carry { change })
+}
+
 // now is the time since any fixed moment, by a clock that doesn't jump.
 pub fn Week.handle(edit self, event: Event, now: Duration) -> Outcome {
   match event {
@@ -118,6 +150,8 @@ pub fn Week.handle(edit self, event: Event, now: Duration) -> Outcome {
     }
     :release(point) => @release(point)
     :tick => @turn_if_due(now)
+    :key(key) => @apply_key(key)
+    :drop => @drop()
     :cancel => @cancel()
   }
 }
@@ -126,6 +160,7 @@ fn Week.change(self) -> Change? {
   match @gesture {
     :idle | :pressed(_) => none
     :dragging(drag) => drag.change
+    :carrying(carry) => carry.change
   }
 }
 
@@ -178,7 +213,7 @@ fn Week.turn_if_due(edit self, now: Duration) -> Outcome {
 fn Week.release(edit self, point: Point) -> Outcome {
   @follow(point)
   match @gesture {
-    :idle => :nothing
+    :idle | :carrying(_) => :nothing
     :pressed(press) => {
       hit = press.grab.held.hit()
       @gesture = :idle
@@ -188,7 +223,24 @@ fn Week.release(edit self, point: Point) -> Outcome {
   }
 }
 
+// The page follows the edge that the key moved.
+fn Week.apply_key(edit self, key: Key) -> Outcome {
+  :carrying(carry) = @gesture else return :nothing
+  next = carry.after(key, @rules, @grid) else return :nothing
+  if not next.change.is_in_calendar(@view().zone) { return :nothing }
+
+  pages = pages_to(@view(), focus_day(next.change.when, key, @view().zone))
+  @gesture = :carrying(next)
+  if pages is some(count) and count != 0 and @grid.turn(count) {
+    :turned(@view().days)
+  } else {
+    :nothing
+  }
+}
+
 fn Week.drop(edit self) -> Outcome {
+  if @gesture is :idle | :pressed(_) { return :nothing }
+
   dropped = @change()
   @gesture = :idle
   change = dropped else return :canceled
@@ -200,6 +252,6 @@ fn Week.drop(edit self) -> Outcome {
 fn Week.cancel(edit self) -> Outcome {
   match replace(edit @gesture, :idle) {
     :idle | :pressed(_) => :nothing
-    :dragging(_) => :canceled
+    :dragging(_) | :carrying(_) => :canceled
   }
 }
