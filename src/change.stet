@@ -7,7 +7,11 @@ import ./days { date_of, day_at }
 import ./hours { forbidden_parts }
 import ./rules { Rules }
 import ./span { Span }
-import ./stretch { Edge, is_fair_stretch, stretched, stretched_days }
+import ./stretch { Edge, edge_of, is_fair_stretch, stretched, stretched_days }
+
+// Forbidden hours recur each week, and a change of the clocks can skip them only once. So a stretch
+// that meets none in this time never will, and a wild pointer doesn't make it search for centuries.
+const lookahead = 3 * 7 * 24h
 
 // A change that's both moved and stretched, as keys can do, counts as a stretch.
 pub type Action = create | move | stretch
@@ -82,7 +86,9 @@ internal fn Change.stretched_to_time(
   }
 
   :timed(span) = @when else return none
-  reach = Span { start: min(span.start, target), end: max(span.end, target) }
+  from = edge_of(span, edge)
+  to = from + (target - from).clamp(-lookahead, lookahead)
+  reach = Span { start: min(from, to), end: max(from, to) }
   forbidden = forbidden_parts(reach, rules.forbidden, zone)
   @resized(:timed(stretched(span, edge, target, rules.min_length, forbidden)))
 }

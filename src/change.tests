@@ -1,5 +1,5 @@
 import ./hours { ForbiddenHours, Hours }
-import ./samples { at, booked, day, timed, whole_days }
+import ./samples { at, booked, day, new_york, timed, whole_days }
 
 fn holding(when: When) -> Change { Change.picking_up(booked("a", when)) }
 
@@ -82,4 +82,12 @@ test "an all-day stretch keeps at least one day, and the length that it remember
     == whole_days("2027-03-02", "2027-03-02", 2h)
   expect trip.stretched_to_day(:start, day("2027-03-06"))?.when
     == whole_days("2027-03-04", "2027-03-04", 2h)
+}
+
+test "a stretch stops at weekly hours even if the clocks skip their next occurrence" {
+  weekly = ForbiddenHours { hours: Hours { from: 2h, to: 3h }, weekdays: [:sunday] }
+  change = holding(timed("2027-03-07 03:00-05:00", "2027-03-07 04:00-05:00"))
+  far = at("9000-01-01 00:00")
+  expect change.stretched_to_time(:end, far, Rules { forbidden: [weekly] }, new_york())?.when
+    == timed("2027-03-07 03:00-05:00", "2027-03-21 02:00-04:00")
 }

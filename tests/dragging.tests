@@ -1,4 +1,4 @@
-import weekdrag { DuplicateId, Event, Hit, Hours, Rules, View, Week }
+import weekdrag { DuplicateId, Event, Hit, Hours, Point, Rules, View, Week }
 import ../src/samples { between, booked, date, first_week, rect, slot, strip, timed, whole_days }
 import ./driver { meeting, nights, play, proposal, week_with }
 
@@ -87,4 +87,10 @@ test "the caller is told where to draw the grid" {
   expect week.bounds() == rect(0, -30, 700, 950)
   expect week.fold_rects() == [rect(0, 0, 700, 10), rect(0, 910, 700, 10)]
   expect week.y_of(9h) == 130
+}
+
+test "a pointer that's absurdly far away still stretches only to tonight" {
+  var week = week_with([meeting()], Rules { forbidden: List.filled(100, nights) })
+  _ = play(edit week, [:press(slot(0, 628m)), :move(Point { x: 50, y: (1 << 31) - 1 })])
+  expect week.preview()?.change.when == timed("2027-03-01 09:00", "2027-03-01 22:00")
 }
