@@ -1,0 +1,38 @@
+// Drags through a calendar that's far larger than a person's, and prints how long each part takes.
+import time { Date }
+import tzdata
+import weekdrag { Appointment, ForbiddenHours, Hours, Point, Rules, Span, View, Week }
+
+const monday = Date { year: 2027, month: 3, day: 8 }
+
+// One appointment begins every `gap` from Monday on, and each lasts an hour.
+fn run(count: Int, gap: Duration) {
+  zone = tzdata.load("America/New_York") else panic("a known zone")
+  sunday = monday.plus_days(6) else panic("a day in 2027")
+  rules = Rules { forbidden: [ForbiddenHours { hours: Hours { from: 22h, to: 6h } }] }
+  var week = Week.new(View { days: monday.through(sunday), zone }, rules)
+  week.set_appointments(List.filled_by(count, i => {
+    start = zone.start_of_day(monday) + gap * i
+    Appointment { id: "{i}", when: :timed(Span { start, end: start + 1h }) }
+  }))
+
+  began = Clock.monotonic()
+  _ = week.handle(:press(Point { x: 0, y: week.y_of(30m) }), 0s)
+  pressed = Clock.monotonic()
+  var conflicts = 0
+  for step in 1..=20 {
+    _ = week.handle(:move(Point { x: 60 + 30 * step, y: week.y_of(12h) }), 0s)
+    conflicts += (week.preview() else panic("it's being dragged")).conflicts.size
+  }
+
+  each_move = (Clock.monotonic() - pressed) / 20
+  if conflicts == 0 { panic("a full calendar has conflicts") }
+  :proposed(change) = week.handle(:drop, 0s) else panic("noon isn't forbidden")
+  if change.when.timed_length() != 1h { panic("a move keeps the length") }
+  Console.print("{count} appointments, {gap} apart: press {pressed - began}, move {each_move}")
+}
+
+fn main() {
+  run(100_000, 1h)
+  run(100_000, 6s)  // All of these are on the page.
+}
