@@ -19,3 +19,43 @@
 5. Nothing that's proposed puts my appointment in forbidden hours that it wasn't already in.
 6. I'm shown every appointment that mine would clash with, and no other.
 7. The page turns under my pointer only when I've lingered at a side while dragging.
+
+## Other rules
+Pointer
+- Below the grid is the next calendar day, with the same folds, even if that day isn't shown.
+- Above the grid, a move goes to the strip. A stretch or a new timed appointment goes to yesterday.
+- A drag that's only sideways, to within half a slot, keeps its time of day and isn't snapped.
+- A pointer in a fold means the fold's nearer end. An appointment that crosses a fold includes it.
+- A new appointment starts from the pressed slot. If even its minimum length is in forbidden hours,
+  it's reported as forbidden.
+- A press outside the view starts nothing. A press during a drag cancels that drag.
+- A drag that ends where it began proposes nothing.
+
+Stretching
+- An edge stops at the first forbidden hours in its way, and never jumps over them.
+- An appointment that's already too short can grow but not shrink. An edge that's already in
+  forbidden hours can retreat but not advance.
+
+The strip
+- A timed appointment gets one day for each 24 hours or part of them.
+- An all-day appointment that never had a length gets the default one in the grid. Once it's dropped
+  there, its number of days is forgotten.
+- Stretching in the strip keeps at least one day, and keeps the remembered length.
+- Forbidden hours don't apply to all-day appointments.
+
+Pages
+- Each wait turns one page, however late the tick is. A release never turns one.
+- A drag that begins at a side turns nothing until the pointer has left that side or the view.
+- Canceling a drag doesn't turn the pages back.
+
+Keys
+- Up and down go to the next slot, and cross a fold in one step. They do nothing in the strip.
+- Left and right skip days that no page shows. The page follows the edge that moved, except onto such
+  a day, which up and down can still reach.
+- Leaving the strip returns to the time of day that it left, or else to the first unfolded slot.
+
+Time
+- Every column shows 24 hours. A time that the clocks skip means the moment of the jump, and one that
+  they repeat means its first occurrence.
+- Appointments that only touch don't conflict, and nor does one with no length.
+- A drag stays within the years 0 to 9999. Beyond them the ghost stays where it last was.

@@ -1,2 +1,96 @@
 # weekdrag
-Creates, moves and stretches appointments by dragging on a week view.
+Creates, moves and stretches appointments by dragging on a week view, with overnight spans, folded
+hours, an all-day strip and time zones. You send it pointer and key events, and it returns ghost
+rectangles, conflict marks and a proposed change. It draws nothing, saves nothing and reads no clock.
+
+Add it to a project with `stet add PATH/TO/THIS/FOLDER calendar/weekdrag`.
+
+```stet
+import time { Date }
+import tzdata
+import calendar/weekdrag { Appointment, Point, Span, View, Week }
+
+fn main() {
+  zone = tzdata.load("Europe/Berlin") else panic("a known zone")
+  monday = Date { year: 2027, month: 3, day: 1 }
+  var week = Week.new(View { days: monday.through(monday.with_day(7)), zone })
+
+  start = zone.start_of_day(monday) + 9h
+  week.set_appointments([Appointment { id: "shift", when: :timed(Span { start, end: start + 8h }) }])
+
+  // Grab it an hour in, and drag it to late on Tuesday. A column is 120 pixels wide by default.
+  there = Point { x: 180, y: week.y_of(23h) }
+  _ = week.handle(:press(Point { x: 60, y: week.y_of(10h) }), 0ms)
+  _ = week.handle(:move(there), 200ms)
+  if week.preview() is some(preview) { Console.print("{preview.ghosts.size} ghosts") }  // 2 ghosts
+
+  if week.handle(:release(there), 400ms) is :proposed(change) and change.when is :timed(span) {
+    Console.print(zone.format("%a %R", span.end))  // Wed 06:00
+  }
+}
+```
+
+demo/main.stet plays one drag of each kind. With the argument `picture` it prints an SVG of a drag,
+which demo/picture.stet draws.
+
+## Setting it up
+`Week.new(view, rules)` takes two records. Their fields and defaults are in src/view.stet and
+src/rules.stet.
+
+- **`View`** has the visible days, their zone, the folded hours, how many days a page turns by, and a
+  `Layout` in whole pixels. Folds look like `Hours { from: 22h, to: 7h }`. If your view scrolls, add
+  the scroll offset to each point. `set_view` changes any of this later.
+- **`Rules`** has the slot that times snap to, the minimum and default lengths, the forbidden hours
+  and how long the pointer lingers to turn a page.
+- **`set_appointments`** takes what's already booked, including the days around the page. When you
+  save an all-day appointment, save its `timed_length` too, since that's what a drag back restores.
+
+## Events
+Call `week.handle(event, now)`, where `now` is the time since any fixed moment, and then redraw.
+
+| Event | When to send it |
+|-|-|
+| `:press(point)`, `:move(point)`, `:release(point)` | For the pointer, even while it's outside the view |
+| `:tick` | At `week.wake_at()`, so that a resting pointer can turn the page |
+| `:key(:move(:up))`, `:key(:stretch(:end, :down))`, `:key(:toggle_all_day)` | For keys of your choice, after `pick_up(id)` or `begin_new(date, start)` |
+| `:drop`, `:cancel` | For Enter and Escape |
+
+| Outcome | What to do |
+|-|-|
+| `:proposed(change)` | Save `change.when` and call `set_appointments`. `change.original` is none if it's new |
+| `:forbidden(change)` | Tell the user that it was dropped in forbidden hours |
+| `:turned(days)` | Load those days' appointments. The drag goes on |
+| `:clicked(hit)` | Open the appointment, if there's one |
+| `:canceled`, `:nothing` | Nothing |
+
+## Drawing
+| Call | What it gives |
+|-|-|
+| `preview()` | During a drag, the change, its ghosts, and its conflicts with their marks |
+| `tiles()` | The existing appointments, side by side where they overlap |
+| `bounds()`, `y_of(time)`, `fold_rects()` | The frame, the hour lines and the folds |
+| `hit_at(point)` | What a press would grab, for choosing a cursor |
+| `daily_pieces(span, zone)` | A span cut at each midnight, whether or not it's on the page |
+
+With 100,000 appointments, a move and its preview take about a millisecond. `tiles`, `hit_at` and a
+press lay the page out afresh, which takes 20 to 90 ms at that size. Looking for forbidden hours takes
+time for each day that an appointment gains.
+
+## What's proved
+These hold for every call that returns.
+- A move keeps a timed appointment's exact length, however often it goes through the all-day strip,
+  in one drag or several. A change that comes from dragging the body is always a move, and the move
+  and all-day keys never turn a move into anything else.
+- A span's daily pieces follow one another with no gap, and add up to its length, in any zone.
+- Stretching a timed appointment, by pointer or key, leaves its other edge alone and never shrinks it
+  below the minimum length. A timed one that's drawn with the pointer is at least that long.
+- A stretch takes in none of the forbidden time that was found, and stops short of its target only at
+  that time or the minimum length. Finding the forbidden time is only tested.
+- The timer for turning the page fires just when the pointer has been reported at the same side for
+  the whole wait, and then starts again. Which side a point is at is only tested.
+
+Each drop is checked for forbidden hours at run time. The rest is only tested: that a drag gives a
+change at all and aims at the right snapped time, folds, cutting at the right midnights, ghosts,
+conflicts, tiles, the days of an all-day appointment, and how `Week` passes events to the proved parts.
+Besides examples, the tests play generated sessions in weeks when the clocks change. Freedom from
+panics is tested and not proved.

@@ -18,44 +18,55 @@ import ./src/tiles
 import ./src/view
 import ./src/week
 
-pub type PositiveDuration = rules.PositiveDuration
-
-pub type Length = appointment.Length
-
-pub type Span = span.Span
-pub type AllDay = appointment.AllDay
-pub type When = appointment.When
-pub type Appointment = appointment.Appointment
-pub type Action = change.Action
-pub type Change = change.Change
-pub type ClockTime = hours.ClockTime
-pub type Hours = hours.Hours
-pub type Weekday = hours.Weekday
-pub type ForbiddenHours = hours.ForbiddenHours
-pub type Rules = rules.Rules
-pub type Edge = stretch.Edge
-pub type Extent = axis.Extent
-pub type Coordinate = view.Coordinate
-pub type Point = view.Point
-pub type Rect = view.Rect
-pub type Layout = view.Layout
-pub type PageLength = view.PageLength
-pub type View = view.View
-pub type ViewError = view.ViewError
-pub type Piece = grid.Piece
-pub type Tile = tiles.Tile
-pub type Grip = tiles.Grip
-pub type Hit = tiles.Hit
-pub type Cause = conflicts.Cause
-pub type Conflict = conflicts.Conflict
-pub type Direction = keys.Direction
-pub type Key = keys.Key
+// The entry point, and what its methods take and return.
 pub type Week = week.Week
 pub type Event = week.Event
+pub type Key = keys.Key
+pub type Direction = keys.Direction
+pub type Edge = stretch.Edge
 pub type Outcome = week.Outcome
+
+// What the caller shows.
+pub type View = view.View
+pub type Layout = view.Layout
+pub type Hours = hours.Hours
+pub type Point = view.Point
+pub type Rect = view.Rect
+
+// What a drag may do.
+pub type Rules = rules.Rules
+pub type ForbiddenHours = hours.ForbiddenHours
+pub type Weekday = hours.Weekday
+
+// Appointments, and changes to them.
+pub type Appointment = appointment.Appointment
+pub type When = appointment.When
+pub type Span = span.Span
+pub type AllDay = appointment.AllDay
+pub type Change = change.Change
+pub type Action = change.Action
+
+// What to draw, and what's under the pointer.
 pub type Preview = week.Preview
-pub type PickUpError = week.PickUpError
+pub type Piece = grid.Piece
+pub type Conflict = conflicts.Conflict
+pub type Cause = conflicts.Cause
+pub type Tile = tiles.Tile
+pub type Hit = tiles.Hit
+pub type Grip = tiles.Grip
+
+// Failures.
+pub type ViewError = view.ViewError
 pub type DuplicateId = week.DuplicateId
+pub type PickUpError = week.PickUpError
+
+// Numbers with a range.
+pub type ClockTime = hours.ClockTime
+pub type Length = appointment.Length
+pub type PositiveDuration = rules.PositiveDuration
+pub type Coordinate = view.Coordinate
+pub type Extent = axis.Extent
+pub type PageLength = view.PageLength
 
 // Cuts a span at each of the zone's midnights inside it, and returns the pieces in order.
 pub fn daily_pieces(whole: Span, zone: Zone) -> List<Span> { days.daily_pieces(whole, zone) }

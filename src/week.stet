@@ -76,7 +76,7 @@ pub fn Week.new(take view: View, take rules: Rules = Rules {}) -> Week fails Vie
 
 pub fn Week.view(self) -> read View { @grid.view }
 
-// A drag carries on, and follows the new view from its next event.
+// A drag carries on, and follows the new view from its next move or key.
 pub fn Week.set_view(edit self, take view: View) fails ViewError { @grid = Grid.new(view) }
 
 // Conflicts are only found among these, so include the days around the page too. This may be called
