@@ -40,6 +40,12 @@ pub fn Grid.top(self) -> Int { @view.layout.top + @view.layout.strip_height }
 
 // A point beyond a side belongs to the column at that side.
 pub fn Grid.spot_at(self, point: Point) -> Spot {
+  claim every column in 0..@view.days.size {
+    if is_in_column(@view, point.x, column) { result.day == @view.days[column].day_number() }
+  }
+
+  claim result.is_above_grid == (point.y < @view.layout.top + @view.layout.strip_height)
+
   layout = @view.layout
   column = (point.x - layout.left).floor_div(layout.day_width).clamp(0, @view.days.size - 1)
   day = @day_of(column)
@@ -55,6 +61,9 @@ pub fn Grid.spot_at(self, point: Point) -> Spot {
 
 // The middle third is never a side, however narrow the view is.
 pub fn Grid.side_at(self, point: Point) -> Side? {
+  claim (result == :left) == is_at_side(@view, point, :left)
+  claim (result == :right) == is_at_side(@view, point, :right)
+
   bounds = @bounds()
   margin = min(@view.layout.side_width, bounds.width / 3)
   if point.x < bounds.x + margin { return :left }
@@ -129,3 +138,18 @@ fn Grid.row_of(self, column: Int, wall: WallTime) -> Int {
 }
 
 fn Grid.x_of(self, column: Int) -> Int { @view.layout.left + column * @view.layout.day_width }
+
+// The first and last columns reach outward without end.
+spec fn is_in_column(view: View, x: Int, column: Int) -> Bool {
+  left = view.layout.left + column * view.layout.day_width
+  (column == 0 or left <= x) and (column == view.days.size - 1 or x < left + view.layout.day_width)
+}
+
+// Says whether a point is beyond that edge of the view, or else within both side_width and a third
+// of the view from it. The outermost pixel has a depth of 1.
+pub spec fn is_at_side(view: View, point: Point, side: Side) -> Bool {
+  width = view.layout.day_width * view.days.size
+  x = point.x - view.layout.left
+  depth = if side == :left { x + 1 } else { width - x }
+  depth <= view.layout.side_width and 3 * depth <= width
+}

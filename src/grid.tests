@@ -1,5 +1,6 @@
 import ./hours { Hours }
 import ./samples { date, day, first_week, new_york, rect, slot, strip, timed, view_of, whole_days }
+import ./view { Layout }
 
 fn rects(view: View, when: When) -> List<Rect> {
   Grid.new(view).pieces(when).map(piece => piece.rect)
@@ -30,6 +31,30 @@ test "beyond a side is the column at that side" {
   grid = Grid.new(first_week())
   expect grid.spot_at(slot(-3, 9h)).day == day("2027-03-01")
   expect grid.spot_at(slot(9, 9h)).day == day("2027-03-07")
+}
+
+test "columns are counted from the view's left edge" {
+  left = each(60, 250, -130)
+  grid = Grid.new(View { ..first_week(), layout: Layout { left, day_width: 100 } })
+  days = [-1, 0, 99, 100, 599, 600, 700].map(x => grid.spot_at(Point { x: left + x, y: 99 }).day)
+  expect days == [0, 0, 0, 1, 5, 6, 6].map(column => day("2027-03-01") + column)
+}
+
+// Each x is counted from the view's left edge.
+fn sides(view: View, xs: [Int]) -> List<Side?> {
+  xs.map(x => Grid.new(view).side_at(Point { x: view.layout.left + x, y: 99 }))
+}
+
+test "the sides are at the view's own edges" {
+  layout = Layout { left: each(0, 60, -130), day_width: 100, side_width: 20 }
+  expect sides(View { ..first_week(), layout }, [-1, 19, 20, 679, 680, 700])
+    == [some(:left), some(:left), none, none, some(:right), some(:right)]
+}
+
+test "the middle third of a narrow view isn't a side" {
+  layout = Layout { left: each(0, 60), day_width: 30, side_width: each(11, 500) }
+  expect sides(View { ..view_of("2027-03-01", "2027-03-01"), layout }, [9, 10, 19, 20])
+    == [some(:left), none, none, some(:right)]
 }
 
 test "an overnight span has a piece in each column" {

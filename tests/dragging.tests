@@ -1,4 +1,4 @@
-import weekdrag { DuplicateId, Event, Hit, Hours, Point, Rules, View, Week }
+import weekdrag { DuplicateId, Event, Hit, Hours, Layout, Point, Rules, View, Week }
 import ../src/samples { between, booked, date, first_week, rect, slot, strip, timed, whole_days }
 import ./driver { meeting, nights, play, proposal, week_with }
 
@@ -16,6 +16,20 @@ test "a drag shows ghosts and conflicts, and its release proposes the change" {
 
   expect week.handle(:release(slot(1, 24h)), 0s) == :proposed(preview.change)
   expect week.preview() is none
+}
+
+test "a view beside a column of hour labels is drawn and dropped on where it is" {
+  layout = Layout { ..first_week().layout, left: 60 }
+  var week = week_with([meeting()], view: View { ..first_week(), layout })
+  expect week.bounds() == rect(60, -30, 700, 1470)
+  expect week.tiles().map(tile => tile.piece.rect) == [rect(60, 540, 100, 90)]
+  expect play(edit week, [:press(Point { x: 59, y: 570 }), :release(slot(3, 9h))]) == :nothing
+
+  wednesday = Point { x: each(260, 359), y: 570 }
+  _ = play(edit week, [:press(Point { x: each(60, 159), y: 570 }), :move(wednesday)])
+  expect week.preview()?.ghosts[0].rect == rect(260, 540, 100, 90)
+  expect proposal(week.handle(:release(wednesday), 0s))
+    == timed("2027-03-03 09:00", "2027-03-03 10:30")
 }
 
 test "a press that hardly moves is a click" {
