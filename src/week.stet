@@ -8,7 +8,7 @@ import ./days { midnight, moment_at }
 import ./grid { Grid, Piece }
 import ./hours { ClockTime }
 import ./keys { Carry, Key, focus_day }
-import ./paging { Linger, pages_to, watch }
+import ./paging { Linger, Side, pages_to, watch }
 import ./pointer { Grab, Held }
 import ./rules { Rules }
 import ./span { Span }
@@ -63,9 +63,9 @@ data Drag {
   change: Change? = none,  // The latest one that was inside the calendar.
   linger: Linger? = none,
 
-  // A press that happens to be near a side doesn't ask for a new page. So this is false until
-  // the pointer has been away from the sides, or off the view.
-  may_turn: Bool,
+  // A press that happens to be near a side doesn't ask for a new page. So this holds that side
+  // until the pointer has left it, or left the view.
+  pressed_side: Side?,
 }
 
 pub type Week { grid: Grid, rules: Rules, appointments: List<Appointment>, gesture: Gesture }
@@ -186,8 +186,7 @@ fn Week.follow(edit self, point: Point) {
   if @gesture is :pressed(press) {
     distance = max((point.x - press.point.x).abs(), (point.y - press.point.y).abs())
     if distance < @view().layout.drag_distance { return }
-    @gesture =
-      :dragging(Drag { grab: press.grab, point, may_turn: @grid.side_at(press.point) is none })
+    @gesture = :dragging(Drag { grab: press.grab, point, pressed_side: @grid.side_at(press.point) })
   }
 
   if edit @gesture is :dragging(drag) {
@@ -201,8 +200,8 @@ fn Week.turn_if_due(edit self, now: Duration) -> Outcome {
   :dragging(drag) = edit @gesture else return :nothing
   point = drag.point
   side = @grid.side_at(point)
-  if side is none or not @grid.bounds().contains(point) { drag.may_turn = true }
-  if not drag.may_turn { return :nothing }
+  if side != drag.pressed_side or not @grid.bounds().contains(point) { drag.pressed_side = none }
+  if drag.pressed_side is not none { return :nothing }
 
   toward = watch(edit drag.linger, side, now, @rules.linger) else return :nothing
   if not @grid.turn(if toward == :left { -1 } else { 1 }) { return :nothing }

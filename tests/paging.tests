@@ -1,4 +1,4 @@
-import weekdrag { Outcome, Point, View, Week }
+import weekdrag { Outcome, Point, Rules, View, Week }
 import ../src/samples { booked, date, first_week, rect, slot, timed, view_of }
 import ./driver { meeting, play, proposal, week_with }
 
@@ -6,8 +6,8 @@ const left_side = Point { x: 15, y: 570 }
 const right_side = Point { x: 684, y: 570 }
 
 // The meeting has been grabbed, and reached a side at time 0.
-fn lingering_at(side: Point) -> Week {
-  var week = week_with([meeting()])
+fn lingering_at(side: Point, rules: Rules = Rules {}) -> Week {
+  var week = week_with([meeting()], rules)
   _ = play(edit week, [:press(slot(0, 570m)), :move(side)])
   week
 }
@@ -29,6 +29,15 @@ test "lingering turns the page again and again, and the drag goes along" {
   expect proposal(week.handle(:release(right_side), 1300ms))
     == timed("2027-03-21 09:00", "2027-03-21 10:30")
   expect week.wake_at() is none
+}
+
+test "the wait is the caller's, whether it's shorter or longer than the default" {
+  linger = each(250ms, 2s)
+  var week = lingering_at(right_side, Rules { linger })
+  expect week.wake_at() == linger
+  expect week.handle(:tick, linger - 1us) == :nothing
+  expect week.handle(:tick, linger) == turned("2027-03-08", "2027-03-14")
+  expect week.wake_at() == linger * 2
 }
 
 test "leaving a side, or crossing to the other, starts the wait again" {
@@ -62,6 +71,12 @@ test "a drag that begins at a side turns nothing until it leaves" {
   expect week.handle(:tick, 1s) == :nothing
   _ = week.handle(:move(Point { x: -1, y: 800 }), 2s)
   expect week.handle(:tick, 3s) == turned("2027-02-22", "2027-02-28")
+}
+
+test "crossing straight to the other side counts as leaving" {
+  var week = week_with([meeting()])
+  _ = play(edit week, [:press(left_side), :move(right_side)])
+  expect week.handle(:tick, 600ms) == turned("2027-03-08", "2027-03-14")
 }
 
 test "a stretch can reach into the next page, which the caller's page length sets" {
