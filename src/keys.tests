@@ -52,6 +52,33 @@ test "a visit to the strip keeps the length and the time of day" {
   expect after(odd, [:toggle_all_day, :move(:down)]) is none
 }
 
+test "a visit to the strip keeps the time of day across a change of the clocks" {
+  view = view_of("2027-03-08", "2027-03-14", new_york())
+  (saturday, sunday) = each(
+    (
+      timed("2027-03-13 09:07-05:00", "2027-03-13 09:59-05:00"),
+      timed("2027-03-14 09:07-04:00", "2027-03-14 09:59-04:00"),
+    ),
+    (
+      timed("2027-11-06 09:07-04:00", "2027-11-06 09:59-04:00"),
+      timed("2027-11-07 09:07-05:00", "2027-11-07 09:59-05:00"),
+    ),
+  )
+
+  expect after(saturday, [:toggle_all_day, :move(:right), :toggle_all_day], view) == sunday
+  expect after(sunday, [:toggle_all_day, :move(:left), :toggle_all_day], view) == saturday
+
+  // So does a step to the side within the grid.
+  expect after(saturday, [:move(:right)], view) == sunday
+  expect after(sunday, [:move(:left)], view) == saturday
+}
+
+test "an appointment in the repeated hour comes back to it from the strip" {
+  view = view_of("2027-11-01", "2027-11-07", new_york())
+  second = timed("2027-11-07 01:15-05:00", "2027-11-07 01:45-05:00")
+  expect after(second, [:toggle_all_day, :toggle_all_day], view) == second
+}
+
 test "an all-day appointment enters the grid at the first open slot" {
   view = View { ..first_week(), folds: [Hours { from: 22h, to: 7h }] }
   trip = whole_days("2027-03-01", "2027-03-03")

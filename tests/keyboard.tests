@@ -1,5 +1,5 @@
-import weekdrag { Rules }
-import ../src/samples { date, rect, slot, timed, view_of }
+import weekdrag { Direction, Key, Rules, Span, When }
+import ../src/samples { at, booked, date, rect, slot, timed, view_of, whole_days, zone_named }
 import ./driver { meeting, nights, play, proposal, week_with }
 
 test "keys move an appointment, and the page follows it" {
@@ -55,4 +55,61 @@ test "what can't be picked up is refused" {
   expect week.pick_up("lunch") fails :unknown_id("lunch")
   expect week.begin_new(date("9999-12-31"), 23h + 30m) fails :off_calendar
   expect week.preview() is none
+}
+
+// Sends a key that would leave the calendar, and expects it to change nothing.
+fn expect_ignored(when: When, day: Str, zone_name: Str, key: Key) {
+  var week = week_with([booked("a", when)], view: view_of(day, day, zone_named(zone_name)))
+  week.pick_up("a")
+  expect play(edit week, [:key(key)]) == :nothing
+  expect week.preview()?.change.when == when and week.view().days == [date(day)]
+}
+
+test "keys stop at both ends of the calendar, by the zone's own clock" {
+  (zone_name, offset) = each(("UTC", 0h), ("Etc/GMT-9", 9h), ("Etc/GMT+9", -9h))
+  is_stretch = each(false, true)
+
+  start = at("0000-01-01 00:00") - offset
+  back = each(Direction.up, :left)
+  first = When.timed(Span { start, end: start + 1h })
+  expect_ignored(
+    first,
+    "0000-01-01",
+    zone_name,
+    if is_stretch { :stretch(:start, back) } else { :move(back) },
+  )
+
+  end = at("9999-12-31 23:00") + 1h - offset
+  on = if back == :up { Direction.down } else { :right }
+  last = When.timed(Span { start: end - 1h, end })
+  expect_ignored(
+    last,
+    "9999-12-31",
+    zone_name,
+    if is_stretch { :stretch(:end, on) } else { :move(on) },
+  )
+}
+
+test "keys in the strip stop there too" {
+  first = whole_days("0000-01-01", "0000-01-01")
+  expect_ignored(first, "0000-01-01", "UTC", each(:move(:left), :stretch(:start, :left)))
+
+  // In the grid it would run on into the year 10000.
+  last = whole_days("9999-12-31", "9999-12-31", 25h)
+  expect_ignored(
+    last,
+    "9999-12-31",
+    "UTC",
+    each(:move(:right), :stretch(:end, :right), :toggle_all_day),
+  )
+}
+
+test "keys reach the calendar's first and last slots" {
+  (day, start, direction) =
+    each(("0000-01-01", 15m, Direction.up), ("9999-12-31", 22h + 45m, Direction.down))
+  var week = week_with([], view: view_of(day, day))
+  week.begin_new(date(day), start)
+  reached = at("{day} 00:00") + if direction == :up { 0h } else { 23h }
+  expect proposal(play(edit week, [:key(:move(direction)), :key(:move(direction)), :drop]))
+    == :timed(Span { start: reached, end: reached + 1h })
 }
