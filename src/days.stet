@@ -55,9 +55,31 @@ pub fn daily_pieces(span: Span, zone: Zone) -> List<Span> {
     and result[0].start == span.start
     and result[result.size - 1].end == span.end
   claim every i in 1..result.size { result[i - 1].end == result[i].start }
+  claim if span.start < span.end {
+    every piece in result { piece.start < piece.end }
+  }
+
+  // Every cut is at a midnight, and no piece has a midnight inside it.
+  claim every i in 1..result.size {
+    any day: Int { begins_day(zone, day, result[i].start) }
+  }
+
+  claim if is_orderly(zone) {
+    every piece in result { is_within_a_day(zone, piece) }
+  }
 
   var pieces = List<Span>(), start = span.start
   for day in day_at(zone, span.start)..day_at(zone, span.end) {
+    invariant if is_orderly(zone) {
+      every piece in pieces { is_within_a_day(zone, piece) }
+    }
+
+    invariant if is_orderly(zone) {
+      every earlier: NearDay {
+        if earlier <= day { not (start < start_of_day(zone, earlier) < span.end) }
+      }
+    }
+
     end = start_of_day(zone, day + 1)
     if start < end < span.end {
       pieces.push(Span { start, end })
@@ -67,4 +89,38 @@ pub fn daily_pieces(span: Span, zone: Zone) -> List<Span> {
 
   pieces.push(Span { start, end: span.end })
   pieces
+}
+
+// The days that claims are about, which are the years 0 to 9999 and a century or more on each side.
+pub type NearDay = Int where -1_000_000 <= it <= 3_000_000
+
+// What the proofs can't know of a zone, since a caller can make one with any changes of the clocks.
+// The tests check it of every zone in tzdata.
+pub spec fn is_orderly(zone: Zone) -> Bool { times_are_in_order(zone) and days_are_in_order(zone) }
+
+// A later time on the clock never means an earlier moment.
+spec fn times_are_in_order(zone: Zone) -> Bool {
+  every a: WallTime {
+    every b: WallTime {
+      if a <= b { moment_at(zone, a) <= moment_at(zone, b) }
+    }
+  }
+}
+
+// A moment belongs to the last day that has begun. That leaves out the far ends of a Moment's
+// range, where arithmetic is clamped.
+spec fn days_are_in_order(zone: Zone) -> Bool {
+  every day in -6_000_000..6_000_000 {
+    every moment: Moment {
+      (start_of_day(zone, day) <= moment) == (day <= day_at(zone, moment))
+    }
+  }
+}
+
+spec fn begins_day(zone: Zone, day: Int, moment: Moment) -> Bool {
+  start_of_day(zone, day) == moment
+}
+
+spec fn is_within_a_day(zone: Zone, span: Span) -> Bool {
+  every day: NearDay { not (span.start < start_of_day(zone, day) < span.end) }
 }

@@ -1,3 +1,4 @@
+import tzdata
 import ./samples { at, between, day, new_york, zone_named }
 
 fn piece_lengths(span: Span, zone: Zone) -> List<Duration> {
@@ -56,4 +57,47 @@ test "each piece is on one date, and the next is on a later one" (hours: u16, mi
   dates = pieces.map(piece => zone.to_local(piece.start).date)
   expect dates == pieces.map(piece => zone.to_local(piece.end - 1ms).date)
   expect dates == dates[0].through(dates[dates.size - 1])
+}
+
+// Checks what is_orderly says, at the times around a moment where it's likeliest to be false.
+fn expect_orderly_around(zone: Zone, center: Moment) {
+  before = wall_time_at(zone, center - 1us)
+  after = wall_time_at(zone, center)
+  days = List.filled_by(4, i => wall_day(min(before, after)) - 1 + i)
+  walls = days.map(midnight) + [before, before + 1us, after - 1us, after]
+  moments = walls.sorted().map(wall => moment_at(zone, wall))
+  expect moments.is_sorted()
+
+  for moment in moments + [center] {
+    for near in [moment - 1us, moment] {
+      day = day_at(zone, near)
+      expect start_of_day(zone, day) <= near < start_of_day(zone, day + 1)
+    }
+  }
+}
+
+test "every zone is orderly at each change of its clocks until 2040, and at the calendar's ends" {
+  set_time_limit(120s)
+  until = at("2040-01-01 00:00")
+  for name in tzdata.names() {
+    zone = zone_named(name)
+    var moment = at("0000-01-01 00:00")
+    while moment < until {
+      expect_orderly_around(zone, moment)
+      moment = zone.next_change(moment) else until
+    }
+
+    expect_orderly_around(zone, at("9999-12-31 23:59"))
+  }
+}
+
+test "so is any zone at any other time" (index: u16, hours: u32) {
+  names = tzdata.names()
+  zone = zone_named(names[Int(index) % names.size])
+  moment = at("0000-01-02 00:00") + 1h * (Int(hours) % (24 * 365 * 10_000))
+  expect_orderly_around(zone, moment)
+  if zone.next_change(moment) is some(change) { expect_orderly_around(zone, change) }
+
+  date = zone.to_local(moment).date
+  expect start_of_day(zone, date.day_number()) == zone.start_of_day(date)
 }
