@@ -91,8 +91,9 @@ pub fn daily_pieces(span: Span, zone: Zone) -> List<Span> {
   pieces
 }
 
-// The days that claims are about, which are the years 0 to 9999 and a century or more on each side.
-pub type NearDay = Int where -1_000_000 <= it <= 3_000_000
+// The times that claims are about: the years 0 to 9999, and a century or more on each side.
+type NearDay = Int where -1_000_000 <= it <= 3_000_000
+pub type NearMoment = Moment where -1_000_000 * 86_400 <= it.seconds() <= 3_000_000 * 86_400
 
 // What the proofs can't know of a zone, since a caller can make one with any changes of the clocks.
 // The tests check it of every zone in tzdata.

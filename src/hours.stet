@@ -1,8 +1,10 @@
 // Hours that recur each day, and the real time that forbidden ones cover.
 
+part hours_proofs
+
 import zone { Zone }
-import ./days { day_at, midnight, moment_at }
-import ./span { Span }
+import ./days { NearMoment, day_at, is_orderly, midnight, moment_at, start_of_day }
+import ./span { Span, covers }
 
 // A time of day on the clock, such as 9h + 30m.
 pub type ClockTime = Duration where 0s <= it <= 24h
@@ -20,7 +22,11 @@ internal fn Hours.includes(self, time: ClockTime) -> Bool {
 }
 
 // Day 0 was a Thursday.
-fn weekday_of(day: Int) -> Weekday { Weekday.all[(day.floor_mod(7) + 3) % 7] }
+fn weekday_of(day: Int) -> Weekday {
+  claim falls_on(day, result)
+
+  Weekday.all[(day.floor_mod(7) + 3) % 7]
+}
 
 fn Hours.span_on(self, day: Int, zone: Zone) -> Span? {
   last_day = if @to < @from { day + 1 } else { day }
@@ -29,10 +35,37 @@ fn Hours.span_on(self, day: Int, zone: Zone) -> Span? {
 
 // Returns the forbidden parts of a span, in order. Parts that overlap or touch are joined.
 pub fn forbidden_parts(span: Span, forbidden: [ForbiddenHours], zone: Zone) -> List<Span> {
+  claim every part in result { span.start <= part.start < part.end <= span.end }
+
+  // All that it finds is forbidden, and it misses nothing.
+  claim every moment: Moment {
+    if result.any(part => covers(part, moment)) { is_forbidden(moment, forbidden, zone) }
+  }
+
+  claim if is_orderly(zone) {
+    every moment: NearMoment {
+      if covers(span, moment) and is_forbidden(moment, forbidden, zone) {
+        result.any(part => covers(part, moment))
+      }
+    }
+  }
+
   var parts = List<Span>()
-  for rule in forbidden {
+  for i, rule in forbidden {
+    invariant are_forbidden_in(span, parts, forbidden, zone)
+    invariant every done in forbidden[..i] {
+      is_found_before(day_at(zone, span.end) + 1, done, span, parts, zone)
+    }
+
     // Last night's hours may reach into the first day.
-    for day in day_at(zone, span.start) - 1..=day_at(zone, span.end) {
+    for day in day_at(zone, span.start) - 1..day_at(zone, span.end) + 1 {
+      invariant are_forbidden_in(span, parts, forbidden, zone)
+      invariant every done in forbidden[..i] {
+        is_found_before(day_at(zone, span.end) + 1, done, span, parts, zone)
+      }
+
+      invariant is_found_before(day, rule, span, parts, zone)
+
       if not rule.weekdays.has(weekday_of(day)) { continue }
       if rule.hours.span_on(day, zone)?.overlap(span) is some(part) { parts.push(part) }
     }
@@ -42,8 +75,26 @@ pub fn forbidden_parts(span: Span, forbidden: [ForbiddenHours], zone: Zone) -> L
 }
 
 fn joined(spans: [Span]) -> List<Span> {
+  claim every moment: Moment {
+    result.any(run => covers(run, moment)) == spans.any(span => covers(span, moment))
+  }
+
+  claim every run in result {
+    (any span in spans { run.start == span.start and span.end <= run.end })
+      and (any span in spans { run.end == span.end })
+  }
+
   var runs = List<Span>()
-  for span in spans.sorted_by(each => each.start) {
+  sorted = spans.sorted_by(each => each.start)
+  for i, span in sorted {
+    invariant every run in runs {
+      every j in i..sorted.size { run.start <= sorted[j].start }
+    }
+
+    invariant every moment: Moment {
+      runs.any(run => covers(run, moment)) == sorted[..i].any(done => covers(done, moment))
+    }
+
     if runs.last() is some(run) and span.start <= run.end {
       runs[runs.size - 1] = Span { start: run.start, end: max(run.end, span.end) }
     } else {
@@ -53,3 +104,20 @@ fn joined(spans: [Span]) -> List<Span> {
 
   runs
 }
+
+pub spec fn is_forbidden(moment: Moment, forbidden: [ForbiddenHours], zone: Zone) -> Bool {
+  any rule in forbidden {
+    any day: Int { forbids(rule, day, moment, zone) }
+  }
+}
+
+// Says whether a rule's hours that begin on this day include the moment.
+spec fn forbids(rule: ForbiddenHours, day: Int, moment: Moment, zone: Zone) -> Bool {
+  Hours { from, to } = rule.hours
+  rule.weekdays.any(weekday => falls_on(day, weekday))
+    and moment_at(zone, 24h * day + from) <= moment
+    and moment < moment_at(zone, 24h * day + to + if to < from { 24h } else { 0h })
+}
+
+// Day 4, which is 1970-01-05, was a Monday.
+spec fn falls_on(day: Int, weekday: Weekday) -> Bool { (day - 4 - Int(weekday)) % 7 == 0 }
