@@ -8,6 +8,7 @@ import ./hours { forbidden_parts }
 import ./rules { Rules }
 import ./span { Span }
 import ./stretch { Edge, edge_of, is_fair_stretch, stretched, stretched_days }
+import ./stretch { goes_as_far_as_allowed, stops_at_forbidden }
 
 // Forbidden hours recur each week, and a change of the clocks can skip them only once. So a stretch
 // that meets none in this time never will, and a wild pointer doesn't make it search for centuries.
@@ -83,6 +84,11 @@ internal fn Change.stretched_to_time(
     result is some(change)
       and change.when is :timed(after)
       and is_fair_stretch(before, after, edge, rules.min_length)
+      and goes_as_far_as_allowed(before, after, edge, target, rules, zone)
+  }
+
+  claim if result is some(change) {
+    stops_at_forbidden(@when, change.when, rules.forbidden, zone)
   }
 
   :timed(span) = @when else return none

@@ -6,7 +6,7 @@ import ./change { Change }
 import ./days { WallTime, day_at, days_later, midnight, moment_at, wall_day, wall_time_at }
 import ./grid { Grid }
 import ./rules { Rules }
-import ./stretch { Edge, edge_day, edge_of, is_fair_stretch }
+import ./stretch { Edge, edge_day, edge_of, is_stretch_of, stops_at_forbidden }
 
 // Up and down go by one slot, or over a fold. Left and right go by one column.
 pub type Direction = up | down | left | right
@@ -21,9 +21,8 @@ pub fn Carry.after(self, key: Key, rules: Rules, grid: Grid) -> Carry? {
   claim if result is some(next) {
     next.change.original == @change.original and match key {
       :move(_) | :toggle_all_day => next.change.action == @change.action
-      :stretch(edge, _) => if @change.when is :timed(before) {
-        next.change.when is :timed(after) and is_fair_stretch(before, after, edge, rules.min_length)
-      }
+      :stretch(edge, _) => is_stretch_of(@change.when, next.change.when, edge, rules.min_length)
+        and stops_at_forbidden(@change.when, next.change.when, rules.forbidden, grid.view.zone)
     }
   }
 

@@ -8,7 +8,7 @@ import ./days { WallTime, days_later, moment_at, wall_time_at }
 import ./grid { Spot }
 import ./rules { Rules }
 import ./span { Span }
-import ./stretch { Edge, edge_day, edge_of, is_fair_stretch }
+import ./stretch { Edge, edge_day, edge_of, is_stretch_of, stops_at_forbidden }
 import ./tiles { Grip, Hit }
 
 pub type Held = empty_slot | appointment(Appointment, Grip)
@@ -24,18 +24,8 @@ pub data Grab { held: Held, pressed: Spot }
 
 // Returns none if the change would run off the calendar.
 pub fn Grab.change_at(self, spot: Spot, rules: Rules, zone: Zone) -> Change? {
-  claim if result is some(change) and @held is :appointment(appointment, grip) {
-    change.original == some(appointment) and match grip {
-      :body => change.action == :move
-      :edge(edge) => if appointment.when is :timed(before) {
-        change.when is :timed(after) and is_fair_stretch(before, after, edge, rules.min_length)
-      }
-    }
-  }
-
-  claim if result is some(change) and @held is :empty_slot and change.when is :timed(span) {
-    span.end - span.start >= rules.min_length
-  }
+  claim if result is some(change) { @held.allows(change, rules.min_length) }
+  claim if result is some(change) { @held.stops_in_time(change, rules, zone) }
 
   match @held {
     :empty_slot => create(@pressed, spot, rules, zone)
@@ -114,4 +104,33 @@ fn follow(from: Moment, wanted: WallTime, travel: Duration, rules: Rules, zone: 
   sideways = (travel + 12h).round_down(24h)
   if (travel - sideways).abs() * 2 >= rules.snap { return moment_at(zone, rules.snapped(wanted)) }
   days_later(zone, from, sideways / 24h)
+}
+
+// The body is only moved, an edge is only stretched, and a new appointment is long enough.
+pub spec fn Held.allows(self, change: Change, min_length: Duration) -> Bool {
+  match self {
+    :empty_slot => change.action == :create
+      and if change.when is :timed(span) { span.end - span.start >= min_length }
+    :appointment(appointment, grip) => change.original == some(appointment) and match grip {
+      :body => change.action == :move
+      :edge(edge) => is_stretch_of(appointment.when, change.when, edge, min_length)
+    }
+  }
+}
+
+// An edge stops at forbidden hours. So does a new appointment, beyond the minimum length at one
+// end.
+pub spec fn Held.stops_in_time(self, change: Change, rules: Rules, zone: Zone) -> Bool {
+  match self {
+    :empty_slot => if change.when is :timed(span) {
+      any seed: Span {
+        seed.end - seed.start == rules.min_length
+          and (seed.start == span.start or seed.end == span.end)
+          and stops_at_forbidden(:timed(seed), change.when, rules.forbidden, zone)
+      }
+    }
+    :appointment(_, :body) => true
+    :appointment(appointment, :edge(_)) =>
+      stops_at_forbidden(appointment.when, change.when, rules.forbidden, zone)
+  }
 }

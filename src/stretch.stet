@@ -1,6 +1,10 @@
 // Moves one edge of an appointment, and stops it where it has to.
 
-import ./appointment { AllDay, all_day }
+import zone { Zone }
+import ./appointment { AllDay, When, all_day }
+import ./days { NearMoment, is_orderly }
+import ./hours { ForbiddenHours, is_forbidden }
+import ./rules { Rules }
 import ./span { Span, covers }
 
 pub type Edge = start | end
@@ -47,6 +51,12 @@ pub fn stretched(
     }
   }
 
+  // If it stops short while it's growing, the very next moment is forbidden.
+  claim if forbidden.all(part => part.start < part.end) {
+    if edge == :start and target < to { forbidden.any(part => part.start < to <= part.end) }
+      and if edge == :end and to < target { forbidden.any(part => covers(part, to)) }
+  }
+
   shortest = min(min_length, span.length())
   match edge {
     :start => {
@@ -71,6 +81,8 @@ pub fn stretched(
 // Moves an edge toward a day, and keeps at least one. Returns none if that's outside the years 0
 // to 9999.
 pub fn stretched_days(dates: AllDay, edge: Edge, target: Int) -> AllDay? {
+  claim if result is some(after) { is_fair_day_stretch(dates, after, edge) }
+
   first = dates.first.day_number()
   last = dates.last.day_number()
   match edge {
@@ -79,9 +91,59 @@ pub fn stretched_days(dates: AllDay, edge: Edge, target: Int) -> AllDay? {
   }
 }
 
+// What a stretch may do to an appointment, in the grid or in the strip.
+pub spec fn is_stretch_of(before: When, after: When, edge: Edge, min_length: Duration) -> Bool {
+  match before {
+    :timed(span) => after is :timed(next) and is_fair_stretch(span, next, edge, min_length)
+    :all_day(dates) => after is :all_day(next) and is_fair_day_stretch(dates, next, edge)
+  }
+}
+
 // The other edge stays put, and the span is at least the minimum length or else hasn't shrunk.
 pub spec fn is_fair_stretch(before: Span, after: Span, edge: Edge, min_length: Duration) -> Bool {
   (if edge == :start { after.end == before.end } else { after.start == before.start })
     and (after.end - after.start >= min_length
       or after.end - after.start >= before.end - before.start)
+}
+
+spec fn is_fair_day_stretch(before: AllDay, after: AllDay, edge: Edge) -> Bool {
+  (if edge == :start { after.last == before.last } else { after.first == before.first })
+    and after.timed_length == before.timed_length
+}
+
+// None of the time that it gained is forbidden, up to three weeks from where it was.
+pub spec fn stops_at_forbidden(
+  before: When,
+  after: When,
+  forbidden: [ForbiddenHours],
+  zone: Zone,
+) -> Bool {
+  if is_orderly(zone) and before is :timed(span) and after is :timed(next) {
+    every moment: NearMoment {
+      is_near = span.start - moment <= 504h and moment - span.end < 504h
+      if is_near and covers(next, moment) and is_forbidden(moment, forbidden, zone) {
+        covers(span, moment)
+      }
+    }
+  }
+}
+
+// The edge heads for the target, and stops short only at forbidden hours or the minimum length.
+pub spec fn goes_as_far_as_allowed(
+  before: Span,
+  after: Span,
+  edge: Edge,
+  target: Moment,
+  rules: Rules,
+  zone: Zone,
+) -> Bool {
+  (from, to) = if edge == :start { (before.start, after.start) } else { (before.end, after.end) }
+  min(from, target) <= to <= max(from, target)
+    and if to != target {
+      if (edge == :start) == (target < from) {
+        is_forbidden(if edge == :start { to - 1us } else { to }, rules.forbidden, zone)
+      } else {
+        after.end - after.start <= rules.min_length
+      }
+    }
 }
