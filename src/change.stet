@@ -36,7 +36,23 @@ pub type Change {
     }
   }
 
-spec fn has_length(when: When, length: Duration) -> Bool {
+  // Whenever one that came from the strip is there, it has as many days as it had.
+  claim if @action == :move and @original is some(before) {
+    if before.when is :all_day(_) and @when is :all_day(_) { is_as_long(before.when, @when) }
+  }
+
+// Both are in the grid with the same length, or both are in the strip with as many days.
+pub spec fn is_as_long(before: When, after: When) -> Bool {
+  match before {
+    :timed(span) => after is :timed(moved) and moved.end - moved.start == span.end - span.start
+    :all_day(dates) => after is :all_day(moved)
+      and moved.timed_length == dates.timed_length
+      and moved.last.day_number() - moved.first.day_number()
+        == dates.last.day_number() - dates.first.day_number()
+  }
+}
+
+pub spec fn has_length(when: When, length: Duration) -> Bool {
   match when {
     :timed(span) => span.end - span.start == length
     :all_day(dates) => dates.timed_length == some(length)

@@ -2,7 +2,7 @@
 
 import zone { Zone }
 import ./appointment { When }
-import ./change { Change }
+import ./change { Change, has_length, is_as_long }
 import ./days { WallTime, day_at, days_later, midnight, moment_at, wall_day, wall_time_at }
 import ./grid { Grid }
 import ./rules { Rules }
@@ -18,13 +18,7 @@ pub data Carry { change: Change, last_start: Moment? = none }
 
 // Returns none if the key means nothing here, or would run off the calendar.
 pub fn Carry.after(self, key: Key, rules: Rules, grid: Grid) -> Carry? {
-  claim if result is some(next) {
-    next.change.original == @change.original and match key {
-      :move(_) | :toggle_all_day => next.change.action == @change.action
-      :stretch(edge, _) => is_stretch_of(@change.when, next.change.when, edge, rules.min_length)
-        and stops_at_forbidden(@change.when, next.change.when, rules.forbidden, grid.view.zone)
-    }
-  }
+  claim if result is some(next) { key.allows(@change, next.change, rules, grid.view.zone) }
 
   match key {
     :move(direction) => Carry { ..self, change: try move(@change, direction, rules, grid) }
@@ -136,4 +130,27 @@ fn next_day(day: Int, direction: Direction, grid: Grid) -> Int? {
   gaps =
     view.days.map(date => (sign * (date.day_number() - day) - 1).floor_mod(view.page_length) + 1)
   day + sign * (gaps.min() else panic("a grid has days"))
+}
+
+// What one press of a key may do to the change in hand.
+pub spec fn Key.allows(self, before: Change, after: Change, rules: Rules, zone: Zone) -> Bool {
+  after.original == before.original and match self {
+    :move(_) => after.action == before.action and is_as_long(before.when, after.when)
+    :toggle_all_day => after.action == before.action
+      and (after.when is :timed(_)) != (before.when is :timed(_))
+      and keeps_timed_length(before, after)
+    :stretch(edge, _) => is_stretch_of(before.when, after.when, edge, rules.min_length)
+      and stops_at_forbidden(before.when, after.when, rules.forbidden, zone)
+  }
+}
+
+// An all-day appointment that has only visited the grid doesn't keep the default length.
+spec fn keeps_timed_length(before: Change, after: Change) -> Bool {
+  match before.when {
+    :timed(span) => has_length(after.when, span.end - span.start)
+      or (before.action == :move
+        and before.original?.when is some(:all_day(dates))
+        and dates.timed_length is none)
+    :all_day(dates) => if dates.timed_length is some(length) { has_length(after.when, length) }
+  }
 }
