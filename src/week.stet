@@ -3,7 +3,7 @@
 import time { Date }
 import ./appointment { Appointment }
 import ./change { Change }
-import ./conflicts { Conflict, conflicts_of, trespasses }
+import ./conflicts { Conflict, conflicts_of, lists_clashes, lists_trespasses, trespasses }
 import ./days { midnight, moment_at }
 import ./grid { Grid, Piece }
 import ./hours { ClockTime }
@@ -82,6 +82,17 @@ pub fn Week.set_view(edit self, take view: View) fails ViewError { @grid = Grid.
 // Conflicts are only found among these, so include the days around the page too. This may be called
 // during a drag.
 pub fn Week.set_appointments(edit self, take appointments: List<Appointment>) fails DuplicateId {
+  spec given = old appointments
+
+  claim fails == any i in 0..given.size {
+    any j in 0..i { given[i].id == given[j].id }
+  }
+
+  claim identical(self, Week {
+    ..old self,
+    appointments: if succeeds { given } else { old @appointments },
+  })
+
   var ids = Set<Text>()
   for appointment in appointments {
     if not ids.add(appointment.id) { fail DuplicateId { id: appointment.id } }
@@ -113,6 +124,12 @@ pub fn Week.hit_at(self, point: Point) -> Hit? {
 
 // Returns none if nothing is being dragged.
 pub fn Week.preview(self) -> Preview? {
+  claim result?.change == change_in(@gesture)
+  claim if result is some(preview) {
+    lists_clashes(preview.conflicts, preview.change, @appointments, @grid.view.zone)
+      and lists_trespasses(preview.conflicts, preview.change, @rules.forbidden, @grid.view.zone)
+  }
+
   change = try @change()
   conflicts = conflicts_of(change, @appointments, @rules.forbidden, @grid)
   Preview { change, ghosts: @grid.pieces(change.when), conflicts }
@@ -252,5 +269,13 @@ fn Week.cancel(edit self) -> Outcome {
   match replace(edit @gesture, :idle) {
     :idle | :pressed(_) => :nothing
     :dragging(_) | :carrying(_) => :canceled
+  }
+}
+
+spec fn change_in(gesture: Gesture) -> Change? {
+  match gesture {
+    :idle | :pressed(_) => none
+    :dragging(drag) => drag.change
+    :carrying(carry) => carry.change
   }
 }
