@@ -4,7 +4,8 @@ import time { Date }
 import ./appointment { Appointment }
 import ./change { Change }
 import ./conflicts { Conflict, conflicts_of, lists_clashes, lists_trespasses, trespasses }
-import ./days { midnight, moment_at }
+import ./conflicts { trespasses_at }
+import ./days { NearMoment, is_orderly, midnight, moment_at }
 import ./grid { Grid, Piece }
 import ./hours { ClockTime }
 import ./keys { Carry, Key, focus_day }
@@ -69,6 +70,9 @@ data Drag {
 }
 
 pub type Week { grid: Grid, rules: Rules, appointments: List<Appointment>, gesture: Gesture }
+  claim if @gesture is :dragging(drag) and drag.change is some(change) {
+    drag.grab.held.allows(change, @rules.min_length)
+  }
 
 pub fn Week.new(take view: View, take rules: Rules = Rules {}) -> Week fails ViewError {
   Week { grid: Grid.new(view), rules, appointments: [], gesture: :idle }
@@ -159,6 +163,43 @@ pub fn Week.begin_new(edit self, date: Date, start: ClockTime) fails PickUpError
 
 // now is the time since any fixed moment, by a clock that doesn't jump.
 pub fn Week.handle(edit self, event: Event, now: Duration) -> Outcome {
+  spec zone = old @grid.view.zone
+
+  // Nothing that's proposed takes up new forbidden time, and nothing else is refused.
+  claim if result is :proposed(change) and is_orderly(zone) {
+    every moment: NearMoment { not trespasses_at(moment, change, @rules.forbidden, zone) }
+  }
+
+  claim if result is :forbidden(change) {
+    any moment: Moment { trespasses_at(moment, change, @rules.forbidden, zone) }
+  }
+
+  // A drop returns what was in hand, unless that changes nothing. No other event returns a change.
+  spec dropped = dropped_by(event, old self)
+
+  claim change_of(result) == if dropped?.original?.when == dropped?.when { none } else { dropped }
+  claim if change_of(result) is some(change) and grab_in(old @gesture) is some(grab) {
+    grab.held.allows(change, @rules.min_length)
+  }
+
+  // A drag keeps hold of what was pressed, and its ghost follows the pointer.
+  claim if @gesture is :dragging(drag) {
+    grab_in(old @gesture) == drag.grab
+      and if event is :move(_) or result is :turned(_) {
+        if aimed_at(drag.point, drag.grab, self) is some(change) { drag.change == change }
+      } else {
+        drag.change == change_in(old @gesture)
+      }
+  }
+
+  // Only keys change what's carried.
+  claim if @gesture is :carrying(next) {
+    old @gesture is :carrying(carry) and next == carried_by(event, carry, old self)
+  }
+
+  claim identical(@rules, old @rules) and identical(@appointments, old @appointments)
+  claim identical(@grid.view, View { ..old @grid.view, days: @grid.view.days })
+
   match event {
     :press(point) => @press(point)
     :move(point) => {
@@ -278,4 +319,46 @@ spec fn change_in(gesture: Gesture) -> Change? {
     :dragging(drag) => drag.change
     :carrying(carry) => carry.change
   }
+}
+
+spec fn grab_in(gesture: Gesture) -> Grab? {
+  match gesture {
+    :idle | :carrying(_) => none
+    :pressed(press) => press.grab
+    :dragging(drag) => drag.grab
+  }
+}
+
+spec fn change_of(outcome: Outcome) -> Change? {
+  if outcome is :proposed(change) | :forbidden(change) { change } else { none }
+}
+
+// The change that an event lets go of, if any.
+spec fn dropped_by(event: Event, week: Week) -> Change? {
+  match (event, week.gesture) {
+    (:drop, _) => change_in(week.gesture)
+    (:release(point), :dragging(drag)) => aimed_at(point, drag.grab, week) else drag.change
+    (:release(point), :pressed(press)) if is_a_drag(press.point, point, week) =>
+      aimed_at(point, press.grab, week)
+    else => none
+  }
+}
+
+spec fn is_a_drag(from: Point, to: Point, week: Week) -> Bool {
+  limit = week.grid.view.layout.drag_distance
+  not (-limit < to.x - from.x < limit and -limit < to.y - from.y < limit)
+}
+
+// The change that a pointer here asks for, unless that's outside the calendar.
+spec fn aimed_at(point: Point, grab: Grab, week: Week) -> Change? {
+  zone = week.grid.view.zone
+  change = try grab.change_at(week.grid.spot_at(point), week.rules, zone)
+  if change.is_in_calendar(zone) { change } else { none }
+}
+
+// What's in hand after an event. A key does nothing if it would leave the calendar.
+spec fn carried_by(event: Event, carry: Carry, week: Week) -> Carry {
+  :key(key) = event else return carry
+  next = carry.after(key, week.rules, week.grid) else return carry
+  if next.change.is_in_calendar(week.grid.view.zone) { next } else { carry }
 }
