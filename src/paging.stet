@@ -34,6 +34,9 @@ pub fn watch(edit linger: Linger?, side: Side?, now: Duration, delay: Duration) 
 
 // Returns the days that are some pages later, or none if any is outside the years 0 to 9999.
 pub fn turned_days(view: View, pages: Int) -> List<Date>? {
+  claim (result is not none) == has_page(view, pages)
+  claim if result is some(days) { is_turned(view, pages, days) }
+
   var days = List<Date>()
   for date in view.days {
     days.push(try date_of(date.day_number() + pages * view.page_length))
@@ -48,4 +51,17 @@ pub fn pages_to(view: View, day: Int) -> Int? {
   nearest =
     try distances.filter(distance => distance % view.page_length == 0).min_by(each => each.abs())
   nearest / view.page_length
+}
+
+// The limits are the numbers of 0000-01-01 and 9999-12-31.
+pub spec fn has_page(view: View, pages: Int) -> Bool {
+  every date in view.days {
+    -719_528 <= date.day_number() + pages * view.page_length <= 2_932_896
+  }
+}
+
+pub spec fn is_turned(view: View, pages: Int, days: [Date]) -> Bool {
+  days.size == view.days.size and every i, date in view.days {
+    days[i].day_number() == date.day_number() + pages * view.page_length
+  }
 }

@@ -6,10 +6,10 @@ import ./change { Change }
 import ./conflicts { Conflict, conflicts_of, lists_clashes, lists_trespasses, trespasses }
 import ./conflicts { trespasses_at }
 import ./days { NearMoment, is_orderly, midnight, moment_at }
-import ./grid { Grid, Piece }
+import ./grid { Grid, Piece, is_at_side }
 import ./hours { ClockTime }
 import ./keys { Carry, Key, focus_day }
-import ./paging { Linger, Side, pages_to, watch }
+import ./paging { Linger, Side, has_page, is_turned, pages_to, watch }
 import ./pointer { Grab, Held }
 import ./rules { Rules }
 import ./span { Span }
@@ -73,6 +73,8 @@ pub type Week { grid: Grid, rules: Rules, appointments: List<Appointment>, gestu
   claim if @gesture is :dragging(drag) and drag.change is some(change) {
     drag.grab.held.allows(change, @rules.min_length)
   }
+
+  claim if @gesture is :dragging(drag) { drag.pressed_side is none or drag.linger is none }
 
 pub fn Week.new(take view: View, take rules: Rules = Rules {}) -> Week fails ViewError {
   Week { grid: Grid.new(view), rules, appointments: [], gesture: :idle }
@@ -141,6 +143,9 @@ pub fn Week.preview(self) -> Preview? {
 
 // Returns when the page will turn if the pointer stays where it is.
 pub fn Week.wake_at(self) -> Duration? {
+  claim result
+    == if linger_in(@gesture) is some(linger) { some(linger.since + @rules.linger) } else { none }
+
   :dragging(drag) = @gesture else return none
   (try drag.linger).since + @rules.linger
 }
@@ -195,6 +200,32 @@ pub fn Week.handle(edit self, event: Event, now: Duration) -> Outcome {
   // Only keys change what's carried.
   claim if @gesture is :carrying(next) {
     old @gesture is :carrying(carry) and next == carried_by(event, carry, old self)
+  }
+
+  // The caller is told of each turn. Keys aside, there's one just when a drag has lingered.
+  claim @grid.view.days == if result is :turned(days) { days } else { old @grid.view.days }
+  claim if not (event is :key(_) and old @gesture is :carrying(_)) {
+    match due_turn(event, now, old self) {
+      some(pages) if has_page(old @grid.view, pages) =>
+        result is :turned(days) and is_turned(old @grid.view, pages, days)
+      else => result is not :turned(_)
+    }
+  }
+
+  // The wait runs only while the pointer stays at one side, and starts again after each turn.
+  claim if @gesture is :dragging(drag) {
+    some(drag.point) == pointer_after(event, old @gesture)
+      and if event is :move(_) | :tick {
+        is_timed_from(
+          drag,
+          linger_in(old @gesture),
+          due_turn(event, now, old self),
+          now,
+          @grid.view,
+        )
+      } else {
+        drag.linger == linger_in(old @gesture)
+      }
   }
 
   claim identical(@rules, old @rules) and identical(@appointments, old @appointments)
@@ -361,4 +392,37 @@ spec fn carried_by(event: Event, carry: Carry, week: Week) -> Carry {
   :key(key) = event else return carry
   next = carry.after(key, week.rules, week.grid) else return carry
   if next.change.is_in_calendar(week.grid.view.zone) { next } else { carry }
+}
+
+spec fn linger_in(gesture: Gesture) -> Linger? {
+  if gesture is :dragging(drag) { drag.linger } else { none }
+}
+
+spec fn pointer_after(event: Event, gesture: Gesture) -> Point? {
+  if event is :move(point) { return point }
+  if gesture is :dragging(drag) { drag.point } else { none }
+}
+
+// The pages to turn by, if this event finds the pointer still at its side after the whole wait.
+spec fn due_turn(event: Event, now: Duration, week: Week) -> Int? {
+  linger = try linger_in(week.gesture)
+  point = try pointer_after(event, week.gesture)
+  is_due = event is :move(_) | :tick
+    and is_at_side(week.grid.view, point, linger.side)
+    and now >= linger.since + week.rules.linger
+  if not is_due { none } else if linger.side == :left { -1 } else { 1 }
+}
+
+spec fn is_timed_from(drag: Drag, before: Linger?, turn: Int?, now: Duration, view: View) -> Bool {
+  match drag.linger {
+    some(linger) => is_at_side(view, drag.point, linger.side)
+      and if before?.side == linger.side and turn is none {
+        before == linger
+      } else {
+        linger.since == now
+      }
+    none => every side: Side {
+      if is_at_side(view, drag.point, side) { drag.pressed_side == side }
+    }
+  }
 }
