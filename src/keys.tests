@@ -28,6 +28,14 @@ test "a fold is one step" {
     and after(beyond, [:move(:up)], view) == before
 }
 
+test "a step stops at a fold's edge before it crosses" {
+  view = View { ..first_week(), folds: [Hours { from: 14h, to: 17h }] }
+  expect after(timed("2027-03-01 13:45", "2027-03-01 14:00"), [:move(:down)], view)
+    == timed("2027-03-01 14:00", "2027-03-01 14:15")
+  expect after(timed("2027-03-01 17:15", "2027-03-01 17:30"), [:move(:up)], view)
+    == timed("2027-03-01 17:00", "2027-03-01 17:15")
+}
+
 test "left and right skip the days that no page shows" {
   view = view_of("2027-03-01", "2027-03-05")
   friday = timed("2027-03-05 23:07", "2027-03-06 00:00")
@@ -36,6 +44,32 @@ test "left and right skip the days that no page shows" {
     and after(monday, [:move(:left)], view) == friday
   expect after(whole_days("2027-03-05", "2027-03-05"), [:stretch(:end, :right)], view)
     == whole_days("2027-03-05", "2027-03-08")
+}
+
+test "they go by the zone's days, and the caller's page length" {
+  // It's already Saturday in UTC.
+  weekdays = view_of("2027-03-01", "2027-03-05", new_york())
+  friday = timed("2027-03-05 21:00-05:00", "2027-03-05 22:00-05:00")
+  expect after(friday, [:move(:right)], weekdays)
+    == timed("2027-03-08 21:00-05:00", "2027-03-08 22:00-05:00")
+  expect after(whole_days("2027-03-02", "2027-03-05"), [:stretch(:start, :left)], weekdays)
+    == whole_days("2027-03-01", "2027-03-05")
+
+  three_days = View { ..view_of("2027-03-01", "2027-03-03"), page_length: 3 }
+  expect after(whole_days("2027-03-02", "2027-03-03"), [:stretch(:end, :right)], three_days)
+    == whole_days("2027-03-02", "2027-03-04")
+}
+
+test "a stretch by keys goes by the zone's clock" {
+  view = view_of("2027-03-01", "2027-03-07", new_york())
+  late = timed("2027-03-01 11:00-05:00", "2027-03-01 11:30-05:00")
+  expect after(late, [:stretch(:end, :right)], view)
+    == timed("2027-03-01 11:00-05:00", "2027-03-01 12:00-05:00")
+}
+
+test "a bar in the strip moves by its first day" {
+  expect after(whole_days("2027-03-02", "2027-03-04"), [:move(:right)])
+    == whole_days("2027-03-03", "2027-03-05")
 }
 
 test "a stretch by keys stops at the minimum length and at forbidden hours" {
@@ -80,7 +114,8 @@ test "an appointment in the repeated hour comes back to it from the strip" {
 }
 
 test "an all-day appointment enters the grid at the first open slot" {
-  view = View { ..first_week(), folds: [Hours { from: 22h, to: 7h }] }
+  folds = [Hours { from: 22h, to: each(7h, 6h + 50m) }, Hours { from: 14h, to: 15h }]
+  view = View { ..first_week(), folds }
   trip = whole_days("2027-03-01", "2027-03-03")
   expect after(trip, [:toggle_all_day], view) == timed("2027-03-01 07:00", "2027-03-01 08:00")
   expect after(trip, [:toggle_all_day, :toggle_all_day], view) == trip

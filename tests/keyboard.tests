@@ -1,5 +1,7 @@
-import weekdrag { Direction, Key, Rules, Span, When }
-import ../src/samples { at, booked, date, rect, slot, timed, view_of, whole_days, zone_named }
+import weekdrag { Direction, Event, Key, Rules, Span, View, When }
+import ../src/samples {
+  at, booked, date, new_york, rect, slot, timed, view_of, whole_days, zone_named,
+}
 import ./driver { meeting, nights, play, proposal, week_with }
 
 test "keys move an appointment, and the page follows it" {
@@ -10,6 +12,32 @@ test "keys move an appointment, and the page follows it" {
     == :turned(date("2027-02-22").through(date("2027-02-28")))
   expect week.preview()?.ghosts[0].rect == rect(600, 555, 100, 90)
   expect proposal(play(edit week, [:drop])) == timed("2027-02-28 09:15", "2027-02-28 10:45")
+}
+
+test "the page follows by the caller's page length" {
+  view = View { ..view_of("2027-03-01", "2027-03-03"), page_length: 3 }
+  var week = week_with([meeting()], view: view)
+  week.pick_up("meeting")
+  expect play(edit week, [:key(:move(:left))])
+    == :turned(date("2027-02-26").through(date("2027-02-28")))
+}
+
+test "where pages overlap, it stays on one that shows the day" {
+  var week =
+    week_with([meeting()], view: View { ..view_of("2027-03-01", "2027-03-03"), page_length: 1 })
+  week.pick_up("meeting")
+  for _ in 0..2 { expect play(edit week, [:key(:move(:right))]) == :nothing }
+  expect play(edit week, [:key(:move(:right))])
+    == :turned(date("2027-03-02").through(date("2027-03-04")))
+}
+
+test "the page follows a stretched end once it's past the zone's midnight" {
+  var week = week_with([], view: view_of("2027-03-01", "2027-03-07", new_york()))
+  week.begin_new(date("2027-03-07"), 22h + 45m)
+  expect play(edit week, [:key(:stretch(:end, :down))]) == :nothing
+  expect week.preview()?.change.when == timed("2027-03-07 22:45-05:00", "2027-03-08 00:00-05:00")
+  expect play(edit week, [:key(:stretch(:end, :down))])
+    == :turned(date("2027-03-08").through(date("2027-03-14")))
 }
 
 test "the page stays put on a day that no page shows" {
@@ -25,6 +53,26 @@ test "a move and a stretch together count as a stretch" {
   outcome = play(edit week, [:key(:stretch(:end, :down)), :key(:move(:right)), :drop])
   expect outcome is :proposed(change) and change.action == :stretch
   expect proposal(outcome) == timed("2027-03-02 09:00", "2027-03-02 10:45")
+}
+
+test "a stretch that changes nothing leaves a move as a move" {
+  var week = week_with([meeting()], Rules { min_length: 90m })
+  week.pick_up("meeting")
+  outcome = play(edit week, [:key(:stretch(:end, :up)), :key(:move(:right)), :drop])
+  expect outcome is :proposed(change) and change.action == :move
+}
+
+test "keys use the caller's slot and default length, but never less than the minimum" {
+  (min_length, end) = each((5m, "10:10"), (50m, "10:20"))
+  rules = Rules { snap: 30m, default_length: 40m, min_length }
+  var week = week_with([booked("trip", whole_days("2027-03-02", "2027-03-02"))], rules)
+  week.begin_new(date("2027-03-02"), each(9h + 15m, 9h + 44m))
+  expect week.preview()?.change.when == timed("2027-03-02 09:30", "2027-03-02 {end}")
+
+  // It enters the grid at midnight, which is 19 slots above 09:30.
+  week.pick_up("trip")
+  _ = play(edit week, [Event.key(:toggle_all_day)] + List.filled(19, Event.key(:move(:down))))
+  expect week.preview()?.change.when == timed("2027-03-02 09:30", "2027-03-02 {end}")
 }
 
 test "a new appointment is snapped, and is at least the minimum length" {
