@@ -1,5 +1,5 @@
 import ./hours { Hours }
-import ./samples { at, between, booked, first_week, rect, timed, whole_days }
+import ./samples { at, between, booked, first_week, new_york, rect, timed, view_of, whole_days }
 
 const evenings = [ForbiddenHours { hours: Hours { from: 18h, to: 24h } }]
 
@@ -41,6 +41,13 @@ test "an appointment that isn't busy conflicts with nothing" {
 test "an all-day ghost is marked in the strip, and has no forbidden hours" {
   late = booked("late", timed("2027-03-02 23:00", "2027-03-03 00:00"))
   found = conflicts(Change.creating(whole_days("2027-03-01", "2027-03-04")), [late])
+  expect found.map(conflict => conflict.marks) == [[rect(100, -30, 100, 30)]]
+}
+
+test "a mark in the strip is on the zone's day" {
+  late = booked("late", timed("2027-03-02 22:00-05:00", "2027-03-02 23:00-05:00"))
+  grid = Grid.new(view_of("2027-03-01", "2027-03-07", new_york()))
+  found = conflicts_of(Change.creating(whole_days("2027-03-02", "2027-03-04")), [late], [], grid)
   expect found.map(conflict => conflict.marks) == [[rect(100, -30, 100, 30)]]
 }
 

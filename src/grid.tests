@@ -83,6 +83,11 @@ test "a short or folded appointment is still tall enough to grab, and stays in t
   expect rects(folded, timed("2027-03-01 03:00", "2027-03-01 04:00")) == [rect(0, 3, 100, 12)]
 }
 
+test "the caller chooses how tall that is" {
+  view = View { ..first_week(), layout: Layout { ..first_week().layout, min_tile_height: 20 } }
+  expect rects(view, timed("2027-03-01 09:00", "2027-03-01 09:01")) == [rect(0, 540, 100, 20)]
+}
+
 test "pieces are drawn by the clock when it changes" {
   spring = view_of("2027-03-14", "2027-03-14", new_york())
   expect rects(spring, timed("2027-03-14 01:00-05:00", "2027-03-14 03:00-04:00"))

@@ -17,6 +17,13 @@ test "a weekend and the nights around it are one part" {
     == [between("2027-03-05 22:00", "2027-03-08 06:00")]
 }
 
+test "hours that only touch are one part, in whichever order they're given" {
+  evenings = ForbiddenHours { hours: Hours { from: 18h, to: 22h } }
+  span = between("2027-03-01 12:00", "2027-03-02 12:00")
+  expect forbidden_parts(span, [nights, evenings], Zone.new_utc())
+    == [between("2027-03-01 18:00", "2027-03-02 06:00")]
+}
+
 test "forbidden hours follow the clock when it changes" {
   span = between("2027-03-13 12:00-05:00", "2027-03-14 12:00-04:00")
   expect forbidden_parts(span, [nights], new_york())

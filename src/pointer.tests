@@ -5,10 +5,16 @@ import ./samples { booked, first_week, new_york, slot, strip, timed, view_of, wh
 import ./view { Point, View }
 
 const lunch = ForbiddenHours { hours: Hours { from: 12h, to: 13h } }
+const usual_rules = Rules { min_length: 30m, forbidden: [lunch] }
 
-fn drag(held: Held, from: Point, to: Point, view: View = first_week()) -> When? {
+fn drag(
+  held: Held,
+  from: Point,
+  to: Point,
+  view: View = first_week(),
+  rules: Rules = usual_rules,
+) -> When? {
   grid = Grid.new(view)
-  rules = Rules { min_length: 30m, forbidden: [lunch] }
   Grab { held, pressed: grid.spot_at(from) }.change_at(grid.spot_at(to), rules, view.zone)?.when
 }
 
@@ -48,6 +54,19 @@ test "a new appointment takes in the folded hours that it crosses" {
     == timed("2027-03-01 21:00", "2027-03-01 22:00")
 }
 
+test "a press in a fold starts from the line that's nearest its end" {
+  // The fold's lower half means 06:55, and 08:00 is at y = 75.
+  view = View { ..first_week(), folds: [Hours { from: 0h, to: 6h + 55m }] }
+  expect drag(:empty_slot, Point { x: 50, y: 9 }, Point { x: 50, y: 75 }, view)
+    == timed("2027-03-01 07:00", "2027-03-01 08:00")
+}
+
+test "a new appointment grows downward until the pointer is above the pressed slot" {
+  press = slot(0, 9h + 10m)
+  expect drag(:empty_slot, press, slot(0, 9h)) == timed("2027-03-01 09:00", "2027-03-01 09:30")
+  expect drag(:empty_slot, press, slot(0, 9h - 1m)) == timed("2027-03-01 08:45", "2027-03-01 09:15")
+}
+
 test "a drag that begins in the strip creates whole days" {
   expect drag(:empty_slot, strip(3), slot(1, 9h)) == whole_days("2027-03-02", "2027-03-04")
 }
@@ -63,6 +82,29 @@ test "a move snaps, unless it's only sideways" {
   press = slot(0, 9h + 30m)
   expect drag(odd, press, slot(0, 10h + 30m)) == timed("2027-03-01 10:00", "2027-03-01 10:52")
   expect drag(odd, press, slot(2, 9h + 33m)) == timed("2027-03-03 09:07", "2027-03-03 09:59")
+}
+
+test "a move snaps to the caller's nearest line, once it has gone half a slot" {
+  rules = Rules { snap: 1h }
+  odd = timed("2027-03-01 09:07", "2027-03-01 09:59")
+  press = slot(0, 9h + 30m)
+  expect drag(body(odd), press, slot(0, each(9h + 1m, 9h + 59m)), rules: rules) == odd
+  expect drag(body(odd), press, slot(0, 9h), rules: rules)
+    == timed("2027-03-01 09:00", "2027-03-01 09:52")
+  expect drag(body(odd), press, slot(0, 10h), rules: rules)
+    == timed("2027-03-01 10:00", "2027-03-01 10:52")
+}
+
+test "a bar lands on the nearest line, with the default length or else the minimum" {
+  (min_length, end) = each((5m, "09:55"), (50m, "10:05"))
+  trip = body(whole_days("2027-03-01", "2027-03-03"))
+  expect drag(trip, strip(2), slot(4, 9h + 8m), rules: Rules { default_length: 40m, min_length })
+    == timed("2027-03-05 09:15", "2027-03-05 {end}")
+}
+
+test "a bar's first day can be stretched" {
+  trip = handle(whole_days("2027-03-03", "2027-03-05"), :start)
+  expect drag(trip, strip(2), strip(1)) == whole_days("2027-03-02", "2027-03-05")
 }
 
 test "an appointment in a fold can be moved along it, or out of it to the pointer" {
@@ -108,4 +150,8 @@ test "slots begin again at midnight if they don't divide the day" {
   rules = Rules { snap: 50m }
   expect rules.snapped(24h - 19m) == 24h and rules.snapped(24h - 21m) == 24h - 40m
   expect rules.snapped(-24h + 49m) == -24h + 50m
+}
+
+test "a time halfway between two lines snaps to the later one" {
+  expect Rules { snap: 30m }.snapped(9h + 15m) == 9h + 30m
 }

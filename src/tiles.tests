@@ -43,6 +43,11 @@ test "the smallest tile still has a body" {
   expect hit_at(tiles, slot(0, 9h + 6m), 6) == Hit { id: "0", grip: :body }
 }
 
+test "where lanes share a pixel, the tile that's drawn last is grabbed" {
+  tiles = tiles_of(List.filled(200, timed("2027-03-01 09:00", "2027-03-01 10:00")))
+  expect hit_at(tiles, Point { x: 0, y: 570 }, 6)?.id == "1"
+}
+
 // A column has room for 100 lanes.
 type Crowd = List<(u8, u8)> where it.size <= 100
 

@@ -1,5 +1,6 @@
 import weekdrag { DuplicateId, Event, Hit, Hours, Layout, Point, Rules, View, Week }
 import ../src/samples { between, booked, date, first_week, rect, slot, strip, timed, whole_days }
+import ../src/samples { at, new_york, view_of }
 import ./driver { meeting, nights, play, proposal, week_with }
 
 test "a drag shows ghosts and conflicts, and its release proposes the change" {
@@ -38,6 +39,23 @@ test "a press that hardly moves is a click" {
   expect week.preview() is none
   expect week.handle(:release(slot(0, 573m)), 0s) == :clicked(Hit { id: "meeting", grip: :body })
   expect play(edit week, [:press(slot(3, 9h)), :release(slot(3, 9h))]) == :clicked(none)
+}
+
+test "the caller chooses how far a click may move, in any direction" {
+  layout = Layout { ..first_week().layout, drag_distance: 10 }
+  var week = week_with([meeting()], view: View { ..first_week(), layout })
+  (x, y) = each((1, 0), (-1, 0), (0, 1), (0, -1))
+  _ = play(edit week, [:press(slot(0, 570m)), :move(Point { x: 50 + 9 * x, y: 570 + 9 * y })])
+  expect week.preview() is none
+  _ = week.handle(:move(Point { x: 50 + 10 * x, y: 570 + 10 * y }), 0s)
+  expect week.preview() is not none
+}
+
+test "the caller chooses how big a handle is" {
+  layout = Layout { ..first_week().layout, handle_size: 20 }
+  week = week_with([meeting()], view: View { ..first_week(), layout })
+  expect [559m, 560m, 609m, 610m].filter_map(time => week.hit_at(slot(0, time))?.grip)
+    == [:edge(:start), :body, :body, :edge(:end)]
 }
 
 test "a press outside the view starts nothing" {
@@ -87,6 +105,13 @@ test "the ghost stays behind when the pointer leaves the calendar" {
   week.set_appointments([booked("last", whole_days("9999-12-30", "9999-12-31"))])
   _ = play(edit week, [:press(strip(0)), :move(slot(0, 9h)), :move(slot(0, 40h))])
   expect week.preview()?.change.when == timed("9999-12-31 09:00", "9999-12-31 10:00")
+}
+
+test "the calendar ends at the zone's own midnight" {
+  var week = week_with([], view: view_of("9999-12-31", "9999-12-31", new_york()))
+  _ = play(edit week, [:press(slot(0, 23h)), :move(slot(0, 24h)), :move(slot(0, 25h))])
+  some(:timed(span)) = week.preview()?.change.when else panic("it's being dragged")
+  expect span.start == at("9999-12-31 23:00") + 5h and span.length() == 1h
 }
 
 test "appointments that share an id are refused, and the old ones are kept" {
