@@ -1,5 +1,6 @@
-import ./hours { ForbiddenHours, Hours }
-import ./samples { at, booked, day, new_york, timed, whole_days }
+import tzdata
+import ./hours { ForbiddenHours, Hours, Weekday }
+import ./samples { at, booked, day, new_york, timed, whole_days, zone_named }
 
 fn holding(when: When) -> Change { Change.picking_up(booked("a", when)) }
 
@@ -90,4 +91,31 @@ test "a stretch stops at weekly hours even if the clocks skip their next occurre
   far = at("9000-01-01 00:00")
   expect change.stretched_to_time(:end, far, Rules { forbidden: [weekly] }, new_york())?.when
     == timed("2027-03-07 03:00-05:00", "2027-03-21 02:00-04:00")
+}
+
+type Hour = Int where 0 <= it < 24
+
+// The claim on a stretch covers three weeks, so this tries the rarest hours with a target beyond
+// that.
+test "no stretch gets past weekly hours, in any zone and near any change of its clocks" (
+  index: u16,
+  days: u16,
+  weekday: Weekday,
+  hour: Hour,
+  edge: Edge,
+) {
+  names = tzdata.names()
+  zone = zone_named(names[Int(index) % names.size])
+  earlier = at("1900-01-01 00:00") + 24h * Int(days)
+  sign = if edge == :start { -1 } else { 1 }
+  start = (zone.next_change(earlier) else earlier) - 24h * 6 * sign
+  before = Span { start, end: start + 1h }
+  hours = Hours { from: 1h * hour, to: 1h * hour + 15m }
+  rules = Rules { forbidden: [ForbiddenHours { hours, weekdays: [weekday] }] }
+
+  change = holding(:timed(before)).stretched_to_time(edge, start + 24h * 100 * sign, rules, zone)
+  some(:timed(after)) = change?.when else panic("it's timed")
+  expect after.length() < 21 * 24h
+  expect forbidden_parts(after, rules.forbidden, zone)
+    == forbidden_parts(before, rules.forbidden, zone)
 }
