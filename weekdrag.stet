@@ -69,4 +69,8 @@ pub type Extent = axis.Extent
 pub type PageLength = view.PageLength
 
 // Cuts a span at each of the zone's midnights inside it, and returns the pieces in order.
-pub fn daily_pieces(whole: Span, zone: Zone) -> List<Span> { days.daily_pieces(whole, zone) }
+pub fn daily_pieces(whole: Span, zone: Zone) -> List<Span> {
+  claim result == days.daily_pieces(whole, zone)
+
+  days.daily_pieces(whole, zone)
+}

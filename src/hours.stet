@@ -105,6 +105,7 @@ fn joined(spans: [Span]) -> List<Span> {
   runs
 }
 
+// What the rules forbid, with no limit on which days are looked at.
 pub spec fn is_forbidden(moment: Moment, forbidden: [ForbiddenHours], zone: Zone) -> Bool {
   any rule in forbidden {
     any day: Int { forbids(rule, day, moment, zone) }

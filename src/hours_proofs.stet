@@ -15,6 +15,7 @@ spec fn are_forbidden_in(
   }
 }
 
+// The parts cover all of the span that a rule forbids on the days before `end`.
 spec fn is_found_before(
   end: Int,
   rule: ForbiddenHours,

@@ -70,10 +70,12 @@ data Drag {
 }
 
 pub type Week { grid: Grid, rules: Rules, appointments: List<Appointment>, gesture: Gesture }
+  // Whatever came between the press and now, the change is one that the press allows.
   claim if @gesture is :dragging(drag) and drag.change is some(change) {
     drag.grab.held.allows(change, @rules.min_length)
   }
 
+  // No wait runs at the side where the drag began.
   claim if @gesture is :dragging(drag) { drag.pressed_side is none or drag.linger is none }
 
 pub fn Week.new(take view: View, take rules: Rules = Rules {}) -> Week fails ViewError {
@@ -152,6 +154,16 @@ pub fn Week.wake_at(self) -> Duration? {
 
 // Begins a drag by keys, in place of any that's under way.
 pub fn Week.pick_up(edit self, id: Str) fails PickUpError {
+  claim fails == not (old @appointments).any(each => each.id == id)
+  claim if succeeds {
+    change_in(@gesture) is some(change)
+      and change.action == :move
+      and change.original is some(original)
+      and original.id == id
+      and original.when == change.when
+      and @appointments.has(original)
+  }
+
   appointment = @appointments.first_where(each => each.id == id) else fail :unknown_id(id)
   @gesture = :carrying(Carry { change: Change.picking_up(appointment) })
 }
@@ -185,6 +197,17 @@ pub fn Week.handle(edit self, event: Event, now: Duration) -> Outcome {
   claim change_of(result) == if dropped?.original?.when == dropped?.when { none } else { dropped }
   claim if change_of(result) is some(change) and grab_in(old @gesture) is some(grab) {
     grab.held.allows(change, @rules.min_length)
+  }
+
+  // A press takes hold of one of the caller's appointments, or of an empty place.
+  claim if @gesture is :pressed(press) {
+    if event is :press(point) {
+      press.point == point
+        and press.grab.pressed == @grid.spot_at(point)
+        and if press.grab.held is :appointment(held, _) { @appointments.has(held) }
+    } else {
+      @gesture == old @gesture
+    }
   }
 
   // A drag keeps hold of what was pressed, and its ghost follows the pointer.
@@ -228,6 +251,7 @@ pub fn Week.handle(edit self, event: Event, now: Duration) -> Outcome {
       }
   }
 
+  // Nothing else changes.
   claim identical(@rules, old @rules) and identical(@appointments, old @appointments)
   claim identical(@grid.view, View { ..old @grid.view, days: @grid.view.days })
 
@@ -344,6 +368,8 @@ fn Week.cancel(edit self) -> Outcome {
   }
 }
 
+// The rest of this file defines the terms that the claims above use.
+
 spec fn change_in(gesture: Gesture) -> Change? {
   match gesture {
     :idle | :pressed(_) => none
@@ -413,6 +439,8 @@ spec fn due_turn(event: Event, now: Duration, week: Week) -> Int? {
   if not is_due { none } else if linger.side == :left { -1 } else { 1 }
 }
 
+// A wait runs whenever the pointer is at a side, other than the one where it was pressed. It
+// carries on from before if the side is the same and no turn was due, and otherwise starts now.
 spec fn is_timed_from(drag: Drag, before: Linger?, turn: Int?, now: Duration, view: View) -> Bool {
   match drag.linger {
     some(linger) => is_at_side(view, drag.point, linger.side)

@@ -133,3 +133,8 @@ test "a pointer that's absurdly far away still stretches only to tonight" {
   _ = play(edit week, [:press(slot(0, 628m)), :move(Point { x: 50, y: (1 << 31) - 1 })])
   expect week.preview()?.change.when == timed("2027-03-01 09:00", "2027-03-01 22:00")
 }
+
+test "a caller can cut a span at its zone's midnights" {
+  night = between("2027-03-01 22:00-05:00", "2027-03-02 06:00-05:00")
+  expect weekdrag.daily_pieces(night, new_york()).map(piece => piece.length()) == [2h, 6h]
+}
