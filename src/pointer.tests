@@ -133,6 +133,12 @@ test "an edge can be stretched into another day" {
   expect drag(handle(trip, :end), strip(1), slot(4, 9h)) == whole_days("2027-03-02", "2027-03-05")
 }
 
+test "an edge that's dragged only sideways keeps its time of day" {
+  odd = timed("2027-03-01 09:07", "2027-03-01 09:59")
+  expect drag(handle(odd, :end), slot(0, 9h + 57m), slot(2, 9h + 55m), rules: Rules {})
+    == timed("2027-03-01 09:07", "2027-03-03 09:59")
+}
+
 test "a move onto the night that the clocks go forward keeps the time that passes" {
   view = view_of("2027-03-12", "2027-03-14", new_york())
   night = body(timed("2027-03-12 22:00-05:00", "2027-03-13 06:00-05:00"))

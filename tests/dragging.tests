@@ -41,6 +41,19 @@ test "a press that hardly moves is a click" {
   expect play(edit week, [:press(slot(3, 9h)), :release(slot(3, 9h))]) == :clicked(none)
 }
 
+test "after a click, the pointer holds nothing" {
+  var week = week_with([meeting()])
+  _ = play(edit week, [:press(slot(0, 570m)), :release(slot(0, 570m))])
+  expect play(edit week, [:move(slot(2, 14h)), :release(slot(2, 14h))]) == :nothing
+}
+
+test "keys leave a drag by the pointer alone" {
+  var week = week_with([meeting()])
+  _ = play(edit week, [:press(slot(0, 570m)), :move(slot(2, 570m))])
+  expect week.handle(:key(:move(:down)), 0s) == :nothing
+  expect week.preview()?.change.when == timed("2027-03-03 09:00", "2027-03-03 10:30")
+}
+
 test "the caller chooses how far a click may move, in any direction" {
   layout = Layout { ..first_week().layout, drag_distance: 10 }
   var week = week_with([meeting()], view: View { ..first_week(), layout })
