@@ -77,20 +77,49 @@ press lay the page out afresh, which takes 20 to 90 ms at that size. Looking for
 time for each day that an appointment gains.
 
 ## What's proved
-These hold for every call that returns.
-- A move keeps a timed appointment's exact length, however often it goes through the all-day strip,
-  in one drag or several. A change that comes from dragging the body is always a move, and the move
-  and all-day keys never turn a move into anything else.
-- A span's daily pieces follow one another with no gap, and add up to its length, in any zone.
-- Stretching a timed appointment, by pointer or key, leaves its other edge alone and never shrinks it
-  below the minimum length. A timed one that's drawn with the pointer is at least that long.
-- A stretch takes in none of the forbidden time that was found, and stops short of its target only at
-  that time or the minimum length. Finding the forbidden time is only tested.
-- The timer for turning the page fires just when the pointer has been reported at the same side for
-  the whole wait, and then starts again. Which side a point is at is only tested.
+These hold for every call that returns. The numbers are those of the rules in NOTES.md.
+- **Moving (1, 3).** A move keeps a timed appointment's exact length, however often it goes through
+  the all-day strip, in one drag or several. An all-day one keeps its number of days in the strip.
+  Dragging the body is always a move. The move and all-day keys keep the length even of an
+  appointment that's new or has been stretched.
+- **Daily pieces (2).** They follow one another with no gap, and add up to the span's length. Every
+  cut is at a midnight, and no piece has a midnight inside it.†
+- **Stretching (4).** By pointer or key, it leaves the other edge alone, in the grid or the strip, and
+  never shrinks a timed appointment below the minimum length. A timed one that's drawn with the
+  pointer is at least that long.
+- **Stopping.** A stretch by pointer or key takes in none of your forbidden hours in the three weeks
+  beyond its edge.† Nor does a new appointment that's drawn, apart from the minimum length that it
+  began with.† A timed edge stops short of the time it's aimed at only at forbidden hours or the
+  minimum length.
+- **Dropping (5).** `handle` never proposes a change that takes up new forbidden time,† and reports
+  one as `:forbidden` only if it does. It looks for that time at each drop, and the search is proved
+  too. A drop returns the change that was in hand, unless that changes nothing.
+- **Conflicts (6).** A preview lists each of your appointments that the change clashes with, and the
+  time that they share, and no other. It lists all of the new forbidden time,† and no other.
+- **Pages (7).** Keys aside, the page turns just when a move or a tick finds a drag still at the same
+  side after your `linger`, and there's a page to turn to. It turns by one page, toward that side,
+  and the wait starts again. `wake_at` is when the wait ends.
+- **Points.** A point's column and side are right for any `Layout`.
 
-Each drop is checked for forbidden hours at run time. The rest is only tested: that a drag gives a
-change at all and aims at the right snapped time, folds, cutting at the right midnights, ghosts,
-conflicts, tiles, the days of an all-day appointment, and how `Week` passes events to the proved parts.
-Besides examples, the tests play generated sessions in weeks when the clocks change. Freedom from
-panics is tested and not proved.
+### Where the proofs stop
+- † These suppose a zone in which a later time on the clock never means an earlier moment, and a
+  moment belongs to the last day that has begun. That's only tested: for every zone in tzdata at each
+  change of its clocks until 2040, and at generated times. They cover the years 0 to 9999.
+- Midnights and forbidden hours are defined by `moment_at`, which turns a time on the clock into a
+  moment. It's only tested, and a bug there would change the claims too.
+- A stretch looks three weeks ahead. That it has met any forbidden hours by then is only tested. In a
+  made-up zone whose clocks skip those hours week after week, it could pass later ones, and its drop
+  would then be `:forbidden`.
+- The claims allow a pointer or a key to give no change at all, as they do beyond the calendar.
+
+### What's only tested
+- That a drag gives a change, and aims at the right snapped time or day, with folds and across changes
+  of the clocks. That it stays within the years 0 to 9999.
+- Which appointment and handle a press is on, clicks, canceling and `begin_new`.
+- How many days a timed appointment gets in the strip, and the time of day that it comes back to.
+- That the page follows the keys, and when a drag that began at a side may start to turn it.
+- Every rectangle: ghosts, marks, tiles and folds.
+- Freedom from panics.
+
+Besides examples, the tests play generated sessions in weeks when the clocks change, and generated
+drags against a plain model of the page turns.
