@@ -121,6 +121,12 @@ test "an all-day appointment enters the grid at the first open slot" {
   expect after(trip, [:toggle_all_day, :toggle_all_day], view) == trip
 }
 
+test "a bar that has been stretched gets its days back after a visit to the grid" {
+  trip = whole_days("2027-03-01", "2027-03-03")
+  expect after(trip, [:stretch(:end, :right), :toggle_all_day, :toggle_all_day])
+    == whole_days("2027-03-01", "2027-03-04")
+}
+
 test "a step gets past a change of the clocks" {
   view = view_of("2027-03-14", "2027-03-20", new_york())
   winter = timed("2027-03-14 01:45-05:00", "2027-03-14 04:00-04:00")
