@@ -127,6 +127,33 @@ test "a bar that has been stretched gets its days back after a visit to the grid
     == whole_days("2027-03-01", "2027-03-04")
 }
 
+test "after any keys, a visit to the strip or the grid leaves it as long as it was" (
+  earlier: List<Key>,
+  moves: List<Direction>,
+) {
+  when = each(
+    whole_days("2027-03-01", "2027-03-03"),
+    whole_days("2027-03-01", "2027-03-03", 90m),
+    timed("2027-03-01 09:07", "2027-03-01 09:59"),
+  )
+
+  grid = Grid.new(first_week())
+  var carry = Carry { change: each(Change.picking_up(booked("a", when)), Change.creating(when)) }
+  for key in earlier { carry = carry.after(key, Rules {}, grid) else carry }
+
+  before = extent(carry.change.when)
+  for key in [Key.toggle_all_day] + moves.map(each => Key.move(each)) + [:toggle_all_day] {
+    carry = carry.after(key, Rules {}, grid) else carry
+  }
+
+  expect extent(carry.change.when) == before
+}
+
+// Its days in the strip, and its length in the grid.
+fn extent(when: When) -> (Int, Duration?) {
+  (if when is :all_day(dates) { dates.day_count() } else { 0 }, when.timed_length())
+}
+
 test "a step gets past a change of the clocks" {
   view = view_of("2027-03-14", "2027-03-20", new_york())
   winter = timed("2027-03-14 01:45-05:00", "2027-03-14 04:00-04:00")
