@@ -39,7 +39,7 @@ Stretching
 The strip
 - A timed appointment gets one day for each 24 hours or part of them.
 - An all-day appointment that never had a length gets the default one in the grid. Once it's dropped
-  there, its number of days is forgotten.
+  or stretched there, its number of days is forgotten.
 - Stretching in the strip keeps at least one day, and keeps the remembered length.
 - Forbidden hours don't apply to all-day appointments.
 

@@ -13,18 +13,37 @@ pub type Direction = up | down | left | right
 
 pub type Key = move(Direction) | stretch(Edge, Direction) | toggle_all_day
 
-// last_start is where it was in the grid before it went to the strip.
-pub data Carry { change: Change, last_start: Moment? = none }
+pub type Carry {
+  pub readonly change: Change,
+
+  // Where it was in the grid before it went to the strip.
+  last_start: Moment? = none,
+
+  // What it was in the strip before it went to the grid, unless it has been stretched since.
+  last_bar: Change? = none,
+}
+  claim if @last_bar is some(bar) { is_visit(bar, @change) }
+
+  // A bar that's only being moved is never forgotten.
+  claim if @change.action == :move and @change.original?.when is some(:all_day(_)) {
+    @change.when is :all_day(_) or @last_bar is not none
+  }
+
+pub fn Carry.new(take change: Change) -> Carry {
+  require change.original is none or change.changes_nothing()
+
+  Carry { change }
+}
 
 // Returns none if the key means nothing here, or would run off the calendar.
 pub fn Carry.after(self, key: Key, rules: Rules, grid: Grid) -> Carry? {
-  claim if result is some(next) { key.allows(@change, next.change, rules, grid.view.zone) }
+  claim if result is some(next) { key.allows(self, next, rules, grid.view.zone) }
 
   match key {
     :move(direction) => Carry { ..self, change: try move(@change, direction, rules, grid) }
-    :stretch(edge, direction) => Carry {
-      ..self,
-      change: try stretch(@change, edge, direction, rules, grid),
+    :stretch(edge, direction) => {
+      change = try stretch(@change, edge, direction, rules, grid)
+      if change.when == @change.when { self } else { Carry { change, last_start: @last_start } }
     }
     :toggle_all_day => @toggled(rules, grid)
   }
@@ -62,7 +81,7 @@ fn Carry.toggled(self, rules: Rules, grid: Grid) -> Carry? {
   zone = grid.view.zone
   day = day_of_edge(@change.when, :start, zone)
   if @change.when is :timed(span) {
-    return Carry { change: try @change.moved_to_day(day), last_start: span.start }
+    return Carry { change: try (@last_bar else @change).moved_to_day(day), last_start: span.start }
   }
 
   start = match @last_start {
@@ -73,7 +92,7 @@ fn Carry.toggled(self, rules: Rules, grid: Grid) -> Carry? {
     }
   }
 
-  Carry { change: try @change.moved_to_time(start, rules.starting_length()) }
+  Carry { change: try @change.moved_to_time(start, rules.starting_length()), last_bar: @change }
 }
 
 fn day_of_edge(when: When, edge: Edge, zone: Zone) -> Int {
@@ -132,25 +151,40 @@ fn next_day(day: Int, direction: Direction, grid: Grid) -> Int? {
   day + sign * (gaps.min() else panic("a grid has days"))
 }
 
-// What one press of a key may do to the change in hand.
-pub spec fn Key.allows(self, before: Change, after: Change, rules: Rules, zone: Zone) -> Bool {
+// What one press of a key may do to what's in hand.
+spec fn Key.allows(self, carry: Carry, next: Carry, rules: Rules, zone: Zone) -> Bool {
+  (before, after) = (carry.change, next.change)
   after.original == before.original and match self {
-    :move(_) => after.action == before.action and is_as_long(before.when, after.when)
+    :move(_) => after.action == before.action
+      and is_as_long(before.when, after.when)
+      and next.last_bar == carry.last_bar
     :toggle_all_day => after.action == before.action
       and (after.when is :timed(_)) != (before.when is :timed(_))
-      and keeps_timed_length(before, after)
+      and keeps_length(carry, next)
     :stretch(edge, _) => is_stretch_of(before.when, after.when, edge, rules.min_length)
       and stops_at_forbidden(before.when, after.when, rules.forbidden, zone)
+      and next.last_bar == if after.when == before.when { carry.last_bar } else { none }
   }
 }
 
-// An all-day appointment that has only visited the grid doesn't keep the default length.
-spec fn keeps_timed_length(before: Change, after: Change) -> Bool {
-  match before.when {
-    :timed(span) => has_length(after.when, span.end - span.start)
-      or (before.action == :move
-        and before.original?.when is some(:all_day(dates))
-        and dates.timed_length is none)
-    :all_day(dates) => if dates.timed_length is some(length) { has_length(after.when, length) }
+// A bar that has only visited the grid gets its days back, and doesn't keep the default length.
+spec fn keeps_length(carry: Carry, next: Carry) -> Bool {
+  after = next.change.when
+  match carry.change.when {
+    :timed(span) => match carry.last_bar {
+      some(bar) => is_as_long(bar.when, after)
+      none => has_length(after, span.end - span.start)
+    }
+    :all_day(dates) => next.last_bar == some(carry.change)
+      and if dates.timed_length is some(length) { has_length(after, length) }
   }
+}
+
+// The change is this bar in the grid, with any length that the bar remembers.
+spec fn is_visit(bar: Change, change: Change) -> Bool {
+  change.action == bar.action
+    and change.original == bar.original
+    and change.when is :timed(_)
+    and bar.when is :all_day(dates)
+    and if dates.timed_length is some(length) { has_length(change.when, length) }
 }

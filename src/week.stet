@@ -165,7 +165,7 @@ pub fn Week.pick_up(edit self, id: Str) fails PickUpError {
   }
 
   appointment = @appointments.first_where(each => each.id == id) else fail :unknown_id(id)
-  @gesture = :carrying(Carry { change: Change.picking_up(appointment) })
+  @gesture = :carrying(Carry.new(Change.picking_up(appointment)))
 }
 
 // Begins a drag by keys, of a new appointment that has the default length.
@@ -175,7 +175,7 @@ pub fn Week.begin_new(edit self, date: Date, start: ClockTime) fails PickUpError
   span = Span.lasting(moment, @rules.starting_length()) else fail :off_calendar
   change = Change.creating(:timed(span))
   if not change.is_in_calendar(zone) { fail :off_calendar }
-  @gesture = :carrying(Carry { change })
+  @gesture = :carrying(Carry.new(change))
 }
 
 // now is the time since any fixed moment, by a clock that doesn't jump.
