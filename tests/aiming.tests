@@ -1,6 +1,6 @@
 // Where a drag or a key takes an appointment, when its tile isn't a plain picture of its times.
-import weekdrag { Point, Rules, View, When }
-import ../src/samples { booked, new_york, slot, timed, view_of }
+import weekdrag { Direction, Event, Grip, Key, Point, Rules, Span, View, When }
+import ../src/samples { at, booked, new_york, slot, timed, view_of, zone_named }
 import ./driver { play, week_with }
 
 fn dragged(when: When, from: Point, to: Point, view: View, rules: Rules = Rules {}) -> When? {
@@ -9,9 +9,69 @@ fn dragged(when: When, from: Point, to: Point, view: View, rules: Rules = Rules 
   week.preview()?.change.when
 }
 
+fn keyed(when: When, keys: [Key], view: View, rules: Rules = Rules {}) -> When? {
+  var week = week_with([booked("a", when)], rules, view)
+  week.pick_up("a")
+  _ = play(edit week, keys.map(key => Event.key(key)))
+  week.preview()?.change.when
+}
+
+// Returns a point in each row of pixels where a press takes this grip.
+fn presses(when: When, grip: Grip, view: View) -> List<Point> {
+  week = week_with([booked("a", when)], view: view)
+  rows = week.tiles().flat_map(tile => {
+    rect = tile.piece.rect
+    List.filled_by(rect.height, row => Point { x: rect.x + rect.width / 2, y: rect.y + row })
+  })
+
+  rows.filter(point => week.hit_at(point)?.grip == grip)
+}
+
+// What a drag by this much does on an ordinary day.
+fn shifted(span: Span, grip: Grip, by: Duration) -> When {
+  :timed(match grip {
+    :body => Span { start: span.start + by, end: span.end + by }
+    :edge(:start) => Span { ..span, start: min(span.start + by, span.end - 15m) }
+    :edge(:end) => Span { ..span, end: max(span.end + by, span.start + 15m) }
+  })
+}
+
+type Slots = Int where 1 <= it <= 10
+
 test "an end that's dragged down in the repeated hour makes the appointment longer" {
   view = view_of("2027-11-07", "2027-11-07", new_york())
   second = timed("2027-11-07 01:00-05:00", "2027-11-07 01:30-05:00")
   expect dragged(second, slot(0, 89m), slot(0, 105m), view)
     == timed("2027-11-07 01:00-05:00", "2027-11-07 01:45-05:00")
+}
+
+test "what starts after the clocks have gone back is dragged as on any other day" (
+  offset: Slots,
+  length: Slots,
+  count: Slots,
+  grip: Grip,
+) {
+  (zone_name, first, last, repeated) = each(
+    ("America/New_York", "2027-11-06", "2027-11-08", 1h),
+    ("America/Santiago", "2027-04-03", "2027-04-05", 1h),
+    ("Australia/Lord_Howe", "2027-04-03", "2027-04-05", 30m),
+    ("Antarctica/Troll", "2027-10-30", "2027-11-01", 2h),
+  )
+
+  view = view_of(first, last, zone_named(zone_name))
+  change = view.zone.next_change(at("{first} 00:00")) else panic("the clocks go back")
+  start = change + 15m * (offset % (repeated / 15m))
+  span = Span { start, end: start + 15m * length }
+
+  // Upward, it goes no further than the top of the repeated time.
+  room = ((if grip == :edge(:end) { span.end } else { start }) - change) / 15m
+  (direction, steps) = each((Direction.down, count), (Direction.up, -min(count, room)))
+  expected = shifted(span, grip, 15m * steps)
+  key: Key = if grip is :edge(edge) { :stretch(edge, direction) } else { :move(direction) }
+  expect keyed(:timed(span), List.filled(steps.abs(), key), view) == expected
+
+  points = presses(:timed(span), grip, view)
+  press = points[if grip == :edge(:end) { points.size - 1 } else { 0 }]
+  expect dragged(:timed(span), press, Point { x: press.x + 9, y: press.y + 15 * steps }, view)
+    == expected
 }
