@@ -56,6 +56,7 @@ Keys
 
 Time
 - Every column shows 24 hours. A time that the clocks skip means the moment of the jump, and one that
-  they repeat means its first occurrence.
+  they repeat means its first occurrence. It means the second if the dragged edge, or its
+  appointment's start, is already in the second.
 - Appointments that only touch don't conflict, and nor does one with no length.
 - A drag stays within the years 0 to 9999. Beyond them the ghost stays where it last was.

@@ -6,7 +6,8 @@ import ./change { Change, has_length, is_as_long }
 import ./days { WallTime, day_at, days_later, midnight, moment_at, wall_day, wall_time_at }
 import ./grid { Grid }
 import ./rules { Rules }
-import ./stretch { Edge, edge_day, edge_of, is_stretch_of, stops_at_forbidden }
+import ./span { Span }
+import ./stretch { Edge, edge_day, edge_of, is_stretch_of, stops_at_forbidden, target_at }
 
 // Up and down go by one slot, or over a fold. Left and right go by one column.
 pub type Direction = up | down | left | right
@@ -57,7 +58,7 @@ pub fn focus_day(when: When, key: Key, zone: Zone) -> Int {
 fn move(change: Change, direction: Direction, rules: Rules, grid: Grid) -> Change? {
   match change.when {
     :timed(span) => {
-      start = step(span.start, day_at(grid.view.zone, span.start), direction, rules, grid)
+      start = step(span, :start, direction, rules, grid)
       change.moved_to_time(start, rules.starting_length())
     }
     :all_day(dates) => change.moved_to_day(try next_day(edge_day(dates, :start), direction, grid))
@@ -69,7 +70,7 @@ fn stretch(change: Change, edge: Edge, direction: Direction, rules: Rules, grid:
   day = day_of_edge(change.when, edge, zone)
   match change.when {
     :timed(span) => {
-      target = step(edge_of(span, edge), day, direction, rules, grid)
+      target = step(span, edge, direction, rules, grid)
       change.stretched_to_time(edge, target, rules, zone)
     }
     :all_day(_) => change.stretched_to_day(edge, try next_day(day, direction, grid))
@@ -100,9 +101,11 @@ fn day_of_edge(when: When, edge: Edge, zone: Zone) -> Int {
   day_at(zone, if edge == :start { span.start } else { span.last_moment() })
 }
 
-// Returns the moment that's one step from an edge that's drawn on this day.
-fn step(from: Moment, day: Int, direction: Direction, rules: Rules, grid: Grid) -> Moment {
+// Returns the moment that's one step from an edge.
+fn step(span: Span, edge: Edge, direction: Direction, rules: Rules, grid: Grid) -> Moment {
   zone = grid.view.zone
+  from = edge_of(span, edge)
+  day = day_of_edge(:timed(span), edge, zone)
   wall = wall_time_at(zone, from)
   next = match next_day(day, direction, grid) {
     some(column_day) => wall + 24h * (column_day - day)
@@ -114,7 +117,7 @@ fn step(from: Moment, day: Int, direction: Direction, rules: Rules, grid: Grid) 
   }
 
   // Where the clocks change, that time may lead nowhere or backward. Then it steps in real time.
-  to = moment_at(zone, next)
+  to = target_at(span, edge, next, zone)
   if to != from and (to > from) == (next > wall) { to } else { from + (next - wall) }
 }
 

@@ -4,11 +4,11 @@
 import zone { Zone }
 import ./appointment { Appointment, all_day }
 import ./change { Change }
-import ./days { WallTime, days_later, moment_at, wall_time_at }
+import ./days { WallTime, moment_at, wall_time_at }
 import ./grid { Spot }
 import ./rules { Rules }
 import ./span { Span }
-import ./stretch { Edge, edge_day, edge_of, is_stretch_of, stops_at_forbidden }
+import ./stretch { Edge, edge_day, edge_of, is_stretch_of, stops_at_forbidden, target_at }
 import ./tiles { Grip, Hit }
 
 pub type Held = empty_slot | appointment(Appointment, Grip)
@@ -74,7 +74,7 @@ fn move(appointment: Appointment, pressed: Spot, spot: Spot, rules: Rules, zone:
       // times, so the press may have been outside them.
       grabbed = max(wall_time_at(zone, span.start), min(pressed.wall, wall_time_at(zone, span.end)))
       wanted = spot.wall - (grabbed - wall_time_at(zone, span.start))
-      start = follow(span.start, wanted, spot.wall - pressed.wall, rules, zone)
+      start = follow(span, :start, wanted, spot.wall - pressed.wall, rules, zone)
       change.moved_to_time(start, rules.starting_length())
     }
   }
@@ -92,7 +92,7 @@ fn stretch(
   match appointment.when {
     :all_day(dates) => change.stretched_to_day(edge, edge_day(dates, edge) + spot.day - pressed.day)
     :timed(span) => {
-      target = follow(edge_of(span, edge), spot.wall, spot.wall - pressed.wall, rules, zone)
+      target = follow(span, edge, spot.wall, spot.wall - pressed.wall, rules, zone)
       change.stretched_to_time(edge, target, rules, zone)
     }
   }
@@ -100,10 +100,22 @@ fn stretch(
 
 // Snaps a dragged time to where it's wanted. But if the pointer has only traveled sideways, to
 // within half a slot, it keeps its time of day, so that 09:07 can move to another day or stay put.
-fn follow(from: Moment, wanted: WallTime, travel: Duration, rules: Rules, zone: Zone) -> Moment {
+fn follow(
+  span: Span,
+  edge: Edge,
+  wanted: WallTime,
+  travel: Duration,
+  rules: Rules,
+  zone: Zone,
+) -> Moment {
   sideways = (travel + 12h).round_down(24h)
-  if (travel - sideways).abs() * 2 >= rules.snap { return moment_at(zone, rules.snapped(wanted)) }
-  days_later(zone, from, sideways / 24h)
+  wall = if (travel - sideways).abs() * 2 < rules.snap {
+    wall_time_at(zone, edge_of(span, edge)) + sideways
+  } else {
+    rules.snapped(wanted)
+  }
+
+  target_at(span, edge, wall, zone)
 }
 
 // The body is only moved, an edge is only stretched, and a new appointment is long enough.

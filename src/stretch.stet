@@ -2,7 +2,7 @@
 
 import zone { Zone }
 import ./appointment { AllDay, When, all_day }
-import ./days { NearMoment, is_orderly }
+import ./days { NearMoment, WallTime, is_orderly, moment_at, wall_time_at }
 import ./hours { ForbiddenHours, is_forbidden }
 import ./rules { Rules }
 import ./span { Span, covers }
@@ -15,6 +15,19 @@ pub fn edge_of(span: Span, edge: Edge) -> Moment {
 
 pub fn edge_day(dates: AllDay, edge: Edge) -> Int {
   if edge == :start { dates.first.day_number() } else { dates.last.day_number() }
+}
+
+// Returns the moment that's meant when an edge is taken to a time on the clock. A repeated time
+// means its second occurrence if that's where the edge or the span's start already is.
+pub fn target_at(span: Span, edge: Edge, wall: WallTime, zone: Zone) -> Moment {
+  for anchor in [edge_of(span, edge), span.start] {
+    shown = wall_time_at(zone, anchor)
+    is_second = moment_at(zone, shown) < anchor
+    moment = anchor + (wall - shown)
+    if is_second and wall_time_at(zone, moment) == wall { return moment }
+  }
+
+  moment_at(zone, wall)
 }
 
 // Moves an edge toward target. It stops at the minimum length, and before it would take in any

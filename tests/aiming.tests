@@ -45,6 +45,20 @@ test "an end that's dragged down in the repeated hour makes the appointment long
     == timed("2027-11-07 01:00-05:00", "2027-11-07 01:45-05:00")
 }
 
+test "so it does if only the end is in the second occurrence" {
+  view = view_of("2027-11-07", "2027-11-07", new_york())
+  night = timed("2027-11-07 00:00-04:00", "2027-11-07 01:30-05:00")
+  expect dragged(night, slot(0, 89m), slot(0, 105m), view)
+    == timed("2027-11-07 00:00-04:00", "2027-11-07 01:45-05:00")
+}
+
+test "what comes from elsewhere lands in the first occurrence" {
+  view = view_of("2027-11-07", "2027-11-07", new_york())
+  later = timed("2027-11-07 09:00-05:00", "2027-11-07 09:30-05:00")
+  expect dragged(later, slot(0, 9h + 15m), slot(0, 75m), view)
+    == timed("2027-11-07 01:00-04:00", "2027-11-07 01:30-04:00")
+}
+
 test "what starts after the clocks have gone back is dragged as on any other day" (
   offset: Slots,
   length: Slots,
