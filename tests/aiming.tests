@@ -1,5 +1,5 @@
 // Where a drag or a key takes an appointment, when its tile isn't a plain picture of its times.
-import weekdrag { Direction, Event, Grip, Key, Point, Rules, Span, View, When }
+import weekdrag { Direction, Event, Grip, Hours, Key, Point, Rules, Span, View, When }
 import ../src/samples { at, booked, new_york, slot, timed, view_of, zone_named }
 import ./driver { play, week_with }
 
@@ -88,4 +88,11 @@ test "what starts after the clocks have gone back is dragged as on any other day
   press = points[if grip == :edge(:end) { points.size - 1 } else { 0 }]
   expect dragged(:timed(span), press, Point { x: press.x + 9, y: press.y + 15 * steps }, view)
     == expected
+}
+
+test "a step up from a skipped midnight crosses the evening's fold" {
+  page = view_of("2027-08-30", "2027-09-05", zone_named("America/Santiago"))
+  view = View { ..page, folds: [Hours { from: 22h, to: 7h }] }
+  expect keyed(timed("2027-09-05 01:00-03:00", "2027-09-05 01:30-03:00"), [:move(:up)], view)
+    == timed("2027-09-04 22:00-04:00", "2027-09-04 22:30-04:00")
 }
