@@ -96,3 +96,26 @@ test "a step up from a skipped midnight crosses the evening's fold" {
   expect keyed(timed("2027-09-05 01:00-03:00", "2027-09-05 01:30-03:00"), [:move(:up)], view)
     == timed("2027-09-04 22:00-04:00", "2027-09-04 22:30-04:00")
 }
+
+test "steps up retrace steps down, where the clocks go forward" (slots: Slots, has_folds: Bool) {
+  (zone_name, day) = each(
+    ("America/New_York", "2027-03-13"),
+    ("America/Santiago", "2027-09-04"),
+    ("Australia/Lord_Howe", "2027-10-02"),
+  )
+
+  folds: List<Hours> = if has_folds { [Hours { from: 22h, to: 3h }] } else { [] }
+  view = View { ..view_of(day, day, zone_named(zone_name)), folds }
+  snap = 15m * slots
+  var week = week_with([], Rules { snap }, view), stops = List<When?>()
+  week.begin_new(view.days[0], 0h)
+  for _ in 0..36h / snap {
+    stops.push(week.preview()?.change.when)
+    _ = play(edit week, [:key(:move(:down))])
+  }
+
+  for stop in reverse stops {
+    _ = play(edit week, [:key(:move(:up))])
+    expect week.preview()?.change.when == stop
+  }
+}
