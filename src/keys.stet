@@ -110,13 +110,14 @@ fn step(span: Span, edge: Edge, direction: Direction, rules: Rules, grid: Grid) 
   next = match next_day(day, direction, grid) {
     some(column_day) => wall + 24h * (column_day - day)
     none => if direction == :up {
-      line_above(wall, rules, grid)
+      // At a jump forward, what's above is above the time that the clocks were about to show.
+      line_above(min(wall, wall_time_at(zone, from - 1us) + 1us), rules, grid)
     } else {
       line_below(wall, rules, grid)
     }
   }
 
-  // Where the clocks change, that time may lead nowhere or backward. Then it steps in real time.
+  // A step onto a day that the clocks skip may lead nowhere. Then it steps in real time.
   to = target_at(span, edge, next, zone)
   if to != from and (to > from) == (next > wall) { to } else { from + (next - wall) }
 }
