@@ -1,6 +1,6 @@
 // Where a drag or a key takes an appointment, when its tile isn't a plain picture of its times.
 import weekdrag { Direction, Event, Grip, Hours, Key, Point, Rules, Span, View, When }
-import ../src/samples { at, booked, new_york, slot, timed, view_of, zone_named }
+import ../src/samples { at, booked, new_york, slot, timed, view_of, whole_days, zone_named }
 import ./driver { play, week_with }
 
 fn dragged(when: When, from: Point, to: Point, view: View, rules: Rules = Rules {}) -> When? {
@@ -118,4 +118,11 @@ test "steps up retrace steps down, where the clocks go forward" (slots: Slots, h
     _ = play(edit week, [:key(:move(:up))])
     expect week.preview()?.change.when == stop
   }
+}
+
+test "keys stretch a bar past a day that the clocks skip" {
+  view = view_of("2011-12-26", "2012-01-01", zone_named("Pacific/Apia"))
+  keys = List.filled(3, Key.stretch(:end, :right))
+  expect keyed(whole_days("2011-12-29", "2011-12-29"), keys, view)
+    == whole_days("2011-12-29", "2012-01-01")
 }
