@@ -126,3 +126,19 @@ test "keys stretch a bar past a day that the clocks skip" {
   expect keyed(whole_days("2011-12-29", "2011-12-29"), keys, view)
     == whole_days("2011-12-29", "2012-01-01")
 }
+
+test "within the strip, keys do the same in every zone" (
+  keys: List<Key>,
+  first: Slots,
+  last: Slots,
+) {
+  page = view_of("2011-12-25", "2012-01-04")
+  bar = When.all_day(weekdrag.AllDay {
+    first: page.days[min(first, last)],
+    last: page.days[max(first, last)],
+  })
+
+  arrows = keys.filter(key => key != :toggle_all_day)
+  zone = zone_named(each("Pacific/Apia", "Pacific/Kiritimati", "America/New_York"))
+  expect keyed(bar, arrows, View { ..page, zone }) == keyed(bar, arrows, page)
+}
