@@ -66,14 +66,13 @@ fn move(change: Change, direction: Direction, rules: Rules, grid: Grid) -> Chang
 }
 
 fn stretch(change: Change, edge: Edge, direction: Direction, rules: Rules, grid: Grid) -> Change? {
-  zone = grid.view.zone
-  day = day_of_edge(change.when, edge, zone)
   match change.when {
     :timed(span) => {
       target = step(span, edge, direction, rules, grid)
-      change.stretched_to_time(edge, target, rules, zone)
+      change.stretched_to_time(edge, target, rules, grid.view.zone)
     }
-    :all_day(_) => change.stretched_to_day(edge, try next_day(day, direction, grid))
+    :all_day(dates) =>
+      change.stretched_to_day(edge, try next_day(edge_day(dates, edge), direction, grid))
   }
 }
 
@@ -97,8 +96,10 @@ fn Carry.toggled(self, rules: Rules, grid: Grid) -> Carry? {
 }
 
 fn day_of_edge(when: When, edge: Edge, zone: Zone) -> Int {
-  span = when.span(zone)
-  day_at(zone, if edge == :start { span.start } else { span.last_moment() })
+  match when {
+    :timed(span) => day_at(zone, if edge == :start { span.start } else { span.last_moment() })
+    :all_day(dates) => edge_day(dates, edge)
+  }
 }
 
 // Returns the moment that's one step from an edge.
