@@ -1,6 +1,8 @@
 // Where a drag or a key takes an appointment, when its tile isn't a plain picture of its times.
-import weekdrag { Direction, Event, Grip, Hours, Key, Point, Rules, Span, View, When }
-import ../src/samples { at, booked, new_york, slot, timed, view_of, whole_days, zone_named }
+import weekdrag { Direction, Event, Grip, Hours, Key, Layout, Point, Rules, Span, View, When }
+import ../src/samples {
+  at, booked, first_week, new_york, slot, timed, view_of, whole_days, zone_named,
+}
 import ./driver { play, week_with }
 
 fn dragged(when: When, from: Point, to: Point, view: View, rules: Rules = Rules {}) -> When? {
@@ -141,4 +143,12 @@ test "within the strip, keys do the same in every zone" (
   arrows = keys.filter(key => key != :toggle_all_day)
   zone = zone_named(each("Pacific/Apia", "Pacific/Kiritimati", "America/New_York"))
   expect keyed(bar, arrows, View { ..page, zone }) == keyed(bar, arrows, page)
+}
+
+test "a pixel's wobble in a fold doesn't change the time of day" {
+  // The evening's fold has the rows 732 to 743, and the tile covers them all.
+  view = View { ..first_week(), layout: Layout { top: -24 }, folds: [Hours { from: 22h, to: 7h }] }
+  late = timed("2027-03-01 22:30", "2027-03-01 23:30")
+  expect dragged(late, Point { x: 60, y: 737 }, Point { x: 180, y: 738 }, view)
+    == timed("2027-03-02 22:30", "2027-03-02 23:30")
 }
