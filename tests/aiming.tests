@@ -152,3 +152,23 @@ test "a pixel's wobble in a fold doesn't change the time of day" {
   expect dragged(late, Point { x: 60, y: 737 }, Point { x: 180, y: 738 }, view)
     == timed("2027-03-02 22:30", "2027-03-02 23:30")
 }
+
+type Minute = Int where 0 <= it < 24 * 60
+
+test "a sideways drag keeps the time of day, wherever the tile is grabbed" (
+  minute: Minute,
+  length: Slots,
+  fold_height: Slots,
+) {
+  layout = Layout { fold_height: each(1, 4) * fold_height }
+  folds = [Hours { from: 22h, to: 7h }, Hours { from: 12h, to: 14h }]
+  view = View { ..first_week(), layout, folds }
+  start = at("2027-03-02 00:00") + 1m * minute
+  span = Span { start, end: start + 10m * length }
+  for press in presses(:timed(span), :body, view) {
+    for y in max(press.y - 3, layout.strip_height)..=press.y + 3 {
+      expect dragged(:timed(span), press, Point { x: press.x + layout.day_width, y }, view)
+        == shifted(span, :body, 24h)
+    }
+  }
+}
