@@ -24,7 +24,8 @@
 Pointer
 - Below the grid is the next calendar day, with the same folds, even if that day isn't shown.
 - Above the grid, a move goes to the strip. A stretch or a new timed appointment goes to yesterday.
-- A drag that's only sideways, to within half a slot, keeps its time of day and isn't snapped.
+- A drag that's only sideways, to within half a slot, keeps its time of day and isn't snapped. In a
+  fold, a wobble of less than `drag_distance` counts for as little as it would in open hours.
 - A pointer in a fold means the fold's nearer end. An appointment that crosses a fold includes it.
 - A new appointment starts from the pressed slot. If even its minimum length is in forbidden hours,
   it's reported as forbidden.

@@ -5,13 +5,13 @@ import ./axis { Axis }
 import ./days { WallTime, daily_pieces, day_at, midnight, start_of_day, wall_time_at }
 import ./paging { Side, turned_days }
 import ./span { Span }
-import ./view { Point, Rect, View, ViewError }
+import ./view { Coordinate, Point, Rect, View, ViewError }
 
 pub type Grid { pub readonly view: View, pub readonly axis: Axis } where view.days.size > 0
 
 // What a point means. day is its column's day, while wall runs on into tomorrow below the grid,
 // and back into yesterday above it.
-pub data Spot { day: Int, wall: WallTime, is_above_grid: Bool, is_in_fold: Bool }
+pub data Spot { day: Int, wall: WallTime, y: Coordinate, is_above_grid: Bool, is_in_fold: Bool }
 
 // A rectangle for part of an appointment. has_start and has_end say which of the appointment's own
 // edges it has, as opposed to cuts at midnight or at the side of the page.
@@ -54,6 +54,7 @@ pub fn Grid.spot_at(self, point: Point) -> Spot {
   Spot {
     day,
     wall: midnight(day + depth.floor_div(@axis.height)) + @axis.time_at(y),
+    y: point.y,
     is_above_grid: depth < 0,
     is_in_fold: @axis.band_at(y).is_folded,
   }

@@ -10,6 +10,7 @@ import ./rules { Rules }
 import ./span { Span }
 import ./stretch { Edge, edge_day, edge_of, is_stretch_of, stops_at_forbidden, target_at }
 import ./tiles { Grip, Hit }
+import ./view { Layout, View }
 
 pub type Held = empty_slot | appointment(Appointment, Grip)
 
@@ -23,15 +24,15 @@ pub fn Held.hit(self) -> Hit? {
 pub data Grab { held: Held, pressed: Spot }
 
 // Returns none if the change would run off the calendar.
-pub fn Grab.change_at(self, spot: Spot, rules: Rules, zone: Zone) -> Change? {
+pub fn Grab.change_at(self, spot: Spot, rules: Rules, view: View) -> Change? {
   claim if result is some(change) { @held.allows(change, rules.min_length) }
-  claim if result is some(change) { @held.stops_in_time(change, rules, zone) }
+  claim if result is some(change) { @held.stops_in_time(change, rules, view.zone) }
 
   match @held {
-    :empty_slot => create(@pressed, spot, rules, zone)
-    :appointment(appointment, :body) => move(appointment, @pressed, spot, rules, zone)
+    :empty_slot => create(@pressed, spot, rules, view.zone)
+    :appointment(appointment, :body) => move(appointment, @pressed, spot, rules, view)
     :appointment(appointment, :edge(edge)) =>
-      stretch(appointment, edge, @pressed, spot, rules, zone)
+      stretch(appointment, edge, @pressed, spot, rules, view)
   }
 }
 
@@ -60,7 +61,8 @@ fn create(pressed: Spot, spot: Spot, rules: Rules, zone: Zone) -> Change? {
   }
 }
 
-fn move(appointment: Appointment, pressed: Spot, spot: Spot, rules: Rules, zone: Zone) -> Change? {
+fn move(appointment: Appointment, pressed: Spot, spot: Spot, rules: Rules, view: View) -> Change? {
+  zone = view.zone
   change = Change.picking_up(appointment)
   match appointment.when {
     :timed(_) if spot.is_above_grid => change.moved_to_day(spot.day)
@@ -74,7 +76,8 @@ fn move(appointment: Appointment, pressed: Spot, spot: Spot, rules: Rules, zone:
       // times, so the press may have been outside them.
       grabbed = max(wall_time_at(zone, span.start), min(pressed.wall, wall_time_at(zone, span.end)))
       wanted = spot.wall - (grabbed - wall_time_at(zone, span.start))
-      start = follow(span, :start, wanted, spot.wall - pressed.wall, rules, zone)
+      sideways = sideways_travel(pressed, spot, rules, view.layout)
+      start = follow(span, :start, wanted, sideways, rules, zone)
       change.moved_to_time(start, rules.starting_length())
     }
   }
@@ -86,33 +89,46 @@ fn stretch(
   pressed: Spot,
   spot: Spot,
   rules: Rules,
-  zone: Zone,
+  view: View,
 ) -> Change? {
+  zone = view.zone
   change = Change.picking_up(appointment)
   match appointment.when {
     :all_day(dates) => change.stretched_to_day(edge, edge_day(dates, edge) + spot.day - pressed.day)
     :timed(span) => {
-      target = follow(span, edge, spot.wall, spot.wall - pressed.wall, rules, zone)
+      sideways = sideways_travel(pressed, spot, rules, view.layout)
+      target = follow(span, edge, spot.wall, sideways, rules, zone)
       change.stretched_to_time(edge, target, rules, zone)
     }
   }
 }
 
-// Snaps a dragged time to where it's wanted. But if the pointer has only traveled sideways, to
-// within half a slot, it keeps its time of day, so that 09:07 can move to another day or stay put.
+// Returns the whole days that the pointer has traveled, if that's all, to within half a slot.
+fn sideways_travel(pressed: Spot, spot: Spot, rules: Rules, layout: Layout) -> Duration? {
+  // A wobble is measured as if there were no folds, in which one pixel can be hours.
+  wobble = (spot.y - pressed.y).abs()
+  if wobble < layout.drag_distance and layout.duration_of(wobble) * 2 < rules.snap {
+    return 24h * (spot.day - pressed.day)
+  }
+
+  travel = spot.wall - pressed.wall
+  sideways = (travel + 12h).round_down(24h)
+  if (travel - sideways).abs() * 2 < rules.snap { sideways } else { none }
+}
+
+// Snaps a dragged edge to where it's wanted. But if the pointer has only traveled sideways, it
+// keeps its time of day, so that 09:07 can move to another day or stay put.
 fn follow(
   span: Span,
   edge: Edge,
   wanted: WallTime,
-  travel: Duration,
+  sideways: Duration?,
   rules: Rules,
   zone: Zone,
 ) -> Moment {
-  sideways = (travel + 12h).round_down(24h)
-  wall = if (travel - sideways).abs() * 2 < rules.snap {
-    wall_time_at(zone, edge_of(span, edge)) + sideways
-  } else {
-    rules.snapped(wanted)
+  wall = match sideways {
+    some(days) => wall_time_at(zone, edge_of(span, edge)) + days
+    none => rules.snapped(wanted)
   }
 
   target_at(span, edge, wall, zone)

@@ -37,6 +37,9 @@ pub data Layout {
   side_width: Extent = 16,
 }
 
+// Returns the time that this many pixels stand for, outside the folds.
+internal fn Layout.duration_of(self, pixels: Int) -> Duration { 1h * pixels / @hour_height }
+
 // A number of days. The limit is all of those in the years 0 to 9999.
 pub type PageLength = Int where 1 <= it <= 3_652_425
 

@@ -304,7 +304,7 @@ fn Week.follow(edit self, point: Point) {
 
   if edit @gesture is :dragging(drag) {
     drag.point = point
-    change = drag.grab.change_at(@grid.spot_at(point), @rules, @grid.view.zone)
+    change = drag.grab.change_at(@grid.spot_at(point), @rules, @grid.view)
     if change?.is_in_calendar(@grid.view.zone) == true { drag.change = change }
   }
 }
@@ -408,9 +408,9 @@ spec fn is_a_drag(from: Point, to: Point, week: Week) -> Bool {
 
 // The change that a pointer here asks for, unless that's outside the calendar.
 spec fn aimed_at(point: Point, grab: Grab, week: Week) -> Change? {
-  zone = week.grid.view.zone
-  change = try grab.change_at(week.grid.spot_at(point), week.rules, zone)
-  if change.is_in_calendar(zone) { change } else { none }
+  view = week.grid.view
+  change = try grab.change_at(week.grid.spot_at(point), week.rules, view)
+  if change.is_in_calendar(view.zone) { change } else { none }
 }
 
 // What's in hand after an event. A key does nothing if it would leave the calendar.
