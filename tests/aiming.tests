@@ -181,3 +181,22 @@ test "a reminder that's dragged up gets earlier" {
     snap: 5m,
   }) == timed("2027-03-01 08:55", "2027-03-01 08:55")
 }
+
+test "a tile moves as far as the pointer, however tall it's drawn and wherever it's grabbed" (
+  length: Slots,
+  height: Slots,
+  count: Slots,
+) {
+  view = View { ..first_week(), layout: Layout { min_tile_height: 4 * height } }
+
+  // The last slot's tile is pushed up, to stay in the grid.
+  start = at(each("2027-03-02 09:00", "2027-03-02 23:55"))
+  span = Span { start, end: start + 5m * (length - 1) }
+  steps = each(count, -count)
+  for press in presses(:timed(span), :body, view) {
+    to = Point { x: press.x, y: press.y + 4 * steps }
+    if to.y < view.layout.strip_height { continue }
+    expect dragged(:timed(span), press, to, view, Rules { snap: 5m })
+      == shifted(span, :body, 5m * steps)
+  }
+}
