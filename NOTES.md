@@ -26,6 +26,8 @@ Pointer
 - Above the grid, a move goes to the strip. A stretch or a new timed appointment goes to yesterday.
 - A drag that's only sideways, to within half a slot, keeps its time of day and isn't snapped. In a
   fold, a wobble of less than `drag_distance` counts for as little as it would in open hours.
+- A move keeps the pressed part of the tile under the pointer. A stretched edge goes to the line
+  that's nearest the pointer, even if its tile was drawn taller than its times.
 - A pointer in a fold means the fold's nearer end. An appointment that crosses a fold includes it.
 - A new appointment starts from the pressed slot. If even its minimum length is in forbidden hours,
   it's reported as forbidden.

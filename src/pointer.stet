@@ -72,15 +72,21 @@ fn move(appointment: Appointment, pressed: Spot, spot: Spot, rules: Rules, view:
     :all_day(_) =>
       change.moved_to_time(moment_at(zone, rules.snapped(spot.wall)), rules.starting_length())
     :timed(span) => {
-      // The time that was grabbed stays under the pointer. A tile can be drawn taller than its
-      // times, so the press may have been outside them.
-      grabbed = max(wall_time_at(zone, span.start), min(pressed.wall, wall_time_at(zone, span.end)))
-      wanted = spot.wall - (grabbed - wall_time_at(zone, span.start))
+      wanted = spot.wall - (grabbed_time(span, pressed, view) - wall_time_at(zone, span.start))
       sideways = sideways_travel(pressed, spot, rules, view.layout)
       start = follow(span, :start, wanted, sideways, rules, zone)
       change.moved_to_time(start, rules.starting_length())
     }
   }
+}
+
+// Returns the time that stays under the pointer. A tile can be drawn taller than its times, so the
+// press may be a little outside them. If a fold has put it far outside, it holds their nearer end.
+fn grabbed_time(span: Span, pressed: Spot, view: View) -> WallTime {
+  start = wall_time_at(view.zone, span.start)
+  inside = max(start, min(pressed.wall, wall_time_at(view.zone, span.end)))
+  overhang = view.layout.duration_of(view.layout.min_tile_height)
+  if (pressed.wall - inside).abs() <= overhang { pressed.wall } else { inside }
 }
 
 fn stretch(

@@ -177,9 +177,9 @@ test "a reminder that's dragged up gets earlier" {
   // It has no length, but its tile has the rows 432 to 443.
   view = View { ..first_week(), layout: Layout { top: -24 } }
   reminder = timed("2027-03-01 09:00", "2027-03-01 09:00")
-  expect dragged(reminder, Point { x: 60, y: 439 }, Point { x: 60, y: 435 }, view, Rules {
-    snap: 5m,
-  }) == timed("2027-03-01 08:55", "2027-03-01 08:55")
+  rules = Rules { snap: 5m }
+  expect dragged(reminder, Point { x: 60, y: 439 }, Point { x: 60, y: 435 }, view, rules)
+    == timed("2027-03-01 08:55", "2027-03-01 08:55")
 }
 
 test "a tile moves as far as the pointer, however tall it's drawn and wherever it's grabbed" (
