@@ -24,6 +24,12 @@ test "only the shared time is marked, and not that of a neighbor or of its own o
   ]
 }
 
+test "the mark of a short clash at the end stays on the ghost" {
+  next = booked("next", timed("2027-03-01 09:55", "2027-03-01 11:00"))
+  found = conflicts(Change.creating(timed("2027-03-01 09:00", "2027-03-01 10:00")), [next])
+  expect found.map(conflict => conflict.marks) == [[rect(0, 588, 100, 12)]]
+}
+
 test "an appointment that isn't busy conflicts with nothing" {
   meeting = booked("meeting", timed("2027-03-01 09:00", "2027-03-01 10:00"))
   birthday = Appointment {
