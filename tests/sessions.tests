@@ -3,7 +3,7 @@
 import random
 import time { Date }
 import weekdrag { Appointment, Cause, Change, Direction, Edge, Event, ForbiddenHours, Hours, Key }
-import weekdrag { Layout, Outcome, Point, Preview, Rules, Span, View, Week, When }
+import weekdrag { Layout, Outcome, Point, Preview, Rect, Rules, Span, View, Week, When }
 import zone { Zone }
 import ../src/samples { date, zone_named }
 import ./driver { week_with }
@@ -92,6 +92,11 @@ fn enters_forbidden_hours(change: Change, zone: Zone) -> Bool {
   false
 }
 
+fn encloses(outer: Rect, inner: Rect) -> Bool {
+  outer.x <= inner.x <= outer.x + outer.width - inner.width
+    and outer.y <= inner.y <= outer.y + outer.height - inner.height
+}
+
 fn check_preview(preview: Preview, appointments: [Appointment], week: Week) {
   change = preview.change
   zone = week.view().zone
@@ -114,6 +119,10 @@ fn check_preview(preview: Preview, appointments: [Appointment], week: Week) {
       + preview.conflicts.flat_map(conflict => conflict.marks) {
     expect 0 <= rect.x < rect.x + rect.width <= bounds.width
     expect 0 <= rect.y < rect.y + rect.height <= bounds.height
+  }
+
+  for mark in preview.conflicts.flat_map(conflict => conflict.marks) {
+    expect preview.ghosts.any(ghost => encloses(ghost.rect, mark))
   }
 
   if change.when is :timed(span) {
