@@ -4,7 +4,7 @@ import zone { Zone }
 import ./appointment { Appointment, When }
 import ./change { Change }
 import ./days { NearMoment, day_at, is_orderly, start_of_day }
-import ./grid { Grid }
+import ./grid { Grid, Piece }
 import ./hours { ForbiddenHours, forbidden_parts, is_forbidden }
 import ./span { Span, covers }
 import ./view { Rect }
@@ -27,8 +27,9 @@ pub fn conflicts_of(
   claim lists_trespasses(result, change, forbidden, grid.view.zone)
 
   zone = grid.view.zone
+  ghosts = grid.pieces(change.when)
   var conflicts = trespasses(change, forbidden, zone).map(span => {
-    Conflict { cause: :forbidden_hours, span, marks: marks(span, change.when, grid) }
+    Conflict { cause: :forbidden_hours, span, marks: marks(span, change.when, ghosts, grid) }
   })
 
   if change.original is some(original) and not original.is_busy { return conflicts }
@@ -40,7 +41,7 @@ pub fn conflicts_of(
     conflicts.push(Conflict {
       cause: :appointment(other.id),
       span,
-      marks: marks(span, change.when, grid),
+      marks: marks(span, change.when, ghosts, grid),
     })
   }
 
@@ -67,12 +68,22 @@ pub fn trespasses(change: Change, forbidden: [ForbiddenHours], zone: Zone) -> Li
   span.without(before).flat_map(gained => forbidden_parts(gained, forbidden, zone))
 }
 
-fn marks(span: Span, ghost: When, grid: Grid) -> List<Rect> {
-  if ghost is :timed(_) { return grid.pieces(:timed(span)).map(piece => piece.rect) }
+fn marks(span: Span, when: When, ghosts: [Piece], grid: Grid) -> List<Rect> {
+  if when is :timed(_) {
+    return grid.pieces(:timed(span)).map(piece => on_ghost(piece.rect, ghosts))
+  }
 
   zone = grid.view.zone
   bar = grid.strip_piece(day_at(zone, span.start), day_at(zone, span.last_moment())) else return []
   [bar.rect]
+}
+
+// A mark could stick out of its ghost, if it's taller than its times or in a repeated hour.
+fn on_ghost(mark: Rect, ghosts: [Piece]) -> Rect {
+  // Only in a zone that isn't orderly can a mark's day have no ghost.
+  ghost = ghosts.first_where(each => each.rect.x == mark.x)?.rect else return mark
+  height = min(mark.height, ghost.height)
+  Rect { ..mark, y: mark.y.clamp(ghost.y, ghost.y + ghost.height - height), height }
 }
 
 // The moment is forbidden, and the change takes it up where the original didn't.
