@@ -1,4 +1,5 @@
 import weekdrag { DuplicateId, Event, Hit, Hours, Layout, Point, Rules, View, Week }
+import zone { Offset, Zone }
 import ../src/samples { between, booked, date, first_week, rect, slot, strip, timed, whole_days }
 import ../src/samples { at, new_york, view_of }
 import ./driver { meeting, nights, play, proposal, week_with }
@@ -150,4 +151,13 @@ test "a pointer that's absurdly far away still stretches only to tonight" {
 test "a caller can cut a span at its zone's midnights" {
   night = between("2027-03-01 22:00-05:00", "2027-03-02 06:00-05:00")
   expect weekdrag.daily_pieces(night, new_york()).map(piece => piece.length()) == [2h, 6h]
+}
+
+test "a bar can be dragged where the clocks jump ahead by days, and then back" {
+  offsets = [0, 48, 0].map(hours => Offset { seconds: 3600 * hours, name: "X" })
+  changes = [(at("2027-03-01 23:00"), offsets[1]), (at("2027-03-02 01:00"), offsets[2])]
+  view = View { ..first_week(), zone: Zone.from_changes(offsets[0], changes) }
+  var week = week_with([], view: view)
+  expect proposal(play(edit week, [:press(strip(2)), :move(strip(3)), :release(strip(2))]))
+    == whole_days("2027-03-03", "2027-03-03")
 }
