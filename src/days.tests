@@ -1,4 +1,5 @@
 import tzdata
+import zone { Offset }
 import ./samples { at, between, day, new_york, zone_named }
 
 fn piece_lengths(span: Span, zone: Zone) -> List<Duration> {
@@ -100,4 +101,39 @@ test "so is any zone at any other time" (index: u16, hours: u32) {
 
   date = zone.to_local(moment).date
   expect start_of_day(zone, date.day_number()) == zone.start_of_day(date)
+}
+
+// Watches the clocks for a while, and keeps the latest time that they've shown. Each time is
+// reached at the moment when that passes it, and each moment belongs to that time's day.
+fn expect_follows_clocks(zone: Zone, from: Moment, step: Duration, count: Int) {
+  var latest = wall_time_at(zone, from)
+  for i in 1..=count {
+    moment = from + step * i
+    while latest < wall_time_at(zone, moment) {
+      latest += step
+      expect moment_at(zone, latest) == moment
+    }
+
+    expect day_at(zone, moment) == wall_day(latest)
+  }
+}
+
+// These are all of the whole hours that an Offset can have.
+type OffsetHours = Int where -169 <= it <= 169
+
+test "times and days follow the clocks of any made-up zone" (changes: List<(u8, OffsetHours)>) {
+  from = at("2027-03-01 00:00")
+  offsets = changes.map(((hour, ahead)) => {
+    (from + 1h * (Int(hour) + 1), Offset { seconds: 3600 * ahead, name: "X" })
+  })
+
+  expect_follows_clocks(Zone.from_changes(Offset { seconds: 0, name: "X" }, offsets), from, 1h, 600)
+}
+
+// Since 1980 every offset has been in whole minutes.
+test "and those of a real zone, across a change" (index: u16, days: u16) {
+  names = tzdata.names()
+  zone = zone_named(names[Int(index) % names.size])
+  moment = at("1980-01-01 00:00") + 24h * Int(days)
+  expect_follows_clocks(zone, (zone.next_change(moment) else (moment + 24h)) - 1h, 1m, 300)
 }

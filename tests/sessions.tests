@@ -4,8 +4,8 @@ import random
 import time { Date }
 import weekdrag { Appointment, Cause, Change, Direction, Edge, Event, ForbiddenHours, Hours, Key }
 import weekdrag { Layout, Outcome, Point, Preview, Rect, Rules, Span, View, Week, When }
-import zone { Zone }
-import ../src/samples { date, zone_named }
+import zone { Offset, Zone }
+import ../src/samples { at, date, zone_named }
 import ./driver { week_with }
 
 const minimum = 30m
@@ -220,5 +220,25 @@ test "no view, appointment or event causes a panic" (
   for (event, now) in events {
     _ = week.handle(event, now)
     expect (week.preview()?.ghosts.size else 0) <= in_order.size
+  }
+}
+
+test "nor does a made-up zone whose clocks jump by days" (seed: Int) {
+  var rng = random.new(seed)
+  changes = List.filled_by(6, _ => {
+    offset = Offset { seconds: 3600 * (rng.below(121) - 60), name: "X" }
+    (at("2027-03-01 00:00") + 1h * rng.below(168), offset)
+  })
+
+  zone = Zone.from_changes(Offset { seconds: 0, name: "X" }, changes)
+  view = View { days: date("2027-03-01").through(date("2027-03-07")), zone }
+  var week = week_with(some_appointments(edit rng, view), view: view)
+  for _ in 0..12 {
+    week.pick_up("{rng.below(8)}")
+    key = Event.key(some_key(edit rng))
+    for event in [key, :press(some_press(edit rng, week)), :move(some_point(edit rng, week))] {
+      _ = week.handle(event, 0s)
+      _ = week.preview()
+    }
   }
 }
