@@ -80,8 +80,7 @@ fn marks(span: Span, when: When, ghosts: [Piece], grid: Grid) -> List<Rect> {
 
 // A mark could stick out of its ghost, if it's taller than its times or in a repeated hour.
 fn on_ghost(mark: Rect, ghosts: [Piece]) -> Rect {
-  // Only in a zone that isn't orderly can a mark's day have no ghost.
-  ghost = ghosts.first_where(each => each.rect.x == mark.x)?.rect else return mark
+  ghost = ghosts.first_where(each => each.rect.x == mark.x)?.rect else panic("its day has a ghost")
   height = min(mark.height, ghost.height)
   Rect { ..mark, y: mark.y.clamp(ghost.y, ghost.y + ghost.height - height), height }
 }

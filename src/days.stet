@@ -1,12 +1,18 @@
 // Converts between real time and the days and times that a zone's clocks show.
 
-import time { Date, DayNumber, TimeOfDay }
-import zone { LocalTime, Zone }
+import time { Date, DayNumber }
+import zone { Zone }
 import ./span { Span }
 
 // What a clock shows, counted from midnight on 1970-01-01 as if every day had 24 hours. The grid is
 // ruled in wall time, while an appointment's length is in real time.
 pub type WallTime = Duration
+
+// No zone is this far from UTC, by the range of zone.OffsetSeconds.
+const max_offset = 170h
+
+// Arithmetic on Moments is clamped, so this is the last that there is.
+const last_moment = Moment.epoch() + 1us * (1 << 60)
 
 // A day is numbered as by Date.day_number, but may lie outside the years that a Date can hold.
 pub fn date_of(day: Int) -> Date? { Date.from_day_number(try DayNumber.of(day)) }
@@ -22,14 +28,23 @@ pub fn wall_time_at(zone: Zone, moment: Moment) -> WallTime {
 // Returns the first moment at which the clocks show this time or a later one. So a time that's
 // repeated means its first occurrence, and one that's skipped means the moment of the jump.
 pub fn moment_at(zone: Zone, wall: WallTime) -> Moment {
-  as_utc = Moment.epoch() + wall
-  date = date_of(wall_day(wall)) else return as_utc - 1s * zone.offset_at(as_utc).seconds
+  claim every earlier: Moment {
+    if earlier < result { wall_time_at(zone, earlier) < wall }
+  }
 
-  // A LocalTime stops at milliseconds.
-  micros = wall - wall.round_down(1ms)
-  match zone.to_moment(LocalTime { date, time: time.time_of_day(as_utc) }) {
-    :unique(moment) | :ambiguous(moment, _) => moment + micros
-    :skipped(before, _) => zone.next_change(before) else panic("a skipped time has a clock change")
+  claim wall <= wall_time_at(zone, result) or result == last_moment
+
+  // Each pass tries the time from one change of the clocks to the next.
+  var from = Moment.epoch() + (wall - max_offset)
+  loop {
+    decreases (last_moment - from).micros()
+    invariant every earlier: Moment {
+      if earlier < from { wall_time_at(zone, earlier) < wall }
+    }
+
+    moment = max(from, Moment.epoch() + (wall - 1s * zone.offset_at(from).seconds))
+    from = zone.next_change(from) else return moment
+    if moment < from { return moment }
   }
 }
 
@@ -44,8 +59,14 @@ pub fn days_later(zone: Zone, moment: Moment, count: Int) -> Moment {
 // Returns the day that a moment belongs to. Where the clocks go back across midnight, the new day
 // has begun even though they show the old one again.
 pub fn day_at(zone: Zone, moment: Moment) -> Int {
-  day = wall_day(wall_time_at(zone, moment))
-  if moment >= start_of_day(zone, day + 1) { day + 1 } else { day }
+  claim every day in -6_000_000..6_000_000 {
+    (start_of_day(zone, day) <= moment) == (day <= result)
+  }
+
+  var day = wall_day(wall_time_at(zone, moment))
+  latest = wall_day(moment - Moment.epoch() + max_offset)
+  while day < latest and start_of_day(zone, day + 1) <= moment { day += 1 }
+  day
 }
 
 // Cuts a span at each midnight inside it, and returns the pieces in order.
