@@ -83,30 +83,28 @@ These hold for every call that returns. The numbers are those of the rules in NO
   Dragging the body is always a move. The move and all-day keys keep the length even of an
   appointment that's new or has been stretched.
 - **Daily pieces (2).** They follow one another with no gap, and add up to the span's length. Every
-  cut is at a midnight, and no piece has a midnight inside it.†
+  cut is at a midnight, and no piece has a midnight inside it.
 - **Stretching (4).** By pointer or key, it leaves the other edge alone, in the grid or the strip, and
   never shrinks a timed appointment below the minimum length. A timed one that's drawn with the
   pointer is at least that long.
 - **Stopping.** A stretch by pointer or key takes in none of your forbidden hours in the three weeks
-  beyond its edge.† Nor does a new appointment that's drawn, apart from the minimum length that it
-  began with.† A timed edge stops short of the time it's aimed at only at forbidden hours or the
+  beyond its edge. Nor does a new appointment that's drawn, apart from the minimum length that it
+  began with. A timed edge stops short of the time it's aimed at only at forbidden hours or the
   minimum length.
-- **Dropping (5).** `handle` never proposes a change that takes up new forbidden time,† and reports
+- **Dropping (5).** `handle` never proposes a change that takes up new forbidden time, and reports
   one as `:forbidden` only if it does. It looks for that time at each drop, and the search is proved
   too. A drop returns the change that was in hand, unless that changes nothing.
 - **Conflicts (6).** A preview lists each of your appointments that the change clashes with, and the
-  time that they share, and no other. It lists all of the new forbidden time,† and no other.
+  time that they share, and no other. It lists all of the new forbidden time, and no other.
 - **Pages (7).** Keys aside, the page turns just when a move or a tick finds a drag still at the same
   side after your `linger`, and there's a page to turn to. It turns by one page, toward that side,
   and the wait starts again. `wake_at` is when the wait ends.
 - **Points.** A point's column and side are right for any `Layout`.
+- **Clocks.** A midnight, or either end of forbidden hours, is the first moment at which the zone's
+  clocks show that time or a later one.
 
 ### Where the proofs stop
-- † These suppose a zone in which a later time on the clock never means an earlier moment, and a
-  moment belongs to the last day that has begun. That's only tested: for every zone in tzdata at each
-  change of its clocks until 2040, and at generated times. They cover the years 0 to 9999.
-- Midnights and forbidden hours are defined by `moment_at`, which turns a time on the clock into a
-  moment. It's only tested, and a bug there would change the claims too.
+- That no midnight or forbidden hour is missed is proved for the years 0 to 9999, in any zone.
 - A stretch looks three weeks ahead. That it has met any forbidden hours by then is only tested. In a
   made-up zone whose clocks skip those hours week after week, it could pass later ones, and its drop
   would then be `:forbidden`.

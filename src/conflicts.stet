@@ -3,7 +3,7 @@
 import zone { Zone }
 import ./appointment { Appointment, When }
 import ./change { Change }
-import ./days { NearMoment, day_at, is_orderly, start_of_day }
+import ./days { NearMoment, day_at, start_of_day }
 import ./grid { Grid, Piece }
 import ./hours { ForbiddenHours, forbidden_parts, is_forbidden }
 import ./span { Span, covers }
@@ -57,10 +57,8 @@ pub fn trespasses(change: Change, forbidden: [ForbiddenHours], zone: Zone) -> Li
     if result.any(part => covers(part, moment)) { trespasses_at(moment, change, forbidden, zone) }
   }
 
-  claim if is_orderly(zone) {
-    every moment: NearMoment {
-      if trespasses_at(moment, change, forbidden, zone) { result.any(part => covers(part, moment)) }
-    }
+  claim every moment: NearMoment {
+    if trespasses_at(moment, change, forbidden, zone) { result.any(part => covers(part, moment)) }
   }
 
   :timed(span) = change.when else return []
@@ -108,11 +106,9 @@ pub spec fn lists_trespasses(
   (every moment: Moment {
     if is_listed_as_forbidden(moment, conflicts) { trespasses_at(moment, change, forbidden, zone) }
   })
-    and if is_orderly(zone) {
-      every moment: NearMoment {
-        if trespasses_at(moment, change, forbidden, zone) {
-          is_listed_as_forbidden(moment, conflicts)
-        }
+    and every moment: NearMoment {
+      if trespasses_at(moment, change, forbidden, zone) {
+        is_listed_as_forbidden(moment, conflicts)
       }
     }
 }

@@ -85,20 +85,14 @@ pub fn daily_pieces(span: Span, zone: Zone) -> List<Span> {
     any day: Int { begins_day(zone, day, result[i].start) }
   }
 
-  claim if is_orderly(zone) {
-    every piece in result { is_within_a_day(zone, piece) }
-  }
+  claim every piece in result { is_within_a_day(zone, piece) }
 
   var pieces = List<Span>(), start = span.start
   for day in day_at(zone, span.start)..day_at(zone, span.end) {
-    invariant if is_orderly(zone) {
-      every piece in pieces { is_within_a_day(zone, piece) }
-    }
+    invariant every piece in pieces { is_within_a_day(zone, piece) }
 
-    invariant if is_orderly(zone) {
-      every earlier: NearDay {
-        if earlier <= day { not (start < start_of_day(zone, earlier) < span.end) }
-      }
+    invariant every earlier: NearDay {
+      if earlier <= day { not (start < start_of_day(zone, earlier) < span.end) }
     }
 
     end = start_of_day(zone, day + 1)
@@ -115,29 +109,6 @@ pub fn daily_pieces(span: Span, zone: Zone) -> List<Span> {
 // The times that claims are about: the years 0 to 9999, and a century or more on each side.
 type NearDay = Int where -1_000_000 <= it <= 3_000_000
 pub type NearMoment = Moment where -1_000_000 * 86_400 <= it.seconds() <= 3_000_000 * 86_400
-
-// What the proofs can't know of a zone, since a caller can make one with any changes of the clocks.
-// The tests check it of every zone in tzdata.
-pub spec fn is_orderly(zone: Zone) -> Bool { times_are_in_order(zone) and days_are_in_order(zone) }
-
-// A later time on the clock never means an earlier moment.
-spec fn times_are_in_order(zone: Zone) -> Bool {
-  every a: WallTime {
-    every b: WallTime {
-      if a <= b { moment_at(zone, a) <= moment_at(zone, b) }
-    }
-  }
-}
-
-// A moment belongs to the last day that has begun. That leaves out the far ends of a Moment's
-// range, where arithmetic is clamped.
-spec fn days_are_in_order(zone: Zone) -> Bool {
-  every day in -6_000_000..6_000_000 {
-    every moment: Moment {
-      (start_of_day(zone, day) <= moment) == (day <= day_at(zone, moment))
-    }
-  }
-}
 
 spec fn begins_day(zone: Zone, day: Int, moment: Moment) -> Bool {
   start_of_day(zone, day) == moment

@@ -60,7 +60,7 @@ test "each piece is on one date, and the next is on a later one" (hours: u16, mi
   expect dates == dates[0].through(dates[dates.size - 1])
 }
 
-// Checks what is_orderly says, at the times around a moment where it's likeliest to be false.
+// A later time never means an earlier moment, and a moment belongs to the last day that has begun.
 fn expect_orderly_around(zone: Zone, center: Moment) {
   before = wall_time_at(zone, center - 1us)
   after = wall_time_at(zone, center)

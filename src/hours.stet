@@ -3,7 +3,7 @@
 part hours_proofs
 
 import zone { Zone }
-import ./days { NearMoment, day_at, is_orderly, midnight, moment_at, start_of_day }
+import ./days { NearMoment, day_at, midnight, moment_at, start_of_day }
 import ./span { Span, covers }
 
 // A time of day on the clock, such as 9h + 30m.
@@ -42,11 +42,9 @@ pub fn forbidden_parts(span: Span, forbidden: [ForbiddenHours], zone: Zone) -> L
     if result.any(part => covers(part, moment)) { is_forbidden(moment, forbidden, zone) }
   }
 
-  claim if is_orderly(zone) {
-    every moment: NearMoment {
-      if covers(span, moment) and is_forbidden(moment, forbidden, zone) {
-        result.any(part => covers(part, moment))
-      }
+  claim every moment: NearMoment {
+    if covers(span, moment) and is_forbidden(moment, forbidden, zone) {
+      result.any(part => covers(part, moment))
     }
   }
 

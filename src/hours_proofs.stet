@@ -41,7 +41,7 @@ proof fn only_nearby_days_forbid(
 ) {
   about forbids(rule, day, moment, zone), covers(span, moment)
 
-  require is_orderly(zone), forbids(rule, day, moment, zone), covers(span, moment)
+  require forbids(rule, day, moment, zone), covers(span, moment)
 
   claim day_at(zone, span.start) - 1 <= day <= day_at(zone, span.end)
 

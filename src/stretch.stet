@@ -2,7 +2,7 @@
 
 import zone { Zone }
 import ./appointment { AllDay, When, all_day }
-import ./days { NearMoment, WallTime, is_orderly, moment_at, wall_time_at }
+import ./days { NearMoment, WallTime, moment_at, wall_time_at }
 import ./hours { ForbiddenHours, is_forbidden }
 import ./rules { Rules }
 import ./span { Span, covers }
@@ -131,7 +131,7 @@ pub spec fn stops_at_forbidden(
   forbidden: [ForbiddenHours],
   zone: Zone,
 ) -> Bool {
-  if is_orderly(zone) and before is :timed(span) and after is :timed(next) {
+  if before is :timed(span) and after is :timed(next) {
     every moment: NearMoment {
       is_near = span.start - moment <= 504h and moment - span.end < 504h
       if is_near and covers(next, moment) and is_forbidden(moment, forbidden, zone) {

@@ -5,7 +5,7 @@ import ./appointment { Appointment }
 import ./change { Change }
 import ./conflicts { Conflict, conflicts_of, lists_clashes, lists_trespasses, trespasses }
 import ./conflicts { trespasses_at }
-import ./days { NearMoment, is_orderly, midnight, moment_at }
+import ./days { NearMoment, midnight, moment_at }
 import ./grid { Grid, Piece, is_at_side }
 import ./hours { ClockTime }
 import ./keys { Carry, Key, focus_day }
@@ -183,7 +183,7 @@ pub fn Week.handle(edit self, event: Event, now: Duration) -> Outcome {
   spec zone = old @grid.view.zone
 
   // Nothing that's proposed takes up new forbidden time, and nothing else is refused.
-  claim if result is :proposed(change) and is_orderly(zone) {
+  claim if result is :proposed(change) {
     every moment: NearMoment { not trespasses_at(moment, change, @rules.forbidden, zone) }
   }
 
