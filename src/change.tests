@@ -1,4 +1,5 @@
 import tzdata
+import zone { Offset }
 import ./hours { ForbiddenHours, Hours, Weekday }
 import ./samples { at, booked, day, new_york, timed, whole_days, zone_named }
 
@@ -91,6 +92,19 @@ test "a stretch stops at weekly hours even if the clocks skip their next occurre
   far = at("9000-01-01 00:00")
   expect change.stretched_to_time(:end, far, Rules { forbidden: [weekly] }, new_york())?.when
     == timed("2027-03-07 03:00-05:00", "2027-03-21 02:00-04:00")
+}
+
+test "or skip them for five weeks running" {
+  winter = Offset { seconds: 0, name: "W" }
+  summer = Offset { seconds: 3600, name: "S" }
+  sundays = List.filled_by(5, week => at("2027-03-07 02:00") + 7 * 24h * week)
+  zone = Zone.from_changes(winter, sundays.flat_map(jump => [(jump, summer), (jump + 72h, winter)]))
+
+  weekly = ForbiddenHours { hours: Hours { from: 2h, to: 3h }, weekdays: [:sunday] }
+  change = holding(timed("2027-03-01 09:00", "2027-03-01 10:00"))
+  far = at("2027-05-01 00:00")
+  expect change.stretched_to_time(:end, far, Rules { forbidden: [weekly] }, zone)?.when
+    == timed("2027-03-01 09:00", "2027-04-11 02:00")
 }
 
 type Hour = Int where 0 <= it < 24
