@@ -124,7 +124,7 @@ spec fn is_fair_day_stretch(before: AllDay, after: AllDay, edge: Edge) -> Bool {
     and after.timed_length == before.timed_length
 }
 
-// None of the time that it gained is forbidden, up to three weeks from where it was.
+// None of the time that it gained is forbidden.
 pub spec fn stops_at_forbidden(
   before: When,
   after: When,
@@ -133,10 +133,7 @@ pub spec fn stops_at_forbidden(
 ) -> Bool {
   if before is :timed(span) and after is :timed(next) {
     every moment: NearMoment {
-      is_near = span.start - moment <= 504h and moment - span.end < 504h
-      if is_near and covers(next, moment) and is_forbidden(moment, forbidden, zone) {
-        covers(span, moment)
-      }
+      if covers(next, moment) and is_forbidden(moment, forbidden, zone) { covers(span, moment) }
     }
   }
 }
