@@ -87,10 +87,9 @@ These hold for every call that returns. The numbers are those of the rules in NO
 - **Stretching (4).** By pointer or key, it leaves the other edge alone, in the grid or the strip, and
   never shrinks a timed appointment below the minimum length. A timed one that's drawn with the
   pointer is at least that long.
-- **Stopping.** A stretch by pointer or key takes in none of your forbidden hours in the three weeks
-  beyond its edge. Nor does a new appointment that's drawn, apart from the minimum length that it
-  began with. A timed edge stops short of the time it's aimed at only at forbidden hours or the
-  minimum length.
+- **Stopping.** A stretch by pointer or key takes in none of your forbidden hours. Nor does a new
+  appointment that's drawn, apart from the minimum length that it began with. A timed edge stops short
+  of the time it's aimed at only at forbidden hours or the minimum length.
 - **Dropping (5).** `handle` never proposes a change that takes up new forbidden time, and reports
   one as `:forbidden` only if it does. It looks for that time at each drop, and the search is proved
   too. A drop returns the change that was in hand, unless that changes nothing.
@@ -105,9 +104,6 @@ These hold for every call that returns. The numbers are those of the rules in NO
 
 ### Where the proofs stop
 - That no midnight or forbidden hour is missed is proved for the years 0 to 9999, in any zone.
-- A stretch looks three weeks ahead. That it has met any forbidden hours by then is only tested. In a
-  made-up zone whose clocks skip those hours week after week, it could pass later ones, and its drop
-  would then be `:forbidden`.
 - The claims allow a pointer or a key to give no change at all, as they do beyond the calendar.
 
 ### What's only tested

@@ -10,8 +10,8 @@ import ./span { Span }
 import ./stretch { Edge, edge_of, is_fair_stretch, stretched, stretched_days }
 import ./stretch { goes_as_far_as_allowed, stops_at_forbidden }
 
-// Forbidden hours recur each week, and a change of the clocks can skip them only once. So a stretch
-// that meets none in this time never will, and a wild pointer doesn't make it search for centuries.
+// Forbidden hours recur each week, and real clocks don't skip them twice running. So a stretch
+// looks this far first, and a wild pointer doesn't make it list them for centuries.
 const lookahead = 3 * 7 * 24h
 
 // A change that's both moved and stretched, as keys can do, counts as a stretch.
@@ -109,9 +109,12 @@ internal fn Change.stretched_to_time(
 
   :timed(span) = @when else return none
   from = edge_of(span, edge)
-  to = from + (target - from).clamp(-lookahead, lookahead)
-  reach = Span { start: min(from, to), end: max(from, to) }
-  forbidden = forbidden_parts(reach, rules.forbidden, zone)
+  near = from + (target - from).clamp(-lookahead, lookahead)
+  var forbidden = forbidden_parts(Span.between(from, near), rules.forbidden, zone)
+  if forbidden.is_empty() and near != target {
+    forbidden = forbidden_parts(Span.between(from, target), rules.forbidden, zone)
+  }
+
   @resized(:timed(stretched(span, edge, target, rules.min_length, forbidden)))
 }
 

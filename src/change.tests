@@ -109,8 +109,6 @@ test "or skip them for five weeks running" {
 
 type Hour = Int where 0 <= it < 24
 
-// The claim on a stretch covers three weeks, so this tries the rarest hours with a target beyond
-// that.
 test "no stretch gets past weekly hours, in any zone and near any change of its clocks" (
   index: u16,
   days: u16,

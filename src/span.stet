@@ -8,6 +8,9 @@ pub fn Span.of(start: Moment, end: Moment) -> Span? {
   if start <= end { Span { start, end } } else { none }
 }
 
+// The two may be in either order.
+internal fn Span.between(a: Moment, b: Moment) -> Span { Span { start: min(a, b), end: max(a, b) } }
+
 // Returns none if the length is negative, or the end would be past the last Moment.
 pub fn Span.lasting(start: Moment, length: Duration) -> Span? {
   claim if result is some(span) { span.start == start and span.end - span.start == length }
