@@ -6,7 +6,7 @@ import weekdrag { Appointment, ForbiddenHours, Hours, Point, Rules, Span, View, 
 const monday = Date { year: 2027, month: 3, day: 8 }
 
 // One appointment begins every `gap` from Monday on, and each lasts an hour.
-fn run(count: Int, gap: Duration) {
+fn crowded_week(count: Int, gap: Duration) -> Week {
   zone = tzdata.load("America/New_York") else panic("a known zone")
   sunday = monday.plus_days(6) else panic("a day in 2027")
   rules = Rules { forbidden: [ForbiddenHours { hours: Hours { from: 22h, to: 6h } }] }
@@ -16,6 +16,11 @@ fn run(count: Int, gap: Duration) {
     Appointment { id: "{i}", when: :timed(Span { start, end: start + 1h }) }
   }))
 
+  week
+}
+
+fn run(count: Int, gap: Duration) {
+  var week = crowded_week(count, gap)
   began = Clock.monotonic()
   _ = week.handle(:press(Point { x: 0, y: week.y_of(30m) }), 0s)
   pressed = Clock.monotonic()
@@ -32,7 +37,23 @@ fn run(count: Int, gap: Duration) {
   Console.print("{count} appointments, {gap} apart: press {pressed - began}, move {each_move}")
 }
 
+// It takes the best of three tries, since the machine may be busy.
+fn layout_time(week: Week) -> Duration {
+  times = List.filled_by(3, _ => {
+    began = Clock.monotonic()
+    if week.tiles().is_empty() { panic("a full calendar has tiles") }
+    Clock.monotonic() - began
+  })
+
+  times.sorted()[0]
+}
+
 fn main() {
   run(100_000, 1h)
   run(100_000, 6s)  // All of these are on the page.
+
+  spread = layout_time(crowded_week(100_000, 6s))
+  piled = layout_time(crowded_week(100_000, 0s))
+  Console.print("100000 tiles: spread out {spread}, all at one time {piled}")
+  if piled > spread * 8 { panic("tiles that all overlap take far longer to lay out") }
 }
