@@ -40,24 +40,41 @@ fn in_lanes(take tiles: List<Tile>) -> List<Tile> {
   while next < tiles.size {
     decreases tiles.size - next
 
-    var cluster_end = tiles[next].reach().1
-    var lanes: List<Int> = [0], lane_ends: List<Int> = [cluster_end]
+    var cluster_end = tiles[next].reach().1, pool = Lanes {}
+    var lanes: List<Int> = [pool.occupy(tiles[next].reach().0, cluster_end)]
     for tile in tiles[next + 1..] {
       (from, to) = tile.reach()
       if from >= cluster_end { break }
 
-      lane = lane_ends.find_where(end => end <= from) else lane_ends.size
-      if lane == lane_ends.size { lane_ends.push(to) } else { lane_ends[lane] = to }
-      lanes.push(lane)
+      lanes.push(pool.occupy(from, to))
       cluster_end = max(cluster_end, to)
     }
 
-    for i, lane in lanes { tiles[next + i].narrow(lane, lane_ends.size) }
+    for i, lane in lanes { tiles[next + i].narrow(lane, pool.count()) }
     next += lanes.size
   }
 
   tiles
 }
+
+// The lanes of one cluster. A busy one is kept as (where its tile ends, lane).
+type Lanes { busy: Heap<(Int, Int)> = Heap(), free: Heap<Int> = Heap() }
+
+fn Lanes.count(self) -> Int { @busy.size + @free.size }
+
+// Returns the first lane that's free, or else a new one. Tiles have to come in order of `from`.
+fn Lanes.occupy(edit self, from: Int, to: Int) -> Int {
+  while @busy.peek() is some((end, freed)) and end <= from {
+    @free.push(freed, is_less)
+    @busy.pop(is_less)
+  }
+
+  lane = @free.pop(is_less) else @count()
+  @busy.push((to, lane), is_less)
+  lane
+}
+
+fn is_less<T: Ordered>(a: T, b: T) -> Bool { a < b }
 
 // The pixels that a tile covers in the direction that its time runs.
 fn Tile.reach(self) -> (Int, Int) {

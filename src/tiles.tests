@@ -65,3 +65,17 @@ test "no tile covers another" (crowd: Crowd) {
     })
   }
 }
+
+test "each tile is in the first lane that's free at its top" (crowd: Crowd) {
+  tiles = tiles_of(crowd.map(((offset, length)) => {
+    start = at("2027-03-01 00:00") + 4m * Int(offset)
+    When.timed(Span { start, end: start + 1m * Int(length) })
+  }))
+
+  rects = tiles.map(tile => tile.piece.rect)
+  for rect in rects {
+    for x in 0..rect.x {
+      expect rects.any(other => other.contains(Point { x, y: rect.y }))
+    }
+  }
+}
