@@ -18,6 +18,9 @@ pub data Spot { day: Int, wall: WallTime, y: Coordinate, is_above_grid: Bool, is
 pub data Piece { rect: Rect, has_start: Bool, has_end: Bool }
 
 pub fn Grid.new(take view: View) -> Grid fails ViewError {
+  claim fails == not has_days_in_order(old view)
+  claim if succeeds { identical(result.view, old view) }
+
   if view.days.is_empty() { fail :no_days }
   for i in 1..view.days.size {
     if not view.days[i].is_after(view.days[i - 1]) { fail :out_of_order(view.days[i]) }
@@ -139,6 +142,11 @@ fn Grid.row_of(self, column: Int, wall: WallTime) -> Int {
 }
 
 fn Grid.x_of(self, column: Int) -> Int { @view.layout.left + column * @view.layout.day_width }
+
+pub spec fn has_days_in_order(view: View) -> Bool {
+  view.days.size > 0
+    and every i in 1..view.days.size { view.days[i - 1].day_number() < view.days[i].day_number() }
+}
 
 // The first and last columns reach outward without end.
 spec fn is_in_column(view: View, x: Int, column: Int) -> Bool {

@@ -96,6 +96,14 @@ pub fn stretched(
 pub fn stretched_days(dates: AllDay, edge: Edge, target: Int) -> AllDay? {
   claim if result is some(after) { is_fair_day_stretch(dates, after, edge) }
 
+  // Within the calendar, the edge gets to its target unless the other edge is in the way.
+  claim if -719_528 <= target <= 2_932_896 {
+    result is some(after) and match edge {
+      :start => after.first.day_number() == min(target, dates.last.day_number())
+      :end => after.last.day_number() == max(target, dates.first.day_number())
+    }
+  }
+
   first = dates.first.day_number()
   last = dates.last.day_number()
   match edge {

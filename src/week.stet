@@ -6,7 +6,7 @@ import ./change { Change }
 import ./conflicts { Conflict, conflicts_of, lists_clashes, lists_trespasses, trespasses }
 import ./conflicts { trespasses_at }
 import ./days { NearMoment, midnight, moment_at }
-import ./grid { Grid, Piece, is_at_side }
+import ./grid { Grid, Piece, has_days_in_order, is_at_side }
 import ./hours { ClockTime }
 import ./keys { Carry, Key, focus_day }
 import ./paging { Linger, Side, has_page, is_turned, pages_to, watch }
@@ -79,13 +79,24 @@ pub type Week { grid: Grid, rules: Rules, appointments: List<Appointment>, gestu
   claim if @gesture is :dragging(drag) { drag.pressed_side is none or drag.linger is none }
 
 pub fn Week.new(take view: View, take rules: Rules = Rules {}) -> Week fails ViewError {
+  claim fails == not has_days_in_order(old view)
+  claim if succeeds {
+    identical(result.view(), old view) and identical(result.rules, old rules)
+  }
+
   Week { grid: Grid.new(view), rules, appointments: [], gesture: :idle }
 }
 
 pub fn Week.view(self) -> read View { @grid.view }
 
 // A drag carries on, and follows the new view from its next move or key.
-pub fn Week.set_view(edit self, take view: View) fails ViewError { @grid = Grid.new(view) }
+pub fn Week.set_view(edit self, take view: View) fails ViewError {
+  claim fails == not has_days_in_order(old view)
+  claim identical(@view(), if succeeds { old view } else { old @grid.view })
+  claim identical(self, Week { ..old self, grid: @grid })
+
+  @grid = Grid.new(view)
+}
 
 // Conflicts are only found among these, so include the days around the page too. This may be called
 // during a drag.
@@ -164,12 +175,29 @@ pub fn Week.pick_up(edit self, id: Str) fails PickUpError {
       and @appointments.has(original)
   }
 
+  claim identical(self, Week {
+    ..old self,
+    gesture: if succeeds { @gesture } else { old @gesture },
+  })
+
   appointment = @appointments.first_where(each => each.id == id) else fail :unknown_id(id)
   @gesture = :carrying(Carry.new(Change.picking_up(appointment)))
 }
 
 // Begins a drag by keys, of a new appointment that has the default length.
 pub fn Week.begin_new(edit self, date: Date, start: ClockTime) fails PickUpError {
+  claim if succeeds {
+    change_in(@gesture) is some(change)
+      and change.action == :create
+      and change.when is :timed(span)
+      and span.end - span.start == max(@rules.default_length, @rules.min_length)
+  }
+
+  claim identical(self, Week {
+    ..old self,
+    gesture: if succeeds { @gesture } else { old @gesture },
+  })
+
   zone = @view().zone
   moment = moment_at(zone, @rules.snapped(midnight(date.day_number()) + start))
   span = Span.lasting(moment, @rules.starting_length()) else fail :off_calendar

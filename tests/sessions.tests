@@ -6,7 +6,7 @@ import weekdrag { Appointment, Cause, Change, Direction, Edge, Event, ForbiddenH
 import weekdrag { Layout, Outcome, Point, Preview, Rect, Rules, Span, View, Week, When }
 import zone { Offset, Zone }
 import ../src/samples { at, date, zone_named }
-import ./driver { week_with }
+import ./driver { play, week_with }
 
 const minimum = 30m
 
@@ -190,6 +190,21 @@ test "the rules hold through a session of drags" (seed: Int, has_folds: Bool, ha
     }
 
     expect week.preview() is none
+  }
+}
+
+// The claims would allow a drag that never gives a change.
+test "every drag that begins in the view has a change" (seed: Int) {
+  var rng = random.new(seed)
+  (zone_name, monday) = weeks[rng.below(weeks.size)]
+  days = List.filled_by(7, i => date(monday).plus_days(i) else panic("in the calendar"))
+  view = View { days, zone: zone_named(zone_name), folds: [Hours { from: 23h, to: 3h }] }
+  var week = week_with(some_appointments(edit rng, view), view: view)
+  for _ in 0..12 {
+    (press, point) = (some_press(edit rng, week), some_point(edit rng, week))
+    _ = play(edit week, [:press(press), :move(point)])
+    is_far = (point.x - press.x).abs() >= 4 or (point.y - press.y).abs() >= 4
+    expect (week.preview() is not none) == (week.bounds().contains(press) and is_far)
   }
 }
 
