@@ -200,3 +200,19 @@ test "a tile moves as far as the pointer, however tall it's drawn and wherever i
       == shifted(span, :body, 5m * steps)
   }
 }
+
+test "a drag isn't a wobble once it has gone the drag distance, or half a slot" {
+  view = View { ..first_week(), layout: Layout { top: -24 }, folds: [Hours { from: 22h, to: 7h }] }
+  evening = timed("2027-03-01 21:00", "2027-03-01 22:00")
+  end = Point { x: 60, y: 731 }
+  expect dragged(evening, end, Point { x: 60, y: 740 }, view, Rules { snap: 1h })
+    == timed("2027-03-01 21:00", "2027-03-02 00:00")
+  expect dragged(evening, end, Point { x: 70, y: 728 }, view, Rules { snap: 5m })
+    == timed("2027-03-01 21:00", "2027-03-01 21:55")
+}
+
+test "a step to the left gets past a day that the clocks skip" {
+  view = view_of("2011-12-26", "2012-01-01", zone_named("Pacific/Apia"))
+  expect keyed(timed("2011-12-31 00:00+14:00", "2011-12-31 01:00+14:00"), [:move(:left)], view)
+    == timed("2011-12-29 00:00-10:00", "2011-12-29 01:00-10:00")
+}
