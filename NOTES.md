@@ -10,6 +10,18 @@
   that it had, and the caller has to save that with it.
 - **What is a conflict?** Here it's any time shared by two busy appointments, timed or all-day. It's
   marked, and doesn't stop a drop.
+- **Should a short drag snap an odd time to the line beside it?** Here a drag of under half a slot
+  keeps the time, so an end at 10:07 that's grabbed at 10:00 can't be dragged to 10:00. Nor can one
+  that's grabbed in a fold be dragged to that end of the fold. Keys can do both. The alternative is to
+  snap after `drag_distance`, which makes a sideways drag easier to spoil.
+- **Do forbidden hours that end in a repeated hour apply again?** Here they don't. Hours until 01:30
+  end at the first 01:30, and the second 01:00 to 01:30 is free. They could end at the second.
+- **Should left and right remember a time that the clocks skip?** Here 02:30 becomes 03:00 on that
+  day, and stays 03:00 on the next. The pointer keeps 02:30.
+- **What if the appointment or the zone changes during a drag?** Here the drag goes on with the
+  appointment as it was grabbed, so its drop can undo another person's edit unless the caller checks
+  `change.original`. After a change of zone the ghost may be hours from the pointer. The alternative
+  is to cancel the drag.
 
 ## Rules that must always hold
 1. Moving my appointment never changes how long it is.
@@ -32,7 +44,8 @@ Pointer
 - A new appointment starts from the pressed slot. If even its minimum length is in forbidden hours,
   it's reported as forbidden.
 - A press outside the view starts nothing. A press during a drag cancels that drag.
-- A drag that ends where it began proposes nothing.
+- A drag that leaves an appointment where it was proposes nothing. One from an empty place still
+  creates an appointment if it ends where it began.
 
 Stretching
 - An edge stops at the first forbidden hours in its way, and never jumps over them.
@@ -43,7 +56,8 @@ The strip
 - A timed appointment gets one day for each 24 hours or part of them.
 - An all-day appointment that never had a length gets the default one in the grid. Once it's dropped
   or stretched there, its number of days is forgotten.
-- Stretching in the strip keeps at least one day, and keeps the remembered length.
+- Stretching in the strip keeps at least one day, whatever the minimum length, and keeps the
+  remembered length.
 - Forbidden hours don't apply to all-day appointments.
 
 Pages
@@ -52,7 +66,8 @@ Pages
 - Canceling a drag doesn't turn the pages back.
 
 Keys
-- Up and down go to the next slot, and cross a fold in one step. They do nothing in the strip.
+- Up and down go to the next slot, and cross a fold in one step. An overnight fold takes two, with a
+  stop at midnight. They do nothing in the strip.
 - Left and right skip days that no page shows. The page follows the edge that moved, except onto such
   a day, which up and down can still reach.
 - Leaving the strip returns to the time of day that it left, or else to the first unfolded slot.
@@ -62,4 +77,5 @@ Time
   they repeat means its first occurrence. It means the second if the dragged edge, or its
   appointment's start, is already in the second.
 - Appointments that only touch don't conflict, and nor does one with no length.
+- A conflict's mark lies within the ghost, even if that shifts it from its times.
 - A drag stays within the years 0 to 9999. Beyond them the ghost stays where it last was.

@@ -57,7 +57,7 @@ Call `week.handle(event, now)`, where `now` is the time since any fixed moment, 
 
 | Outcome | What to do |
 |-|-|
-| `:proposed(change)` | Save `change.when` and call `set_appointments`. `change.original` is none if it's new |
+| `:proposed(change)` | Save `change.when` and call `set_appointments`. `change.original` is what was grabbed, which may since have changed, or none if it's new |
 | `:forbidden(change)` | Tell the user that it was dropped in forbidden hours |
 | `:turned(days)` | Load those days' appointments. The drag goes on |
 | `:clicked(hit)` | Open the appointment, if there's one |
@@ -81,12 +81,12 @@ These hold for every call that returns. The numbers are those of the rules in NO
 - **Moving (1, 3).** A move keeps a timed appointment's exact length, however often it goes through
   the all-day strip, in one drag or several. An all-day one keeps its number of days in the strip.
   Dragging the body is always a move. The move and all-day keys keep the length even of an
-  appointment that's new or has been stretched.
+  appointment that's new or has been stretched, and give it its days back after a visit to the grid.
 - **Daily pieces (2).** They follow one another with no gap, and add up to the span's length. Every
   cut is at a midnight, and no piece has a midnight inside it.
 - **Stretching (4).** By pointer or key, it leaves the other edge alone, in the grid or the strip, and
   never shrinks a timed appointment below the minimum length. A timed one that's drawn with the
-  pointer is at least that long.
+  pointer, or begun by `begin_new`, is at least that long.
 - **Stopping.** A stretch by pointer or key takes in none of your forbidden hours. Nor does a new
   appointment that's drawn, apart from the minimum length that it began with. A timed edge stops short
   of the time it's aimed at only at forbidden hours or the minimum length.
@@ -98,6 +98,9 @@ These hold for every call that returns. The numbers are those of the rules in NO
 - **Pages (7).** Keys aside, the page turns just when a move or a tick finds a drag still at the same
   side after your `linger`, and there's a page to turn to. It turns by one page, toward that side,
   and the wait starts again. `wake_at` is when the wait ends.
+- **Setting up.** `Week.new` and `set_view` refuse a view just if it has no days, or they're out of
+  order. They, `set_appointments`, `pick_up`, `begin_new` and `handle` keep the rules, view and
+  appointments that you last gave, apart from turning the page.
 - **Points.** A point's column and side are right for any `Layout`.
 - **Clocks.** A midnight, or either end of forbidden hours, is the first moment at which the zone's
   clocks show that time or a later one.
@@ -109,11 +112,11 @@ These hold for every call that returns. The numbers are those of the rules in NO
 ### What's only tested
 - That a drag gives a change, and aims at the right snapped time or day, with folds and across changes
   of the clocks. That it stays within the years 0 to 9999.
-- Which appointment and handle a press is on, clicks, canceling and `begin_new`.
+- Which appointment and handle a press is on, clicks, canceling and where `begin_new` starts.
 - How many days a timed appointment gets in the strip, and the time of day that it comes back to.
 - That the page follows the keys, and when a drag that began at a side may start to turn it.
 - Every rectangle: ghosts, marks, tiles and folds.
 - Freedom from panics.
 
-Besides examples, the tests play generated sessions in weeks when the clocks change, and generated
-drags against a plain model of the page turns.
+Besides examples, the tests play generated sessions in weeks when the clocks change and in made-up
+zones, drags from each row of a tile, and drags against a plain model of the page turns.
