@@ -50,11 +50,6 @@ pub fn forbidden_parts(span: Span, forbidden: [ForbiddenHours], zone: Zone) -> L
 
   var parts = List<Span>()
   for i, rule in forbidden {
-    invariant are_forbidden_in(span, parts, forbidden, zone)
-    invariant every done in forbidden[..i] {
-      is_found_before(day_at(zone, span.end) + 1, done, span, parts, zone)
-    }
-
     // Last night's hours may reach into the first day.
     for day in day_at(zone, span.start) - 1..day_at(zone, span.end) + 1 {
       invariant are_forbidden_in(span, parts, forbidden, zone)

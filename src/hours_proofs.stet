@@ -45,6 +45,7 @@ proof fn only_nearby_days_forbid(
 
   claim day_at(zone, span.start) - 1 <= day <= day_at(zone, span.end)
 
+  // The moment's day is one of the span's, and hours that include it began that day or the last.
   today = day_at(zone, moment)
   prove -2_000_000 < today < 4_000_000
   prove start_of_day(zone, today) <= moment < start_of_day(zone, today + 1)
