@@ -1,21 +1,10 @@
 # Notes
 
 ## Open questions about the spec
-- **May an appointment be moved into forbidden hours?** The spec only says that stretching stops at
-  them. Here a move follows the pointer and is marked, and dropping it there is reported as
-  forbidden and not as a proposal. The caller still gets the change, and may overrule that.
-- **What is the "exact length" on a night when the clocks change?** Here it's the time that passes,
-  so eight hours from 22:00 end at 07:00 when the clocks go forward.
-- **Does "and back" include a later drag?** Here it does. An all-day appointment carries the length
-  that it had, and the caller has to save that with it.
-- **What is a conflict?** Here it's any time shared by two busy appointments, timed or all-day. It's
-  marked, and doesn't stop a drop.
 - **Should a short drag snap an odd time to the line beside it?** Here a drag of under half a slot
   keeps the time, so an end at 10:07 that's grabbed at 10:00 can't be dragged to 10:00. Nor can one
   that's grabbed in a fold be dragged to that end of the fold. Keys can do both. The alternative is to
   snap after `drag_distance`, which makes a sideways drag easier to spoil.
-- **Do forbidden hours that end in a repeated hour apply again?** Here they don't. Hours until 01:30
-  end at the first 01:30, and the second 01:00 to 01:30 is free. They could end at the second.
 - **Should left and right remember a time that the clocks skip?** Here 02:30 becomes 03:00 on that
   day, and stays 03:00 on the next. The pointer keeps 02:30.
 - **What if the appointment or the zone changes during a drag?** Here the drag goes on with the
@@ -43,6 +32,8 @@ Pointer
 - A pointer in a fold means the fold's nearer end. An appointment that crosses a fold includes it.
 - A new appointment starts from the pressed slot. If even its minimum length is in forbidden hours,
   it's reported as forbidden.
+- A move follows the pointer into forbidden hours, and is marked. A drop there, by pointer or key, is
+  reported as forbidden and not as a proposal. The caller still gets the change, and may overrule that.
 - A press outside the view starts nothing. A press during a drag cancels that drag.
 - A drag that leaves an appointment where it was proposes nothing. One from an empty place still
   creates an appointment if it ends where it began.
@@ -54,6 +45,8 @@ Stretching
 
 The strip
 - A timed appointment gets one day for each 24 hours or part of them.
+- "And back" includes a later drag. An all-day appointment carries the length that it had, and the
+  caller has to save that with it.
 - An all-day appointment that never had a length gets the default one in the grid. Once it's dropped
   or stretched there, its number of days is forgotten.
 - Stretching in the strip keeps at least one day, whatever the minimum length, and keeps the
@@ -76,6 +69,12 @@ Time
 - Every column shows 24 hours. A time that the clocks skip means the moment of the jump, and one that
   they repeat means its first occurrence. It means the second if the dragged edge, or its
   appointment's start, is already in the second.
+- An appointment's exact length is the time that passes, so eight hours from 22:00 end at 07:00 when
+  the clocks go forward.
+- Forbidden hours that end in a repeated hour don't apply again. Hours until 01:30 end at the first
+  01:30, and the second 01:00 to 01:30 is free.
+- A conflict is any time shared by two busy appointments, timed or all-day. It's marked, and doesn't
+  stop a drop.
 - Appointments that only touch don't conflict, and nor does one with no length.
 - A conflict's mark lies within the ghost, even if that shifts it from its times.
 - A drag stays within the years 0 to 9999. Beyond them the ghost stays where it last was.
