@@ -1,5 +1,6 @@
 // Helpers for the tests in this folder, which use the package as a caller would.
 import weekdrag { Appointment, Event, ForbiddenHours, Hours, Outcome, Rules, View, Week, When }
+import weekdrag { Layout, Point }
 import ../src/samples { booked, first_week, timed }
 
 pub const nights = ForbiddenHours { hours: Hours { from: 22h, to: 6h } }
@@ -28,3 +29,9 @@ pub fn play(edit week: Week, events: [Event]) -> Outcome {
 pub fn proposal(outcome: Outcome) -> When? {
   if outcome is :proposed(change) { change.when } else { none }
 }
+
+// The week from Monday 2027-03-01 in UTC, with the default layout. A column is 120 pixels wide, an
+// hour is 48 high, and midnight is at y = 24.
+pub fn plain_week() -> View { View { ..first_week(), layout: Layout {} } }
+
+pub fn point(x: Int, y: Int) -> Point { Point { x, y } }
