@@ -78,6 +78,10 @@ pub type Week { grid: Grid, rules: Rules, appointments: List<Appointment>, gestu
   // No wait runs at the side where the drag began.
   claim if @gesture is :dragging(drag) { drag.pressed_side is none or drag.linger is none }
 
+  // Each id is listed once, and what's in hand is never listed differently.
+  claim not repeats_an_id(@appointments)
+  claim not is_stale(held_in(@gesture), @appointments)
+
 pub fn Week.new(take view: View, take rules: Rules = Rules {}) -> Week fails ViewError {
   claim fails == not has_days_in_order(old view)
   claim if succeeds {
@@ -93,7 +97,14 @@ pub fn Week.view(self) -> read View { @grid.view }
 pub fn Week.set_view(edit self, take view: View) fails ViewError {
   claim fails == not has_days_in_order(old view)
   claim identical(@view(), if succeeds { old view } else { old @grid.view })
-  claim identical(self, Week { ..old self, grid: @grid })
+
+  spec has_new_zone = (old view).zone.name() != (old @grid).view.zone.name()
+
+  claim identical(self, Week {
+    ..old self,
+    grid: @grid,
+    gesture: if succeeds and has_new_zone { :idle } else { old @gesture },
+  })
 
   @grid = Grid.new(view)
 }
@@ -103,13 +114,11 @@ pub fn Week.set_view(edit self, take view: View) fails ViewError {
 pub fn Week.set_appointments(edit self, take appointments: List<Appointment>) fails DuplicateId {
   spec given = old appointments
 
-  claim fails == any i in 0..given.size {
-    any j in 0..i { given[i].id == given[j].id }
-  }
-
+  claim fails == repeats_an_id(given)
   claim identical(self, Week {
     ..old self,
     appointments: if succeeds { given } else { old @appointments },
+    gesture: if succeeds and is_stale(held_in(old @gesture), given) { :idle } else { old @gesture },
   })
 
   var ids = Set<Text>()
@@ -225,6 +234,14 @@ pub fn Week.handle(edit self, event: Event, now: Duration) -> Outcome {
   claim change_of(result) == if dropped?.original?.when == dropped?.when { none } else { dropped }
   claim if change_of(result) is some(change) and grab_in(old @gesture) is some(grab) {
     grab.held.allows(change, @rules.min_length)
+  }
+
+  // No drop undoes an edit that's in the caller's latest list.
+  claim not is_stale(change_of(result)?.original, @appointments)
+
+  // Once a drag has ended, nothing happens until the next press.
+  claim if old @gesture is :idle and event is not :press(_) {
+    result == :nothing and @gesture is :idle
   }
 
   // A press takes hold of one of the caller's appointments, or of an empty place.
@@ -411,6 +428,21 @@ spec fn grab_in(gesture: Gesture) -> Grab? {
     :idle | :carrying(_) => none
     :pressed(press) => press.grab
     :dragging(drag) => drag.grab
+  }
+}
+
+spec fn held_in(gesture: Gesture) -> Appointment? {
+  if gesture is :carrying(carry) { return carry.change.original }
+  if grab_in(gesture)?.held is some(:appointment(held, _)) { held } else { none }
+}
+
+spec fn is_stale(grabbed: Appointment?, appointments: [Appointment]) -> Bool {
+  grabbed is some(held) and any listed in appointments { listed.id == held.id and listed != held }
+}
+
+spec fn repeats_an_id(appointments: [Appointment]) -> Bool {
+  any i in 0..appointments.size {
+    any j in 0..i { appointments[i].id == appointments[j].id }
   }
 }
 
