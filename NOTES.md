@@ -7,10 +7,6 @@
   snap after `drag_distance`, which makes a sideways drag easier to spoil.
 - **Should left and right remember a time that the clocks skip?** Here 02:30 becomes 03:00 on that
   day, and stays 03:00 on the next. The pointer keeps 02:30.
-- **What if the appointment or the zone changes during a drag?** Here the drag goes on with the
-  appointment as it was grabbed, so its drop can undo another person's edit unless the caller checks
-  `change.original`. After a change of zone the ghost may be hours from the pointer. The alternative
-  is to cancel the drag.
 
 ## Rules that must always hold
 1. Moving my appointment never changes how long it is.
@@ -20,6 +16,8 @@
 5. Nothing that's proposed puts my appointment in forbidden hours that it wasn't already in.
 6. I'm shown every appointment that mine would clash with, and no other.
 7. The page turns under my pointer only when I've lingered at a side while dragging.
+8. A drop never proposes a change to an appointment that my latest list gives differently from how it
+   was grabbed.
 
 ## Other rules
 Pointer

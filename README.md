@@ -45,6 +45,14 @@ src/rules.stet.
 - **`set_appointments`** takes what's already booked, including the days around the page. When you
   save an all-day appointment, save its `timed_length` too, since that's what a drag back restores.
 
+Both `set_appointments` and `set_view` may be called during a drag. It ends at once if the list gives
+its appointment with anything different from what was grabbed, or the zone has a different name. So
+does a press that hasn't moved yet. There's then no preview and no wait, and the rest of its events
+return `:nothing`. A call that's refused ends nothing. Two things aren't noticed:
+- **A deletion.** The drag goes on if its appointment is missing, since a page may have turned. So
+  check that it still exists before you save a change to it.
+- **A swap of unnamed zones,** such as two from `Zone.from_changes`. `Zone.named` gives them names.
+
 ## Events
 Call `week.handle(event, now)`, where `now` is the time since any fixed moment, and then redraw.
 
@@ -57,7 +65,7 @@ Call `week.handle(event, now)`, where `now` is the time since any fixed moment, 
 
 | Outcome | What to do |
 |-|-|
-| `:proposed(change)` | Save `change.when` and call `set_appointments`. `change.original` is what was grabbed, which may since have changed, or none if it's new |
+| `:proposed(change)` | Save `change.when` and call `set_appointments`. `change.original` is what was grabbed, or none if it's new |
 | `:forbidden(change)` | Tell the user that it was dropped in forbidden hours |
 | `:turned(days)` | Load those days' appointments. The drag goes on |
 | `:clicked(hit)` | Open the appointment, if there's one |
@@ -98,6 +106,9 @@ These hold for every call that returns. The numbers are those of the rules in NO
 - **Pages (7).** Keys aside, the page turns just when a move or a tick finds a drag still at the same
   side after your `linger`, and there's a page to turn to. It turns by one page, toward that side,
   and the wait starts again. `wake_at` is when the wait ends.
+- **Reloading (8).** A drop never returns a change to an appointment that your latest list gives
+  differently. `set_appointments` ends a drag just if it accepts such a list, and `set_view` just if
+  it accepts a zone with a different name. Every event but a press then returns `:nothing`.
 - **Setting up.** `Week.new` and `set_view` refuse a view just if it has no days, or they're out of
   order. They, `set_appointments`, `pick_up`, `begin_new` and `handle` keep the rules, view and
   appointments that you last gave, apart from turning the page.

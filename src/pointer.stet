@@ -21,6 +21,10 @@ pub fn Held.hit(self) -> Hit? {
   }
 }
 
+pub fn Held.original(self) -> Appointment? {
+  if self is :appointment(appointment, _) { appointment } else { none }
+}
+
 pub data Grab { held: Held, pressed: Spot }
 
 // Returns none if the change would run off the calendar.

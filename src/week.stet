@@ -93,7 +93,8 @@ pub fn Week.new(take view: View, take rules: Rules = Rules {}) -> Week fails Vie
 
 pub fn Week.view(self) -> read View { @grid.view }
 
-// A drag carries on, and follows the new view from its next move or key.
+// A drag ends if the new zone has a different name. Otherwise it carries on, and follows the new
+// view from its next move or key.
 pub fn Week.set_view(edit self, take view: View) fails ViewError {
   claim fails == not has_days_in_order(old view)
   claim identical(@view(), if succeeds { old view } else { old @grid.view })
@@ -106,11 +107,14 @@ pub fn Week.set_view(edit self, take view: View) fails ViewError {
     gesture: if succeeds and has_new_zone { :idle } else { old @gesture },
   })
 
-  @grid = Grid.new(view)
+  grid = Grid.new(view)
+  if grid.view.zone.name() != @view().zone.name() { @gesture = :idle }
+  @grid = grid
 }
 
-// Conflicts are only found among these, so include the days around the page too. This may be called
-// during a drag.
+// Conflicts are only found among these, so include the days around the page too. A drag ends if
+// they give its appointment differently. It carries on if that's missing, since a page may have
+// turned.
 pub fn Week.set_appointments(edit self, take appointments: List<Appointment>) fails DuplicateId {
   spec given = old appointments
 
@@ -124,6 +128,10 @@ pub fn Week.set_appointments(edit self, take appointments: List<Appointment>) fa
   var ids = Set<Text>()
   for appointment in appointments {
     if not ids.add(appointment.id) { fail DuplicateId { id: appointment.id } }
+  }
+
+  if @held() is some(held) and appointments.any(each => each.id == held.id and each != held) {
+    @gesture = :idle
   }
 
   @appointments = appointments
@@ -319,6 +327,16 @@ fn Week.change(self) -> Change? {
     :idle | :pressed(_) => none
     :dragging(drag) => drag.change
     :carrying(carry) => carry.change
+  }
+}
+
+// Returns the appointment that's in hand, as it was grabbed.
+fn Week.held(self) -> Appointment? {
+  match @gesture {
+    :idle => none
+    :pressed(press) => press.grab.held.original()
+    :dragging(drag) => drag.grab.held.original()
+    :carrying(carry) => carry.change.original
   }
 }
 
