@@ -3,31 +3,7 @@ import weekdrag { Direction, Event, Grip, Hours, Key, Layout, Point, Rules, Span
 import ../src/samples {
   at, booked, first_week, new_york, slot, timed, view_of, whole_days, zone_named,
 }
-import ./driver { play, week_with }
-
-fn dragged(when: When, from: Point, to: Point, view: View, rules: Rules = Rules {}) -> When? {
-  var week = week_with([booked("a", when)], rules, view)
-  _ = play(edit week, [:press(from), :move(to)])
-  week.preview()?.change.when
-}
-
-fn keyed(when: When, keys: [Key], view: View, rules: Rules = Rules {}) -> When? {
-  var week = week_with([booked("a", when)], rules, view)
-  week.pick_up("a")
-  _ = play(edit week, keys.map(key => Event.key(key)))
-  week.preview()?.change.when
-}
-
-// Returns a point in each row of pixels where a press takes this grip.
-fn presses(when: When, grip: Grip, view: View) -> List<Point> {
-  week = week_with([booked("a", when)], view: view)
-  rows = week.tiles().flat_map(tile => {
-    rect = tile.piece.rect
-    List.filled_by(rect.height, row => Point { x: rect.x + rect.width / 2, y: rect.y + row })
-  })
-
-  rows.filter(point => week.hit_at(point)?.grip == grip)
-}
+import ./driver { dragged, keyed, play, presses, week_with }
 
 // What a drag by this much does on an ordinary day.
 fn shifted(span: Span, grip: Grip, by: Duration) -> When {

@@ -1,6 +1,6 @@
 // Helpers for the tests in this folder, which use the package as a caller would.
 import weekdrag { Appointment, Event, ForbiddenHours, Hours, Outcome, Rules, View, Week, When }
-import weekdrag { Layout, Point }
+import weekdrag { Grip, Key, Layout, Point }
 import ../src/samples { booked, first_week, timed }
 
 pub const nights = ForbiddenHours { hours: Hours { from: 22h, to: 6h } }
@@ -35,3 +35,27 @@ pub fn proposal(outcome: Outcome) -> When? {
 pub fn plain_week() -> View { View { ..first_week(), layout: Layout {} } }
 
 pub fn point(x: Int, y: Int) -> Point { Point { x, y } }
+
+pub fn dragged(when: When, from: Point, to: Point, view: View, rules: Rules = Rules {}) -> When? {
+  var week = week_with([booked("a", when)], rules, view)
+  _ = play(edit week, [:press(from), :move(to)])
+  week.preview()?.change.when
+}
+
+pub fn keyed(when: When, keys: [Key], view: View, rules: Rules = Rules {}) -> When? {
+  var week = week_with([booked("a", when)], rules, view)
+  week.pick_up("a")
+  _ = play(edit week, keys.map(key => Event.key(key)))
+  week.preview()?.change.when
+}
+
+// Returns a point in each row of pixels where a press takes this grip.
+pub fn presses(when: When, grip: Grip, view: View) -> List<Point> {
+  week = week_with([booked("a", when)], view: view)
+  rows = week.tiles().flat_map(tile => {
+    rect = tile.piece.rect
+    List.filled_by(rect.height, row => Point { x: rect.x + rect.width / 2, y: rect.y + row })
+  })
+
+  rows.filter(point => week.hit_at(point)?.grip == grip)
+}
