@@ -47,6 +47,7 @@ pub fn Grid.spot_at(self, point: Point) -> Spot {
     if is_in_column(@view, point.x, column) { result.day == @view.days[column].day_number() }
   }
 
+  claim result.y == point.y
   claim result.is_above_grid == (point.y < @view.layout.top + @view.layout.strip_height)
 
   layout = @view.layout

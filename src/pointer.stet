@@ -31,6 +31,7 @@ pub data Grab { held: Held, pressed: Spot }
 pub fn Grab.change_at(self, spot: Spot, rules: Rules, view: View) -> Change? {
   claim if result is some(change) { @held.allows(change, rules.min_length) }
   claim if result is some(change) { @held.stops_in_time(change, rules, view.zone) }
+  claim if result is some(change) { @goes_with_pointer(change, spot) }
 
   match @held {
     :empty_slot => create(@pressed, spot, rules, view.zone)
@@ -153,6 +154,16 @@ pub spec fn Held.allows(self, change: Change, min_length: Duration) -> Bool {
       :body => change.action == :move
       :edge(edge) => is_stretch_of(appointment.when, change.when, edge, min_length)
     }
+  }
+}
+
+// In the pressed day's column, pulling up never makes the dragged edge later, and pulling down
+// never makes it earlier. A move drags the start.
+pub spec fn Grab.goes_with_pointer(self, change: Change, spot: Spot) -> Bool {
+  :appointment(appointment, grip) = @held else return true
+  if spot.day == @pressed.day and appointment.when is :timed(span) and change.when is :timed(next) {
+    (from, to) = if grip == :edge(:end) { (span.end, next.end) } else { (span.start, next.start) }
+    (if spot.y < @pressed.y { to <= from }) and (if spot.y > @pressed.y { to >= from })
   }
 }
 

@@ -273,6 +273,13 @@ pub fn Week.handle(edit self, event: Event, now: Duration) -> Outcome {
       }
   }
 
+  // Neither the ghost nor what's released goes against the pointer.
+  claim if event is :move(point) | :release(point) and grab_in(old @gesture) is some(grab) {
+    if (change_of(result) else change_in(@gesture)) is some(change) {
+      grab.goes_with_pointer(change, @grid.spot_at(point))
+    }
+  }
+
   // Only keys change what's carried.
   claim if @gesture is :carrying(next) {
     old @gesture is :carrying(carry) and next == carried_by(event, carry, old self)
