@@ -1,6 +1,9 @@
 # Notes
 
 ## Open questions about the spec
+- **Does rule 9 cover a move into the strip?** Here it doesn't, since a bar has no time of day. Monday
+  22:00 to Tuesday 06:00, grabbed on Tuesday and pulled up into the strip, becomes all of Tuesday,
+  which begins later than it did.
 - **Should a short drag snap an odd time to the line beside it?** Here a drag of under half a slot
   keeps the time, so an end at 10:07 that's grabbed at 10:00 can't be dragged to 10:00. Nor can one
   that's grabbed in a fold be dragged to that end of the fold. Keys can do both. The alternative is to
@@ -18,6 +21,8 @@
 7. The page turns under my pointer only when I've lingered at a side while dragging.
 8. A drop never proposes a change to an appointment that my latest list gives differently from how it
    was grabbed.
+9. Within its day's column, pulling up never makes the edge that I drag later, and pulling down never
+   makes it earlier.
 
 ## Other rules
 Pointer
@@ -27,6 +32,9 @@ Pointer
   fold, a wobble of less than `drag_distance` counts for as little as it would in open hours.
 - A move keeps the pressed part of the tile under the pointer. A stretched edge goes to the line
   that's nearest the pointer, even if its tile was drawn taller than its times.
+- In the pressed day's column, if snapping would take a timed appointment's dragged edge (its start,
+  in a move) against the pointer, the appointment stays as it was grabbed. Up and down are measured
+  in pixels from the press, even if `set_view` has changed the layout or the folds since.
 - A pointer in a fold means the fold's nearer end. An appointment that crosses a fold includes it.
 - A new appointment starts from the pressed slot. If even its minimum length is in forbidden hours,
   it's reported as forbidden.
@@ -75,4 +83,5 @@ Time
   stop a drop.
 - Appointments that only touch don't conflict, and nor does one with no length.
 - A conflict's mark lies within the ghost, even if that shifts it from its times.
-- A drag stays within the years 0 to 9999. Beyond them the ghost stays where it last was.
+- A drag stays within the years 0 to 9999. Beyond them the ghost stays where it last was, or goes
+  back to where it was grabbed if that would break rule 9.

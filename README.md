@@ -95,6 +95,10 @@ These hold for every call that returns. The numbers are those of the rules in NO
 - **Stretching (4).** By pointer or key, it leaves the other edge alone, in the grid or the strip, and
   never shrinks a timed appointment below the minimum length. A timed one that's drawn with the
   pointer, or begun by `begin_new`, is at least that long.
+- **Direction (9).** In the column of the day that was pressed, a move or a release above the press
+  never leaves a timed appointment's dragged edge later than it was, nor one below it earlier. A move
+  drags the start, and isn't covered while it's in the strip. This is checked on every call, and an
+  appointment that would break it stays as it was grabbed.
 - **Stopping.** A stretch by pointer or key takes in none of your forbidden hours. Nor does a new
   appointment that's drawn, apart from the minimum length that it began with. A timed edge stops short
   of the time it's aimed at only at forbidden hours or the minimum length.

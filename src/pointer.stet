@@ -33,12 +33,25 @@ pub fn Grab.change_at(self, spot: Spot, rules: Rules, view: View) -> Change? {
   claim if result is some(change) { @held.stops_in_time(change, rules, view.zone) }
   claim if result is some(change) { @goes_with_pointer(change, spot) }
 
-  match @held {
+  change = try match @held {
     :empty_slot => create(@pressed, spot, rules, view.zone)
     :appointment(appointment, :body) => move(appointment, @pressed, spot, rules, view)
     :appointment(appointment, :edge(edge)) =>
       stretch(appointment, edge, @pressed, spot, rules, view)
   }
+
+  @unless_contrary(change, spot)
+}
+
+// Returns the change, unless it takes the dragged edge against the pointer in the pressed day's
+// column. Then the appointment stays as it was grabbed.
+pub fn Grab.unless_contrary(self, take change: Change, spot: Spot) -> Change {
+  :appointment(appointment, grip) = @held else return change
+  (:timed(before), :timed(after)) = (appointment.when, change.when) else return change
+  edge = if grip is :edge(stretched) { stretched } else { Edge.start }
+  shift = (edge_of(after, edge) - edge_of(before, edge)).micros().sign()
+  is_contrary = spot.day == @pressed.day and shift * (spot.y - @pressed.y) < 0
+  if is_contrary { Change.picking_up(appointment) } else { change }
 }
 
 // A new appointment begins at the minimum length, and is stretched away from the pressed slot.

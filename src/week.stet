@@ -374,8 +374,13 @@ fn Week.follow(edit self, point: Point) {
 
   if edit @gesture is :dragging(drag) {
     drag.point = point
-    change = drag.grab.change_at(@grid.spot_at(point), @rules, @grid.view)
-    if change?.is_in_calendar(@grid.view.zone) == true { drag.change = change }
+    spot = @grid.spot_at(point)
+    change = drag.grab.change_at(spot, @rules, @grid.view)
+    if change?.is_in_calendar(@grid.view.zone) == true {
+      drag.change = change
+    } else if drag.change is some(last) {
+      drag.change = drag.grab.unless_contrary(last, spot)
+    }
   }
 }
 
@@ -479,7 +484,8 @@ spec fn change_of(outcome: Outcome) -> Change? {
 spec fn dropped_by(event: Event, week: Week) -> Change? {
   match (event, week.gesture) {
     (:drop, _) => change_in(week.gesture)
-    (:release(point), :dragging(drag)) => aimed_at(point, drag.grab, week) else drag.change
+    (:release(point), :dragging(drag)) =>
+      aimed_at(point, drag.grab, week) else left_behind(point, drag, week)
     (:release(point), :pressed(press)) if is_a_drag(press.point, point, week) =>
       aimed_at(point, press.grab, week)
     else => none
@@ -496,6 +502,13 @@ spec fn aimed_at(point: Point, grab: Grab, week: Week) -> Change? {
   view = week.grid.view
   change = try grab.change_at(week.grid.spot_at(point), week.rules, view)
   if change.is_in_calendar(view.zone) { change } else { none }
+}
+
+// The change that stays in hand when the pointer has left the calendar.
+spec fn left_behind(point: Point, drag: Drag, week: Week) -> Change? {
+  last = try drag.change
+  if drag.grab.goes_with_pointer(last, week.grid.spot_at(point)) { return last }
+  Change.picking_up(try last.original)
 }
 
 // What's in hand after an event. A key does nothing if it would leave the calendar.
