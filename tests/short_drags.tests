@@ -1,7 +1,7 @@
 // Drags of a few pixels, where the nearest line may be on either side of an edge.
 import weekdrag { Grip, Hours, Rules, Span, View }
 import ../src/samples { booked, date, new_york, timed }
-import ./driver { dragged, plain_week, play, point, presses, week_with }
+import ./driver { dragged, plain_week, play, point, presses, proposal, week_with }
 
 test "an end that's pulled up doesn't grow, though its tile is taller than its times" {
   short = booked("m", timed("2027-03-01 09:00", "2027-03-01 09:05"))
@@ -51,4 +51,38 @@ test "in its day's column, an edge never goes against the pointer" (
       if pull >= 0 { expect dragged_edge(after, grip) >= before }
     }
   }
+}
+
+test "an odd end can be trimmed to the line beside it" {
+  odd = timed("2027-03-01 09:00", "2027-03-01 10:07")
+  var week = week_with([booked("m", odd)], view: plain_week())
+  _ = play(edit week, [:press(point(60, 504))])
+  for (to, end) in [
+    (point(60, 500), "2027-03-01 10:00"),
+    (point(60, 508), "2027-03-01 10:07"),
+    (point(60, 510), "2027-03-01 10:15"),
+    (point(60, 503), "2027-03-01 10:07"),
+    (point(180, 500), "2027-03-02 10:07"),
+  ] {
+    _ = play(edit week, [:move(to)])
+    expect week.preview()?.change.when == timed("2027-03-01 09:00", end)
+  }
+}
+
+test "an odd start can be moved to the line beside it" {
+  odd = timed("2027-03-01 09:20", "2027-03-01 10:20")
+  (y, expected) = each(
+    (492, timed("2027-03-01 09:00", "2027-03-01 10:00")),
+    (500, odd),
+    (504, timed("2027-03-01 10:00", "2027-03-01 11:00")),
+  )
+
+  expect dragged(odd, point(60, 496), point(60, y), plain_week(), Rules { snap: 1h }) == expected
+}
+
+test "an end that's grabbed in a fold can be dragged to that end of the fold" {
+  view = View { ..plain_week(), folds: [Hours { from: 22h, to: 7h }] }
+  var week = week_with([booked("m", timed("2027-03-01 21:00", "2027-03-01 23:30"))], view: view)
+  expect proposal(play(edit week, [:press(point(60, 764)), :release(point(60, 768))]))
+    == timed("2027-03-01 21:00", "2027-03-02 00:00")
 }
