@@ -1,6 +1,6 @@
 // Drags of a few pixels, where the nearest line may be on either side of an edge.
-import weekdrag { Grip, Hours, Rules, Span, View }
-import ../src/samples { booked, date, new_york, timed }
+import weekdrag { Grip, Hours, Point, Rules, Span, View, When }
+import ../src/samples { at, booked, date, new_york, timed }
 import ./driver { dragged, plain_week, play, point, presses, proposal, week_with }
 
 test "an end that's pulled up doesn't grow, though its tile is taller than its times" {
@@ -85,4 +85,65 @@ test "an end that's grabbed in a fold can be dragged to that end of the fold" {
   var week = week_with([booked("m", timed("2027-03-01 21:00", "2027-03-01 23:30"))], view: view)
   expect proposal(play(edit week, [:press(point(60, 764)), :release(point(60, 768))]))
     == timed("2027-03-01 21:00", "2027-03-02 00:00")
+}
+
+// The time at a point of plain_week, in which 22:00 to 07:00 may be folded into 12 rows at each
+// end.
+fn time_at(place: Point, has_folds: Bool) -> Moment {
+  height = if has_folds { 744 } else { 1152 }
+  row = (place.y - 24).floor_mod(height)
+  day = at("2027-03-01 00:00") + 24h * (place.x / 120 + (place.y - 24).floor_div(height))
+  if not has_folds { return day + 75s * row }
+  if row < 6 { return day }
+  if row >= 738 { day + 24h } else { day + (7h + 75s * (row - 12)).clamp(7h, 22h) }
+}
+
+test "past the drag distance, an edge goes to the nearest line unless that's against the pointer" (
+  minute: Minute,
+  length: Minutes,
+  has_folds: Bool,
+  grip: Grip,
+) {
+  folds: List<Hours> = if has_folds { [Hours { from: 22h, to: 7h }] } else { [] }
+  view = View { ..plain_week(), folds }
+  snap = each(5m, 15m, 1h)
+  start = at("2027-03-03 00:00") + 1m * minute
+  span = Span { start, end: start + 1m * (length + 1) }
+  before = dragged_edge(span, grip)
+
+  var week = week_with([booked("m", :timed(span))], Rules { snap, min_length: 1m }, view)
+  for press in presses(:timed(span), grip, view) {
+    // A move holds the pressed time, or the nearer end if that's over a tile's height away.
+    pressed = time_at(press, has_folds)
+    inside = max(span.start, min(pressed, span.end))
+    held = if (pressed - inside).abs() <= 15m { pressed } else { inside }
+
+    _ = play(edit week, [:press(press)])
+    for pull in -30..=30 {
+      to = point(press.x, press.y + pull)
+      if pull.abs() < 4 or (grip == :body and to.y < 24) { continue }
+
+      wanted = time_at(to, has_folds) - if grip == :body { held - start } else { 0s }
+      line = Moment.epoch() + (wanted - Moment.epoch() + snap / 2).round_down(snap)
+      edge = if pull < 0 { min(line, before) } else { max(line, before) }
+      expected = match grip {
+        :body => Span { start: edge, end: edge + span.length() }
+        :edge(:start) => Span { ..span, start: min(edge, span.end - 1m) }
+        :edge(:end) => Span { ..span, end: max(edge, span.start + 1m) }
+      }
+
+      _ = play(edit week, [:move(to)])
+      expect week.preview()?.change.when == When.timed(expected)
+    }
+  }
+}
+
+test "a drag to another day keeps its time of day until it has gone half a slot up or down" {
+  odd = timed("2027-03-01 09:07", "2027-03-01 10:07")
+  (pull, time) = each((-6, "09:00"), (-5, "09:07"), (5, "09:07"), (6, "09:15"))
+  start = at("2027-03-02 {time}")
+
+  // Tuesday is in the next column, and also below the grid.
+  to = each(point(180, 480 + pull), point(60, 480 + 1152 + pull))
+  expect dragged(odd, point(60, 480), to, plain_week()) == :timed(Span { start, end: start + 1h })
 }
