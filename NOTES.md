@@ -1,13 +1,11 @@
 # Notes
 
 ## Open questions about the spec
+- **Is a drag that goes a whole day down its own column snapped?** Here it's a drag to another day, so
+  09:07 stays 09:07, as it would in the next column. It could be snapped, like others in that column.
 - **Does rule 9 cover a move into the strip?** Here it doesn't, since a bar has no time of day. Monday
   22:00 to Tuesday 06:00, grabbed on Tuesday and pulled up into the strip, becomes all of Tuesday,
   which begins later than it did.
-- **Should a short drag snap an odd time to the line beside it?** Here a drag of under half a slot
-  keeps the time, so an end at 10:07 that's grabbed at 10:00 can't be dragged to 10:00. Nor can one
-  that's grabbed in a fold be dragged to that end of the fold. Keys can do both. The alternative is to
-  snap after `drag_distance`, which makes a sideways drag easier to spoil.
 - **Should left and right remember a time that the clocks skip?** Here 02:30 becomes 03:00 on that
   day, and stays 03:00 on the next. The pointer keeps 02:30.
 
@@ -28,8 +26,11 @@
 Pointer
 - Below the grid is the next calendar day, with the same folds, even if that day isn't shown.
 - Above the grid, a move goes to the strip. A stretch or a new timed appointment goes to yesterday.
-- A drag that's only sideways, to within half a slot, keeps its time of day and isn't snapped. In a
-  fold, a wobble of less than `drag_distance` counts for as little as it would in open hours.
+- In the pressed day's column, a move or stretch that's at least `drag_distance` above or below the
+  press is snapped, even if that's under half a slot or within one end of a fold.
+- Any other drag that's only sideways, to within half a slot, keeps its time of day and isn't snapped.
+  So does one that goes a whole day down or up. In a fold, a wobble of less than `drag_distance`
+  counts for as little as it would in open hours.
 - A move keeps the pressed part of the tile under the pointer. A stretched edge goes to the line
   that's nearest the pointer, even if its tile was drawn taller than its times.
 - In the pressed day's column, if snapping would take a timed appointment's dragged edge (its start,

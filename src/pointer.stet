@@ -127,7 +127,8 @@ fn stretch(
   }
 }
 
-// Returns the whole days that the pointer has traveled, if that's all, to within half a slot.
+// Returns the whole days that the pointer has traveled, if that's all, to within half a slot. But
+// within the pressed day and its column, the drag distance up or down is enough to be snapped.
 fn sideways_travel(pressed: Spot, spot: Spot, rules: Rules, layout: Layout) -> Duration? {
   // A wobble is measured as if there were no folds, in which one pixel can be hours.
   wobble = (spot.y - pressed.y).abs()
@@ -137,6 +138,7 @@ fn sideways_travel(pressed: Spot, spot: Spot, rules: Rules, layout: Layout) -> D
 
   travel = spot.wall - pressed.wall
   sideways = (travel + 12h).round_down(24h)
+  if spot.day == pressed.day and sideways == 0s and wobble >= layout.drag_distance { return none }
   if (travel - sideways).abs() * 2 < rules.snap { sideways } else { none }
 }
 

@@ -84,14 +84,16 @@ test "a move snaps, unless it's only sideways" {
   expect drag(odd, press, slot(2, 9h + 33m)) == timed("2027-03-03 09:07", "2027-03-03 09:59")
 }
 
-test "a move snaps to the caller's nearest line, once it has gone half a slot" {
+test "a move snaps to the caller's nearest line, once it has gone the drag distance" {
   rules = Rules { snap: 1h }
   odd = timed("2027-03-01 09:07", "2027-03-01 09:59")
   press = slot(0, 9h + 30m)
-  expect drag(body(odd), press, slot(0, each(9h + 1m, 9h + 59m)), rules: rules) == odd
-  expect drag(body(odd), press, slot(0, 9h), rules: rules)
+  expect drag(body(odd), press, slot(0, each(9h + 27m, 9h + 33m)), rules: rules) == odd
+  expect drag(body(odd), press, slot(1, each(9h + 1m, 9h + 59m)), rules: rules)
+    == timed("2027-03-02 09:07", "2027-03-02 09:59")
+  expect drag(body(odd), press, slot(0, each(9h, 9h + 1m, 9h + 26m)), rules: rules)
     == timed("2027-03-01 09:00", "2027-03-01 09:52")
-  expect drag(body(odd), press, slot(0, 10h), rules: rules)
+  expect drag(body(odd), press, slot(0, each(9h + 59m, 10h)), rules: rules)
     == timed("2027-03-01 10:00", "2027-03-01 10:52")
 }
 

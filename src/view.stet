@@ -30,7 +30,8 @@ pub data Layout {
   // A press this close to an appointment's edge stretches it.
   handle_size: Extent = 6,
 
-  // A press is a click until the pointer has gone this far from it.
+  // A press is a click until the pointer has gone this far from it. A drag that's this far up or
+  // down its own column is snapped.
   drag_distance: Extent = 4,
 
   // A drag that lingers this close to a side, or beyond it, turns the page.
