@@ -6,8 +6,6 @@
 - **Does rule 9 cover a move into the strip?** Here it doesn't, since a bar has no time of day. Monday
   22:00 to Tuesday 06:00, grabbed on Tuesday and pulled up into the strip, becomes all of Tuesday,
   which begins later than it did.
-- **Should left and right remember a time that the clocks skip?** Here 02:30 becomes 03:00 on that
-  day, and stays 03:00 on the next. The pointer keeps 02:30.
 
 ## Rules that must always hold
 1. Moving my appointment never changes how long it is.
@@ -70,6 +68,10 @@ Keys
   stop at midnight. They do nothing in the strip.
 - Left and right skip days that no page shows. The page follows the edge that moved, except onto such
   a day, which up and down can still reach.
+- When left or right takes an edge to a skipped time, it shows the moment of the jump. If the next key
+  is left or right of the same kind (a move, or a stretch of the same edge), it aims at the time of
+  day that was meant. Any other key forgets that time, even if it changes nothing. A stretch that's
+  stopped somewhere else forgets it too, but not one that can't leave the jump.
 - Leaving the strip returns to the time of day that it left, or else to the first unfolded slot.
 
 Time

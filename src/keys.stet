@@ -8,11 +8,15 @@ import ./grid { Grid }
 import ./rules { Rules }
 import ./span { Span }
 import ./stretch { Edge, edge_day, edge_of, is_stretch_of, stops_at_forbidden, target_at }
+import ./tiles { Grip }
 
 // Up and down go by one slot, or over a fold. Left and right go by one column.
 pub type Direction = up | down | left | right
 
 pub type Key = move(Direction) | stretch(Edge, Direction) | toggle_all_day
+
+// The column and the time on the clock that left or right takes an edge to.
+data Aim { grip: Grip, day: Int, wall: WallTime }
 
 pub type Carry {
   pub readonly change: Change,
@@ -22,6 +26,9 @@ pub type Carry {
 
   // What it was in the strip before it went to the grid, unless it has been stretched since.
   last_bar: Change? = none,
+
+  // What left or right meant, while the edge shows another time because the clocks skip that one.
+  meant: Aim? = none,
 }
   claim if @last_bar is some(bar) { is_visit(bar, @change) }
 
@@ -40,14 +47,28 @@ pub fn Carry.new(take change: Change) -> Carry {
 pub fn Carry.after(self, key: Key, rules: Rules, grid: Grid) -> Carry? {
   claim if result is some(next) { key.allows(self, next, rules, grid.view.zone) }
 
-  match key {
-    :move(direction) => Carry { ..self, change: try move(@change, direction, rules, grid) }
+  aim = @aim(key, grid)
+  next = match key {
+    :move(direction) => Carry { ..self, change: try move(@change, direction, aim, rules, grid) }
     :stretch(edge, direction) => {
-      change = try stretch(@change, edge, direction, rules, grid)
+      change = try stretch(@change, edge, direction, aim, rules, grid)
       if change.when == @change.when { self } else { Carry { change, last_start: @last_start } }
     }
-    :toggle_all_day => @toggled(rules, grid)
+    :toggle_all_day => try @toggled(rules, grid)
   }
+
+  if aim is some(aimed) and aimed.is_at_jump(next.change.when, grid.view.zone) {
+    return Carry { ..next, meant: aimed }
+  }
+
+  if next.change.when == @change.when { @ignoring(key) } else { Carry { ..next, meant: none } }
+}
+
+// Even a key that does nothing forgets the time that another kind of key meant.
+pub fn Carry.ignoring(self, key: Key) -> Carry {
+  claim result.change == @change
+
+  Carry { ..self, meant: @meant_for(key) }
 }
 
 // Returns the day of the edge that a key acts on, which the page should show.
@@ -55,20 +76,66 @@ pub fn focus_day(when: When, key: Key, zone: Zone) -> Int {
   day_of_edge(when, if key is :stretch(edge, _) { edge } else { :start }, zone)
 }
 
-fn move(change: Change, direction: Direction, rules: Rules, grid: Grid) -> Change? {
+// Returns what an arrow key takes hold of, and which way it goes.
+fn Key.arrow(self) -> (Grip, Direction)? {
+  match self {
+    :move(direction) => (Grip.body, direction)
+    :stretch(edge, direction) => (Grip.edge(edge), direction)
+    :toggle_all_day => none
+  }
+}
+
+// Only left or right of the same kind takes up the time that was meant.
+fn Carry.meant_for(self, key: Key) -> Aim? {
+  (grip, direction) = try key.arrow()
+  if direction is :left | :right and @meant?.grip == grip { @meant } else { none }
+}
+
+// Returns none unless the key is left or right, in the grid.
+fn Carry.aim(self, key: Key, grid: Grid) -> Aim? {
+  :timed(span) = @change.when else return none
+  (grip, direction) = try key.arrow()
+  (edge, zone) = (grip.dragged_edge(), grid.view.zone)
+  from = @meant_for(key) else Aim {
+    grip,
+    day: day_of_edge(@change.when, edge, zone),
+    wall: wall_time_at(zone, edge_of(span, edge)),
+  }
+
+  day = try next_day(from.day, direction, grid)
+  Aim { grip, day, wall: from.wall + 24h * (day - from.day) }
+}
+
+// Says whether the edge got to its aim, and yet shows another time of day.
+fn Aim.is_at_jump(self, when: When, zone: Zone) -> Bool {
+  :timed(span) = when else return false
+  reached = edge_of(span, @grip.dragged_edge())
+  reached == moment_at(zone, @wall) and not @has_time_of_day(wall_time_at(zone, reached))
+}
+
+fn Aim.has_time_of_day(self, wall: WallTime) -> Bool { (@wall - wall) % 24h == 0s }
+
+fn move(change: Change, direction: Direction, aim: Aim?, rules: Rules, grid: Grid) -> Change? {
   match change.when {
     :timed(span) => {
-      start = step(span, :start, direction, rules, grid)
+      start = step(span, :start, direction, aim, rules, grid)
       change.moved_to_time(start, rules.starting_length())
     }
     :all_day(dates) => change.moved_to_day(try next_day(edge_day(dates, :start), direction, grid))
   }
 }
 
-fn stretch(change: Change, edge: Edge, direction: Direction, rules: Rules, grid: Grid) -> Change? {
+fn stretch(
+  change: Change,
+  edge: Edge,
+  direction: Direction,
+  aim: Aim?,
+  rules: Rules,
+  grid: Grid,
+) -> Change? {
   match change.when {
     :timed(span) => {
-      target = step(span, edge, direction, rules, grid)
+      target = step(span, edge, direction, aim, rules, grid)
       change.stretched_to_time(edge, target, rules, grid.view.zone)
     }
     :all_day(dates) =>
@@ -103,13 +170,19 @@ fn day_of_edge(when: When, edge: Edge, zone: Zone) -> Int {
 }
 
 // Returns the moment that's one step from an edge.
-fn step(span: Span, edge: Edge, direction: Direction, rules: Rules, grid: Grid) -> Moment {
+fn step(
+  span: Span,
+  edge: Edge,
+  direction: Direction,
+  aim: Aim?,
+  rules: Rules,
+  grid: Grid,
+) -> Moment {
   zone = grid.view.zone
   from = edge_of(span, edge)
-  day = day_of_edge(:timed(span), edge, zone)
   wall = wall_time_at(zone, from)
-  next = match next_day(day, direction, grid) {
-    some(column_day) => wall + 24h * (column_day - day)
+  next = match aim {
+    some(aimed) => aimed.wall
     none => if direction == :up {
       // At a jump forward, what's above is above the time that the clocks were about to show.
       line_above(min(wall, wall_time_at(zone, from - 1us) + 1us), rules, grid)
@@ -118,8 +191,11 @@ fn step(span: Span, edge: Edge, direction: Direction, rules: Rules, grid: Grid) 
     }
   }
 
-  // A step onto a day that the clocks skip may lead nowhere. Then it steps in real time.
+  // An edge that's at a jump, and means another time of day, waits there until its aim is past it.
   to = target_at(span, edge, next, zone)
+  if aim is some(aimed) and not aimed.has_time_of_day(wall) { return to }
+
+  // Any other step onto a day that the clocks skip may lead nowhere. Then it steps in real time.
   if to != from and (to > from) == (next > wall) { to } else { from + (next - wall) }
 }
 

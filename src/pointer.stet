@@ -48,7 +48,7 @@ pub fn Grab.change_at(self, spot: Spot, rules: Rules, view: View) -> Change? {
 pub fn Grab.unless_contrary(self, take change: Change, spot: Spot) -> Change {
   :appointment(appointment, grip) = @held else return change
   (:timed(before), :timed(after)) = (appointment.when, change.when) else return change
-  edge = if grip is :edge(stretched) { stretched } else { Edge.start }
+  edge = grip.dragged_edge()
   shift = (edge_of(after, edge) - edge_of(before, edge)).micros().sign()
   is_contrary = spot.day == @pressed.day and shift * (spot.y - @pressed.y) < 0
   if is_contrary { Change.picking_up(appointment) } else { change }

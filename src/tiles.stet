@@ -12,6 +12,11 @@ pub data Tile { id: Text, is_all_day: Bool, piece: Piece }
 // Dragging the body moves an appointment, and dragging an edge stretches it.
 pub type Grip = body | edge(Edge)
 
+// A move goes by the start.
+internal fn Grip.dragged_edge(self) -> Edge {
+  if self is :edge(edge) { edge } else { :start }
+}
+
 pub data Hit { id: Text, grip: Grip }
 
 // Tiles in the grid share their column's width, and those in the strip share its height.

@@ -413,8 +413,8 @@ fn Week.release(edit self, point: Point) -> Outcome {
 // The page follows the edge that the key moved.
 fn Week.apply_key(edit self, key: Key) -> Outcome {
   :carrying(carry) = @gesture else return :nothing
-  next = carry.after(key, @rules, @grid) else return :nothing
-  if not next.change.is_in_calendar(@view().zone) { return :nothing }
+  next = carry.after(key, @rules, @grid) else return @ignore(key)
+  if not next.change.is_in_calendar(@view().zone) { return @ignore(key) }
 
   pages = pages_to(@view(), focus_day(next.change.when, key, @view().zone))
   @gesture = :carrying(next)
@@ -423,6 +423,11 @@ fn Week.apply_key(edit self, key: Key) -> Outcome {
   } else {
     :nothing
   }
+}
+
+fn Week.ignore(edit self, key: Key) -> Outcome {
+  if edit @gesture is :carrying(carry) { carry = carry.ignoring(key) }
+  :nothing
 }
 
 fn Week.drop(edit self) -> Outcome {
@@ -511,11 +516,11 @@ spec fn left_behind(point: Point, drag: Drag, week: Week) -> Change? {
   Change.picking_up(try last.original)
 }
 
-// What's in hand after an event. A key does nothing if it would leave the calendar.
+// What's in hand after an event. A key is ignored if it would leave the calendar.
 spec fn carried_by(event: Event, carry: Carry, week: Week) -> Carry {
   :key(key) = event else return carry
-  next = carry.after(key, week.rules, week.grid) else return carry
-  if next.change.is_in_calendar(week.grid.view.zone) { next } else { carry }
+  next = carry.after(key, week.rules, week.grid) else return carry.ignoring(key)
+  if next.change.is_in_calendar(week.grid.view.zone) { next } else { carry.ignoring(key) }
 }
 
 spec fn linger_in(gesture: Gesture) -> Linger? {
