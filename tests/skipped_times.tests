@@ -153,3 +153,11 @@ test "a midnight takes no extra key to get past a day that the clocks skip" {
   expect keyed(timed("2011-12-29 00:00-10:00", "2011-12-29 01:00-10:00"), [right, right], view)
     == timed("2012-01-01 00:00+14:00", "2012-01-01 01:00+14:00")
 }
+
+test "an end at a jump over midnight still skips the days that no page shows" {
+  // In Cairo the clocks skip 00:00 to 01:00 on Friday, which is the last day shown.
+  view = view_of("2027-04-26", "2027-04-30", zone_named("Africa/Cairo"))
+  night = timed("2027-04-28 23:00+02:00", "2027-04-29 01:00+02:00")
+  expect keyed(night, [end_right, end_right], view)
+    == timed("2027-04-28 23:00+02:00", "2027-05-03 01:00+03:00")
+}
