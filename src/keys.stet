@@ -95,15 +95,19 @@ fn Carry.meant_for(self, key: Key) -> Aim? {
 fn Carry.aim(self, key: Key, grid: Grid) -> Aim? {
   :timed(span) = @change.when else return none
   (grip, direction) = try key.arrow()
-  (edge, zone) = (grip.dragged_edge(), grid.view.zone)
-  from = @meant_for(key) else Aim {
-    grip,
-    day: day_of_edge(@change.when, edge, zone),
-    wall: wall_time_at(zone, edge_of(span, edge)),
-  }
-
+  from = @meant_for(key) else Aim.at_edge(span, grip, grid.view.zone)
   day = try next_day(from.day, direction, grid)
   Aim { grip, day, wall: from.wall + 24h * (day - from.day) }
+}
+
+// An end is in the column of the day before only if it shows midnight. One at a jump over midnight
+// shows a later time, and steps as that does on any other day.
+fn Aim.at_edge(span: Span, grip: Grip, zone: Zone) -> Aim {
+  edge = grip.dragged_edge()
+  moment = edge_of(span, edge)
+  wall = wall_time_at(zone, moment)
+  day = if wall % 24h == 0s { day_of_edge(:timed(span), edge, zone) } else { day_at(zone, moment) }
+  Aim { grip, day, wall }
 }
 
 // Says whether the edge got to its aim, and yet shows another time of day.
