@@ -243,12 +243,15 @@ spec fn Key.allows(self, carry: Carry, next: Carry, rules: Rules, zone: Zone) ->
     :move(_) => after.action == before.action
       and is_as_long(before.when, after.when)
       and next.last_bar == carry.last_bar
+      and next.last_start == carry.last_start
     :toggle_all_day => after.action == before.action
       and (after.when is :timed(_)) != (before.when is :timed(_))
       and keeps_length(carry, next)
+      and if before.when is :timed(span) { next.last_start == span.start }
     :stretch(edge, _) => is_stretch_of(before.when, after.when, edge, rules.min_length)
       and stops_at_forbidden(before.when, after.when, rules.forbidden, zone)
       and next.last_bar == if after.when == before.when { carry.last_bar } else { none }
+      and next.last_start == carry.last_start
   }
 }
 

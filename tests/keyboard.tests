@@ -1,8 +1,8 @@
 import weekdrag { Direction, Event, Key, Rules, Span, View, When }
 import ../src/samples {
-  at, booked, date, new_york, rect, slot, timed, view_of, whole_days, zone_named,
+  at, booked, date, first_week, new_york, rect, slot, timed, view_of, whole_days, zone_named,
 }
-import ./driver { meeting, nights, play, proposal, week_with }
+import ./driver { keyed, meeting, nights, play, proposal, week_with }
 
 test "keys move an appointment, and the page follows it" {
   var week = week_with([meeting()])
@@ -60,6 +60,23 @@ test "a stretch that changes nothing leaves a move as a move" {
   week.pick_up("meeting")
   outcome = play(edit week, [:key(:stretch(:end, :up)), :key(:move(:right)), :drop])
   expect outcome is :proposed(change) and change.action == :move
+}
+
+test "a stretch in the strip doesn't lose the time of day that it left" {
+  hour = booked("m", timed("2027-03-01 09:00", "2027-03-01 10:00"))
+  var week = week_with([hour])
+  week.pick_up("m")
+  _ = play(edit week, [:key(:toggle_all_day), :key(:stretch(:end, :right)), :key(:toggle_all_day)])
+  expect week.preview()?.change.when == hour.when
+  expect play(edit week, [:drop]) == :canceled
+}
+
+test "nor does any other key there" (keys: List<Key>) {
+  odd = timed("2027-03-01 09:07", "2027-03-01 09:59")
+  visit = [Key.toggle_all_day] + keys.filter(key => key != :toggle_all_day)
+  some(:all_day(dates)) = keyed(odd, visit, first_week()) else panic("it's in the strip")
+  expect keyed(odd, visit + [:toggle_all_day], first_week())
+    == timed("{dates.first} 09:07", "{dates.first} 09:59")
 }
 
 test "keys use the caller's slot and default length, but never less than the minimum" {
