@@ -2,20 +2,24 @@
 import time { Date }
 import tzdata
 import weekdrag { Appointment, ForbiddenHours, Hours, Point, Rules, Span, View, Week }
+import zone { Zone }
 
 const monday = Date { year: 2027, month: 3, day: 8 }
 
-// One appointment begins every `gap` from Monday on, and each lasts an hour.
+// One appointment begins every `gap` from Monday on.
+fn crowd(count: Int, gap: Duration, length: Duration, zone: Zone) -> List<Appointment> {
+  List.filled_by(count, i => {
+    start = zone.start_of_day(monday) + gap * i
+    Appointment { id: "{i}", when: :timed(Span { start, end: start + length }) }
+  })
+}
+
 fn crowded_week(count: Int, gap: Duration) -> Week {
   zone = tzdata.load("America/New_York") else panic("a known zone")
   sunday = monday.plus_days(6) else panic("a day in 2027")
   rules = Rules { forbidden: [ForbiddenHours { hours: Hours { from: 22h, to: 6h } }] }
   var week = Week.new(View { days: monday.through(sunday), zone }, rules)
-  week.set_appointments(List.filled_by(count, i => {
-    start = zone.start_of_day(monday) + gap * i
-    Appointment { id: "{i}", when: :timed(Span { start, end: start + 1h }) }
-  }))
-
+  week.set_appointments(crowd(count, gap, 1h, zone))
   week
 }
 
@@ -37,6 +41,20 @@ fn run(count: Int, gap: Duration) {
   Console.print("{count} appointments, {gap} apart: press {pressed - began}, move {each_move}")
 }
 
+// The held appointment is the last in the list, so each reload has to look through them all.
+fn reload(count: Int) {
+  var week = crowded_week(count, 1h)
+  week.pick_up("{count - 1}")
+  same = crowd(count, 1h, 1h, week.view().zone)
+  began = Clock.monotonic()
+  week.set_appointments(same)
+  Console.print("{count} appointments: reload during a drag {Clock.monotonic() - began}")
+  if week.preview() is none { panic("a drag goes on if its appointment is the same") }
+
+  week.set_appointments(crowd(count, 1h, 2h, week.view().zone))
+  if week.preview() is not none { panic("a drag ends if its appointment is edited") }
+}
+
 // It takes the best of three tries, since the machine may be busy.
 fn layout_time(week: Week) -> Duration {
   times = List.filled_by(3, _ => {
@@ -51,6 +69,7 @@ fn layout_time(week: Week) -> Duration {
 fn main() {
   run(100_000, 1h)
   run(100_000, 6s)  // All of these are on the page.
+  reload(100_000)
 
   spread = layout_time(crowded_week(100_000, 6s))
   piled = layout_time(crowded_week(100_000, 0s))
