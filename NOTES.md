@@ -37,8 +37,9 @@ Pointer
 - A pointer in a fold means the fold's nearer end. An appointment that crosses a fold includes it.
 - A new appointment starts from the pressed slot. If even its minimum length is in forbidden hours,
   it's reported as forbidden.
-- A move follows the pointer into forbidden hours, and is marked. A drop there, by pointer or key, is
-  reported as forbidden and not as a proposal. The caller still gets the change, and may overrule that.
+- A move follows the pointer into forbidden hours, and is marked. A drop there, by pointer or key,
+  is reported as forbidden and not as a proposal. The caller still gets the change, and may overrule
+  that.
 - A press outside the view starts nothing. A press during a drag cancels that drag.
 - A drag that leaves an appointment where it was proposes nothing. One from an empty place still
   creates an appointment if it ends where it began.

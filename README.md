@@ -101,7 +101,8 @@ These hold for every call that returns. The numbers are those of the rules in NO
   appointment that would break it stays as it was grabbed.
 - **Stopping.** A stretch by pointer or key takes in none of your forbidden hours. Nor does a new
   appointment that's drawn, apart from the minimum length that it began with. A timed edge stops short
-  of the time it's aimed at only at forbidden hours or the minimum length.
+  of the time it's aimed at only at forbidden hours or the minimum length, unless it stays as it was
+  grabbed so as not to go against the pointer.
 - **Dropping (5).** `handle` never proposes a change that takes up new forbidden time, and reports
   one as `:forbidden` only if it does. It looks for that time at each drop, and the search is proved
   too. A drop returns the change that was in hand, unless that changes nothing.
@@ -112,7 +113,7 @@ These hold for every call that returns. The numbers are those of the rules in NO
   and the wait starts again. `wake_at` is when the wait ends.
 - **Reloading (8).** A drop never returns a change to an appointment that your latest list gives
   differently. `set_appointments` ends a drag just if it accepts such a list, and `set_view` just if
-  it accepts a zone with a different name. Every event but a press then returns `:nothing`.
+  it accepts a zone with a different name. Events then return `:nothing` until the next drag.
 - **Setting up.** `Week.new` and `set_view` refuse a view just if it has no days, or they're out of
   order. They, `set_appointments`, `pick_up`, `begin_new` and `handle` keep the rules, view and
   appointments that you last gave, apart from turning the page.
@@ -129,9 +130,11 @@ These hold for every call that returns. The numbers are those of the rules in NO
   of the clocks. That it stays within the years 0 to 9999.
 - Which appointment and handle a press is on, clicks, canceling and where `begin_new` starts.
 - How many days a timed appointment gets in the strip, and the time of day that it comes back to.
+- That left and right remember a time that the clocks skip, and other keys forget it.
 - That the page follows the keys, and when a drag that began at a side may start to turn it.
 - Every rectangle: ghosts, marks, tiles and folds.
 - Freedom from panics.
 
 Besides examples, the tests play generated sessions in weeks when the clocks change and in made-up
-zones, drags from each row of a tile, and drags against a plain model of the page turns.
+zones, reloads during each kind of drag, drags from each row of a tile, walks by keys over jumps of the
+clocks, and drags against plain models of snapping and of the page turns.
