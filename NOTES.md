@@ -1,11 +1,9 @@
 # Notes
 
 ## Open questions about the spec
-- **Is a drag that goes a whole day down its own column snapped?** Here it's a drag to another day, so
-  09:07 stays 09:07, as it would in the next column. It could be snapped, like others in that column.
-- **Does rule 9 cover a move into the strip?** Here it doesn't, since a bar has no time of day. Monday
-  22:00 to Tuesday 06:00, grabbed on Tuesday and pulled up into the strip, becomes all of Tuesday,
-  which begins later than it did.
+- **If a new view widens a fold that's open, is what's left of it one fold?** Here the pointer goes by
+  what's drawn. With 22:00 to 07:00 open and 20:00 to 08:00 then given, 20:00 to 22:00 and 07:00 to
+  08:00 each take a wait of their own. They could open together.
 
 ## Rules that must always hold
 1. Moving my appointment never changes how long it is.
@@ -18,7 +16,9 @@
 8. A drop never proposes a change to an appointment that my latest list gives differently from how it
    was grabbed.
 9. Within its day's column, pulling up never makes the edge that I drag later, and pulling down never
-   makes it earlier.
+   makes it earlier. This doesn't cover a move into the strip, since a bar has no time of day.
+10. Opening a fold never changes the times of what I'm dragging.
+11. When no drag is under way, every fold is just as I gave it.
 
 ## Other rules
 Pointer
@@ -27,8 +27,8 @@ Pointer
 - In the pressed day's column, a move or stretch that's at least `drag_distance` above or below the
   press is snapped, even if that's under half a slot or within one end of a fold.
 - Any other drag that's only sideways, to within half a slot, keeps its time of day and isn't snapped.
-  So does one that goes a whole day down or up. In a fold, a wobble of less than `drag_distance`
-  counts for as little as it would in open hours.
+  So does one that goes a whole day down or up its own column. In a fold, a wobble of less than
+  `drag_distance` counts for as little as it would in open hours.
 - A move keeps the pressed part of the tile under the pointer. A stretched edge goes to the line
   that's nearest the pointer, even if its tile was drawn taller than its times.
 - In the pressed day's column, if snapping would take a timed appointment's dragged edge (its start,
@@ -40,7 +40,8 @@ Pointer
 - A move follows the pointer into forbidden hours, and is marked. A drop there, by pointer or key,
   is reported as forbidden and not as a proposal. The caller still gets the change, and may overrule
   that.
-- A press outside the view starts nothing. A press during a drag cancels that drag.
+- A press outside the view starts nothing. A press during a drag cancels that drag, and if that closes
+  a fold, it starts nothing.
 - A drag that leaves an appointment where it was proposes nothing. One from an empty place still
   creates an appointment if it ends where it began.
 
@@ -64,6 +65,25 @@ Pages
 - A drag that begins at a side turns nothing until the pointer has left that side or the view.
 - Canceling a drag doesn't turn the pages back.
 
+Opening folds
+- If the rules have a `fold_wait`, a fold opens once a drag whose ghost is timed has stayed in it for
+  that long. That includes tomorrow's folds below the grid, and yesterday's above it.
+- Folds that overlap or touch, even at midnight, are one, and open in every column. Moving within one
+  doesn't restart the wait, even across columns or between a night's two bands. Leaving it does.
+- A move or a tick opens a fold, and a release never does. A move is followed first, on the grid as it
+  was. No fold's wait runs while a page's does.
+- The y that's reported is where the time that the pointer meant is now drawn. That's the nearer end
+  of the band that it was in, which may be midnight.
+- The change then stays as it was, even for a release, and no fold's wait starts. That lasts until the
+  page turns, or the pointer is `drag_distance` from both where it was and that point at the reported y.
+- From then on, a move or stretch measures distance and direction, also for rule 9, as if the press had
+  been where the held time is drawn just after the opening. That's the dragged edge as it was grabbed,
+  or the time that a move keeps under the pointer. A new appointment keeps its pressed slot.
+- The key `:open_folds` opens every fold for the rest of a drag by keys, even one that a later view
+  adds. It needs no `fold_wait` and turns no page. A drag by pointer ignores it.
+- Opened hours are drawn, hit, snapped and stepped through like any others. They stay open through
+  page turns, new lists and new views, and close when the drag ends, however it ends.
+
 Keys
 - Up and down go to the next slot, and cross a fold in one step. An overnight fold takes two, with a
   stop at midnight. They do nothing in the strip.
@@ -73,7 +93,8 @@ Keys
   is left or right of the same kind (a move, or a stretch of the same edge), it aims at the time of
   day that was meant. Any other key forgets that time, even if it changes nothing. A stretch that's
   stopped somewhere else forgets it too, but not one that can't leave the jump.
-- Leaving the strip returns to the time of day that it left, or else to the first unfolded slot.
+- Leaving the strip returns to the time of day that it left, or else to the first unfolded slot. That
+  goes by the view's own folds, even while they're open.
 
 Time
 - Every column shows 24 hours. A time that the clocks skip means the moment of the jump, and one that
