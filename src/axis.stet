@@ -12,15 +12,21 @@ pub data Band { from: ClockTime, to: ClockTime, is_folded: Bool, top: Int, heigh
 // The bands cover the day in order, with no gaps.
 pub type Axis { pub readonly bands: List<Band>, pub readonly height: Int } where height > 0
 
-// The folds may be in any order. Those that overlap or touch share a band.
-pub fn Axis.new(folds: [Hours], hour_height: Extent, fold_height: Extent) -> Axis {
+// The folds may be in any order. Those that overlap or touch share a band. Opened hours have their
+// full height, even if they're in a fold.
+pub fn Axis.new(
+  folds: [Hours],
+  hour_height: Extent,
+  fold_height: Extent,
+  opened: [Hours] = [],
+) -> Axis {
   var edges: List<ClockTime> = [24h]
-  for fold in folds { edges.extend([fold.from, fold.to]) }
+  for hours in folds + opened { edges.extend([hours.from, hours.to]) }
 
   var bands = List<Band>(), from: ClockTime = 0s, top = 0
   for to in edges.sorted() {
-    is_folded = folds.any(fold => fold.includes(from))
-    continues = to < 24h and folds.any(fold => fold.includes(to)) == is_folded
+    is_folded = is_folded_at(from, folds, opened)
+    continues = to < 24h and is_folded_at(to, folds, opened) == is_folded
     if to <= from or continues { continue }
 
     height = if is_folded { fold_height } else { ((to - from) * hour_height).round_up(1h) / 1h }
@@ -30,6 +36,10 @@ pub fn Axis.new(folds: [Hours], hour_height: Extent, fold_height: Extent) -> Axi
   }
 
   Axis { bands, height: top }
+}
+
+fn is_folded_at(time: ClockTime, folds: [Hours], opened: [Hours]) -> Bool {
+  folds.any(fold => fold.includes(time)) and not opened.any(hours => hours.includes(time))
 }
 
 // Returns the first row of pixels that's at or after a time.

@@ -39,3 +39,17 @@ test "a row's time is drawn on that row" (folds: List<Hours>, hour_height: Exten
   y = Int(row) % axis.height
   if not axis.band_at(y).is_folded { expect axis.y_of(axis.time_at(y)) == y }
 }
+
+test "opened hours are cut out of the folds" {
+  axis = Axis.new([Hours { from: 20h, to: 8h }], 60, 10, [Hours { from: 22h, to: 7h }])
+  expect axis.bands.filter(band => band.is_folded).map(band => (band.from, band.to))
+    == [(7h, 8h), (20h, 22h)]
+  expect axis.height == 21 * 60 + 2 * 10
+}
+
+test "with all of its folds opened, a day is as if it had none" (
+  folds: List<Hours>,
+  hour_height: Extent,
+) {
+  expect Axis.new(folds, hour_height, 10, folds) == Axis.new([], hour_height, 10)
+}

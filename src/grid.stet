@@ -3,11 +3,17 @@
 import ./appointment { When }
 import ./axis { Axis }
 import ./days { WallTime, daily_pieces, day_at, midnight, start_of_day, wall_time_at }
+import ./hours { Hours }
 import ./paging { Side, turned_days }
 import ./span { Span }
-import ./view { Coordinate, Point, Rect, View, ViewError }
+import ./view { Coordinate, Layout, Point, Rect, View, ViewError }
 
-pub type Grid { pub readonly view: View, pub readonly axis: Axis } where view.days.size > 0
+pub type Grid {
+  pub readonly view: View,
+  pub readonly opened: List<Hours>,  // These have their full height, whatever the view folds.
+  pub readonly axis: Axis,
+} where view.days.size > 0
+  claim @axis == axis_of(@view.folds, @view.layout, @opened)
 
 // What a point means. day is its column's day, while wall runs on into tomorrow below the grid,
 // and back into yesterday above it.
@@ -17,17 +23,40 @@ pub data Spot { day: Int, wall: WallTime, y: Coordinate, is_above_grid: Bool, is
 // edges it has, as opposed to cuts at midnight or at the side of the page.
 pub data Piece { rect: Rect, has_start: Bool, has_end: Bool }
 
-pub fn Grid.new(take view: View) -> Grid fails ViewError {
+pub fn Grid.new(take view: View, take opened: List<Hours> = []) -> Grid fails ViewError {
   claim fails == not has_days_in_order(old view)
-  claim if succeeds { identical(result.view, old view) }
+  claim if succeeds {
+    identical(result.view, old view) and result.opened == old opened
+  }
 
   if view.days.is_empty() { fail :no_days }
   for i in 1..view.days.size {
     if not view.days[i].is_after(view.days[i - 1]) { fail :out_of_order(view.days[i]) }
   }
 
-  Grid { axis: Axis.new(view.folds, view.layout.hour_height, view.layout.fold_height), view }
+  Grid { axis: axis_of(view.folds, view.layout, opened), view, opened }
 }
+
+fn axis_of(folds: [Hours], layout: Layout, opened: [Hours]) -> Axis {
+  Axis.new(folds, layout.hour_height, layout.fold_height, opened)
+}
+
+// The axis with every fold as the view gives it.
+pub fn Grid.closed_axis(self) -> Axis { axis_of(@view.folds, @view.layout, []) }
+
+pub fn Grid.open(edit self, hours: Hours) {
+  @opened.push_unique(hours)
+  @axis = axis_of(@view.folds, @view.layout, @opened)
+}
+
+pub fn Grid.close_folds(edit self) {
+  if @opened.is_empty() { return }
+  @opened = []
+  @axis = axis_of(@view.folds, @view.layout, @opened)
+}
+
+// Hours may have been opened that the view doesn't fold, and those don't count.
+pub fn Grid.has_open_fold(self) -> Bool { not @opened.is_empty() and @axis != @closed_axis() }
 
 pub fn Grid.day_of(self, column: Int) -> Int { @view.days[column].day_number() }
 

@@ -100,3 +100,21 @@ test "pieces are drawn by the clock when it changes" {
   expect rects(autumn, timed("2027-11-07 01:40-04:00", "2027-11-07 01:10-05:00"))
     == [rect(0, 100, 100, 12)]
 }
+
+test "a fold opens and closes, and the view keeps it all the while" {
+  (night, lunch) = (Hours { from: 22h, to: 7h }, Hours { from: 12h, to: 13h })
+  var grid = Grid.new(View { ..first_week(), folds: [night, lunch] })
+  closed = grid.axis
+  grid.open(night)
+  expect grid.axis == Grid.new(View { ..first_week(), folds: [lunch] }).axis
+  expect grid.has_open_fold() and grid.view.folds == [night, lunch]
+
+  grid.close_folds()
+  expect grid.axis == closed and not grid.has_open_fold()
+}
+
+test "opening hours that aren't folded opens no fold" {
+  var grid = Grid.new(View { ..first_week(), folds: [Hours { from: 22h, to: 7h }] })
+  grid.open(Hours { from: 7h, to: 22h })
+  expect not grid.has_open_fold()
+}
