@@ -13,7 +13,7 @@ import ./tiles { Grip }
 // Up and down go by one slot, or over a fold. Left and right go by one column.
 pub type Direction = up | down | left | right
 
-pub type Key = move(Direction) | stretch(Edge, Direction) | toggle_all_day
+pub type Key = move(Direction) | stretch(Edge, Direction) | toggle_all_day | open_folds
 
 // The column and the time on the clock that left or right takes an edge to.
 data Aim { grip: Grip, day: Int, wall: WallTime }
@@ -43,7 +43,7 @@ pub fn Carry.new(take change: Change) -> Carry {
   Carry { change }
 }
 
-// Returns none if the key means nothing here, or would run off the calendar.
+// Returns none if the key means nothing to the appointment here, or would run off the calendar.
 pub fn Carry.after(self, key: Key, rules: Rules, grid: Grid) -> Carry? {
   claim if result is some(next) { key.allows(self, next, rules, grid.view.zone) }
 
@@ -55,6 +55,7 @@ pub fn Carry.after(self, key: Key, rules: Rules, grid: Grid) -> Carry? {
       if change.when == @change.when { self } else { Carry { change, last_start: @last_start } }
     }
     :toggle_all_day => try @toggled(rules, grid)
+    :open_folds => return none
   }
 
   if aim is some(aimed) and aimed.is_at_jump(next.change.when, grid.view.zone) {
@@ -81,7 +82,7 @@ fn Key.arrow(self) -> (Grip, Direction)? {
   match self {
     :move(direction) => (Grip.body, direction)
     :stretch(edge, direction) => (Grip.edge(edge), direction)
-    :toggle_all_day => none
+    :toggle_all_day | :open_folds => none
   }
 }
 
@@ -147,7 +148,7 @@ fn stretch(
   }
 }
 
-// It comes back to the time of day that it left, or else to the first one that isn't folded.
+// It comes back to the time of day that it left, or else to the first that the view doesn't fold.
 fn Carry.toggled(self, rules: Rules, grid: Grid) -> Carry? {
   zone = grid.view.zone
   day = day_of_edge(@change.when, :start, zone)
@@ -158,7 +159,7 @@ fn Carry.toggled(self, rules: Rules, grid: Grid) -> Carry? {
   start = match @last_start {
     some(last) => days_later(zone, last, day - day_at(zone, last))
     none => {
-      opening = grid.axis.bands.first_where(band => not band.is_folded)?.from else 0s
+      opening = grid.closed_axis().bands.first_where(band => not band.is_folded)?.from else 0s
       moment_at(zone, rules.slot_end(midnight(day) + opening - 1us))
     }
   }
@@ -252,6 +253,7 @@ spec fn Key.allows(self, carry: Carry, next: Carry, rules: Rules, zone: Zone) ->
       and stops_at_forbidden(before.when, after.when, rules.forbidden, zone)
       and next.last_bar == if after.when == before.when { carry.last_bar } else { none }
       and next.last_start == carry.last_start
+    :open_folds => false
   }
 }
 

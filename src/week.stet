@@ -7,7 +7,7 @@ import ./conflicts { Conflict, conflicts_of, lists_clashes, lists_trespasses, tr
 import ./conflicts { trespasses_at }
 import ./days { NearMoment, midnight, moment_at }
 import ./grid { Grid, Piece, has_days_in_order, is_at_side }
-import ./hours { ClockTime }
+import ./hours { ClockTime, Hours }
 import ./keys { Carry, Key, focus_day }
 import ./paging { Linger, Side, has_page, is_turned, pages_to, watch }
 import ./pointer { Grab, Held }
@@ -82,6 +82,9 @@ pub type Week { grid: Grid, rules: Rules, appointments: List<Appointment>, gestu
   claim not repeats_an_id(@appointments)
   claim not is_stale(held_in(@gesture), @appointments)
 
+  // Hours are only open during a drag.
+  claim if @gesture is :idle | :pressed(_) { @grid.opened.is_empty() }
+
 pub fn Week.new(take view: View, take rules: Rules = Rules {}) -> Week fails ViewError {
   claim fails == not has_days_in_order(old view)
   claim if succeeds {
@@ -94,7 +97,7 @@ pub fn Week.new(take view: View, take rules: Rules = Rules {}) -> Week fails Vie
 pub fn Week.view(self) -> read View { @grid.view }
 
 // A drag ends if the new zone has a different name. Otherwise it carries on, and follows the new
-// view from its next move or key.
+// view from its next move or key. The hours that it has opened stay open.
 pub fn Week.set_view(edit self, take view: View) fails ViewError {
   claim fails == not has_days_in_order(old view)
   claim identical(@view(), if succeeds { old view } else { old @grid.view })
@@ -107,9 +110,12 @@ pub fn Week.set_view(edit self, take view: View) fails ViewError {
     gesture: if succeeds and has_new_zone { :idle } else { old @gesture },
   })
 
-  grid = Grid.new(view)
-  if grid.view.zone.name() != @view().zone.name() { @gesture = :idle }
+  claim @grid.opened == if @gesture is :idle { [] } else { old @grid.opened }
+
+  grid = Grid.new(view, @grid.opened)
+  is_same_zone = grid.view.zone.name() == @view().zone.name()
   @grid = grid
+  if not is_same_zone { @end_drag() }
 }
 
 // Conflicts are only found among these, so include the days around the page too. A drag ends if
@@ -121,9 +127,13 @@ pub fn Week.set_appointments(edit self, take appointments: List<Appointment>) fa
   claim fails == repeats_an_id(given)
   claim identical(self, Week {
     ..old self,
+    grid: @grid,
     appointments: if succeeds { given } else { old @appointments },
     gesture: if succeeds and is_stale(held_in(old @gesture), given) { :idle } else { old @gesture },
   })
+
+  claim identical(@grid.view, old @grid.view)
+  claim @grid.opened == if @gesture is :idle { [] } else { old @grid.opened }
 
   var ids = Set<Text>()
   for appointment in appointments {
@@ -131,7 +141,7 @@ pub fn Week.set_appointments(edit self, take appointments: List<Appointment>) fa
   }
 
   if @held() is some(held) and appointments.any(each => each.id == held.id and each != held) {
-    @gesture = :idle
+    @end_drag()
   }
 
   @appointments = appointments
@@ -192,12 +202,10 @@ pub fn Week.pick_up(edit self, id: Str) fails PickUpError {
       and @appointments.has(original)
   }
 
-  claim identical(self, Week {
-    ..old self,
-    gesture: if succeeds { @gesture } else { old @gesture },
-  })
+  claim if succeeds { has_only_begun(self, old self) } else { identical(self, old self) }
 
   appointment = @appointments.first_where(each => each.id == id) else fail :unknown_id(id)
+  @end_drag()
   @gesture = :carrying(Carry.new(Change.picking_up(appointment)))
 }
 
@@ -210,16 +218,14 @@ pub fn Week.begin_new(edit self, date: Date, start: ClockTime) fails PickUpError
       and span.end - span.start == max(@rules.default_length, @rules.min_length)
   }
 
-  claim identical(self, Week {
-    ..old self,
-    gesture: if succeeds { @gesture } else { old @gesture },
-  })
+  claim if succeeds { has_only_begun(self, old self) } else { identical(self, old self) }
 
   zone = @view().zone
   moment = moment_at(zone, @rules.snapped(midnight(date.day_number()) + start))
   span = Span.lasting(moment, @rules.starting_length()) else fail :off_calendar
   change = Change.creating(:timed(span))
   if not change.is_in_calendar(zone) { fail :off_calendar }
+  @end_drag()
   @gesture = :carrying(Carry.new(change))
 }
 
@@ -347,10 +353,12 @@ fn Week.held(self) -> Appointment? {
   }
 }
 
-// A drag that's still under way has lost its release, so it's canceled.
+// A drag that's still under way has lost its release, so it's canceled. If that closes a fold, what
+// the press was aimed at has moved, and so it starts nothing.
 fn Week.press(edit self, point: Point) -> Outcome {
+  closes_a_fold = @grid.has_open_fold()
   outcome = @cancel()
-  if @bounds().contains(point) {
+  if not closes_a_fold and @bounds().contains(point) {
     grab = Grab { held: @held_at(point), pressed: @grid.spot_at(point) }
     @gesture = :pressed(Press { point, grab })
   }
@@ -403,7 +411,7 @@ fn Week.release(edit self, point: Point) -> Outcome {
     :idle | :carrying(_) => :nothing
     :pressed(press) => {
       hit = press.grab.held.hit()
-      @gesture = :idle
+      @end_drag()
       :clicked(hit)
     }
     :dragging(_) => @drop()
@@ -413,6 +421,7 @@ fn Week.release(edit self, point: Point) -> Outcome {
 // The page follows the edge that the key moved.
 fn Week.apply_key(edit self, key: Key) -> Outcome {
   :carrying(carry) = @gesture else return :nothing
+  if key == :open_folds { @grid.open(Hours { from: 0h, to: 24h }) }
   next = carry.after(key, @rules, @grid) else return @ignore(key)
   if not next.change.is_in_calendar(@view().zone) { return @ignore(key) }
 
@@ -434,7 +443,7 @@ fn Week.drop(edit self) -> Outcome {
   if @gesture is :idle | :pressed(_) { return :nothing }
 
   dropped = @change()
-  @gesture = :idle
+  @end_drag()
   change = dropped else return :canceled
   if change.changes_nothing() { return :canceled }
   is_allowed = trespasses(change, @rules.forbidden, @view().zone).is_empty()
@@ -442,10 +451,14 @@ fn Week.drop(edit self) -> Outcome {
 }
 
 fn Week.cancel(edit self) -> Outcome {
-  match replace(edit @gesture, :idle) {
-    :idle | :pressed(_) => :nothing
-    :dragging(_) | :carrying(_) => :canceled
-  }
+  was_under_way = @gesture is :dragging(_) | :carrying(_)
+  @end_drag()
+  if was_under_way { :canceled } else { :nothing }
+}
+
+fn Week.end_drag(edit self) {
+  @gesture = :idle
+  @grid.close_folds()
 }
 
 // The rest of this file defines the terms that the claims above use.
@@ -479,6 +492,13 @@ spec fn repeats_an_id(appointments: [Appointment]) -> Bool {
   any i in 0..appointments.size {
     any j in 0..i { appointments[i].id == appointments[j].id }
   }
+}
+
+// A new drag has taken the place of any other, whose folds have closed, and nothing else differs.
+spec fn has_only_begun(week: Week, before: Week) -> Bool {
+  identical(week, Week { ..before, grid: week.grid, gesture: week.gesture })
+    and identical(week.grid.view, before.grid.view)
+    and week.grid.opened.is_empty()
 }
 
 spec fn change_of(outcome: Outcome) -> Change? {

@@ -34,6 +34,17 @@ pub fn proposal(outcome: Outcome) -> When? {
 // hour is 48 high, and midnight is at y = 24.
 pub fn plain_week() -> View { View { ..first_week(), layout: Layout {} } }
 
+pub const night = Hours { from: 22h, to: 7h }
+
+// The same with the night folded, which makes it 768 high and not 1176. The night's bands have the
+// rows 24 to 35 and 756 to 767.
+pub fn folded_week() -> View { View { ..plain_week(), folds: [night] } }
+
+// The appointment m, on the first Monday.
+pub fn on_monday(start: Str, end: Str) -> Appointment {
+  booked("m", timed("2027-03-01 {start}", "2027-03-01 {end}"))
+}
+
 pub fn point(x: Int, y: Int) -> Point { Point { x, y } }
 
 pub fn dragged(when: When, from: Point, to: Point, view: View, rules: Rules = Rules {}) -> When? {

@@ -45,6 +45,7 @@ test "so does any other key, even one that changes nothing" {
     [:stretch(:end, :left)],
     [:move(:down), :move(:up)],
     [:toggle_all_day, :toggle_all_day],
+    [:open_folds],
   )
 
   expect keyed(saturday(), [right] + others + [right], spring_week(), Rules { min_length: 1h })
