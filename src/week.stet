@@ -9,7 +9,8 @@ import ./days { NearMoment, midnight, moment_at }
 import ./grid { Grid, Piece, has_days_in_order, is_at_side }
 import ./hours { ClockTime, Hours }
 import ./keys { Carry, Key, focus_day }
-import ./paging { Linger, Side, has_page, is_turned, pages_to, watch }
+import ./linger { Linger, watch }
+import ./paging { Side, has_page, is_turned, pages_to }
 import ./pointer { Grab, Held }
 import ./rules { Rules }
 import ./span { Span }
@@ -62,7 +63,7 @@ data Drag {
   grab: Grab,
   point: Point,
   change: Change? = none,  // The latest one that was inside the calendar.
-  linger: Linger? = none,
+  linger: Linger<Side>? = none,
 
   // A press that happens to be near a side doesn't ask for a new page. So this holds that side
   // until the pointer has left it, or left the view.
@@ -543,7 +544,7 @@ spec fn carried_by(event: Event, carry: Carry, week: Week) -> Carry {
   if next.change.is_in_calendar(week.grid.view.zone) { next } else { carry.ignoring(key) }
 }
 
-spec fn linger_in(gesture: Gesture) -> Linger? {
+spec fn linger_in(gesture: Gesture) -> Linger<Side>? {
   if gesture is :dragging(drag) { drag.linger } else { none }
 }
 
@@ -557,17 +558,23 @@ spec fn due_turn(event: Event, now: Duration, week: Week) -> Int? {
   linger = try linger_in(week.gesture)
   point = try pointer_after(event, week.gesture)
   is_due = event is :move(_) | :tick
-    and is_at_side(week.grid.view, point, linger.side)
+    and is_at_side(week.grid.view, point, linger.place)
     and now >= linger.since + week.rules.linger
-  if not is_due { none } else if linger.side == :left { -1 } else { 1 }
+  if not is_due { none } else if linger.place == :left { -1 } else { 1 }
 }
 
 // A wait runs whenever the pointer is at a side, other than the one where it was pressed. It
 // carries on from before if the side is the same and no turn was due, and otherwise starts now.
-spec fn is_timed_from(drag: Drag, before: Linger?, turn: Int?, now: Duration, view: View) -> Bool {
+spec fn is_timed_from(
+  drag: Drag,
+  before: Linger<Side>?,
+  turn: Int?,
+  now: Duration,
+  view: View,
+) -> Bool {
   match drag.linger {
-    some(linger) => is_at_side(view, drag.point, linger.side)
-      and if before?.side == linger.side and turn is none {
+    some(linger) => is_at_side(view, drag.point, linger.place)
+      and if before?.place == linger.place and turn is none {
         before == linger
       } else {
         linger.since == now
