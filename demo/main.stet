@@ -67,7 +67,7 @@ fn show(title: Str, edit week: Week, events: [Event]) {
       :turned(days) => Console.print("  turned to the week of {days[0]}")
       :proposed(change) => Console.print("  {change.action}: {describe(change.when, zone)}")
       :forbidden(change) => Console.print("  forbidden: {describe(change.when, zone)}")
-      :nothing | :clicked(_) | :canceled => {}
+      :nothing | :opened(_) | :clicked(_) | :canceled => {}
     }
   }
 }

@@ -62,6 +62,21 @@ pub fn Axis.time_at(self, y: Int) -> Duration {
   if depth * 2 < band.height { band.from } else { band.to }
 }
 
+// Returns the folded hours that a row is in. A fold that crosses midnight has a band at each end of
+// the day, and both give all of it.
+pub fn Axis.fold_at(self, y: Int) -> Hours? {
+  require 0 <= y < @height
+
+  band = @band_at(y)
+  if not band.is_folded { return none }
+  (first, last) = (@band_at(0), @band_at(@height - 1))
+  if first != last and first.is_folded and last.is_folded and (band == first or band == last) {
+    return Hours { from: last.from, to: first.to }
+  }
+
+  Hours { from: band.from, to: band.to }
+}
+
 pub fn Axis.band_at(self, y: Int) -> Band {
   require 0 <= y < @height
 

@@ -53,3 +53,16 @@ test "with all of its folds opened, a day is as if it had none" (
 ) {
   expect Axis.new(folds, hour_height, 10, folds) == Axis.new([], hour_height, 10)
 }
+
+test "a row gives its whole fold, even across midnight" {
+  halves = [Hours { from: 0h, to: 7h }, Hours { from: 22h, to: 24h }, Hours { from: 12h, to: 13h }]
+  axis = Axis.new(halves, 60, 10)
+  expect axis.fold_at(each(0, 9, 860, 869)) == Hours { from: 22h, to: 7h }
+  expect axis.fold_at(each(310, 319)) == Hours { from: 12h, to: 13h }
+  expect axis.fold_at(each(10, 309, 320, 859)) is none
+}
+
+test "so it does if the fold only reaches midnight, or is the whole day" {
+  (from, to, y) = each((0h, 7h, 0), (22h, 24h, 22 * 60), (0h, 24h, 0))
+  expect Axis.new([Hours { from, to }], 60, 10).fold_at(y) == Hours { from, to }
+}

@@ -49,6 +49,15 @@ pub fn Grid.open(edit self, hours: Hours) {
   @axis = axis_of(@view.folds, @view.layout, @opened)
 }
 
+// Opens the hours, and returns where the time that a point meant is drawn now, on the same day.
+pub fn Grid.open_under(edit self, hours: Hours, point: Point) -> Int {
+  depth = point.y - @top()
+  days = depth.floor_div(@axis.height)
+  time = @axis.time_at(depth.floor_mod(@axis.height))
+  @open(hours)
+  @top() + days * @axis.height + @axis.y_of(time)
+}
+
 pub fn Grid.close_folds(edit self) {
   if @opened.is_empty() { return }
   @opened = []
@@ -91,6 +100,11 @@ pub fn Grid.spot_at(self, point: Point) -> Spot {
     is_above_grid: depth < 0,
     is_in_fold: @axis.band_at(y).is_folded,
   }
+}
+
+// Tomorrow's folds are below the grid, and yesterday's are above it.
+pub fn Grid.fold_at(self, point: Point) -> Hours? {
+  @axis.fold_at((point.y - @top()).floor_mod(@axis.height))
 }
 
 // The middle third is never a side, however narrow the view is.

@@ -19,6 +19,9 @@ pub data Rules {
 
   // How long the pointer stays at a side for each turn of the page.
   linger: PositiveDuration = 600ms,
+
+  // How long the pointer stays in a fold before it opens. With none, the pointer opens nothing.
+  fold_wait: PositiveDuration? = none,
 }
 
 // Returns the default length, unless that's below the minimum.

@@ -29,6 +29,7 @@ pub type Event =
 pub type Outcome =
   | nothing
   | turned(List<Date>)  // The view has these days now, and the drag goes on.
+  | opened(Int)  // A fold has opened, and the time that the pointer meant is now drawn at this y.
   | clicked(Hit?)  // The pointer was released without a drag, on an appointment or an empty place.
   | proposed(Change)  // Save it and call set_appointments, or ignore it to turn it down.
   | forbidden(Change)  // It was dropped where it would take up forbidden hours.
@@ -64,6 +65,7 @@ data Drag {
   point: Point,
   change: Change? = none,  // The latest one that was inside the calendar.
   linger: Linger<Side>? = none,
+  fold_linger: Linger<Hours>? = none,
 
   // A press that happens to be near a side doesn't ask for a new page. So this holds that side
   // until the pointer has left it, or left the view.
@@ -182,13 +184,17 @@ pub fn Week.preview(self) -> Preview? {
   Preview { change, ghosts: @grid.pieces(change.when), conflicts }
 }
 
-// Returns when the page will turn if the pointer stays where it is.
+// Returns when the page will turn, or a fold will open, if the pointer stays where it is.
 pub fn Week.wake_at(self) -> Duration? {
-  claim result
-    == if linger_in(@gesture) is some(linger) { some(linger.since + @rules.linger) } else { none }
+  claim result == match (linger_in(@gesture), fold_linger_in(@gesture), @rules.fold_wait) {
+    (some(linger), _, _) => some(linger.since + @rules.linger)
+    (none, some(linger), some(wait)) => some(linger.since + wait)
+    else => none
+  }
 
   :dragging(drag) = @gesture else return none
-  (try drag.linger).since + @rules.linger
+  if drag.linger is some(linger) { return linger.since + @rules.linger }
+  (try drag.fold_linger).since + (try @rules.fold_wait)
 }
 
 // Begins a drag by keys, in place of any that's under way.
@@ -326,10 +332,10 @@ pub fn Week.handle(edit self, event: Event, now: Duration) -> Outcome {
     :press(point) => @press(point)
     :move(point) => {
       @follow(point)
-      @turn_if_due(now)
+      @run_waits(now)
     }
     :release(point) => @release(point)
-    :tick => @turn_if_due(now)
+    :tick => @run_waits(now)
     :key(key) => @apply_key(key)
     :drop => @drop()
     :cancel => @cancel()
@@ -393,6 +399,12 @@ fn Week.follow(edit self, point: Point) {
   }
 }
 
+// The page goes first, since no fold's wait runs while a page's does.
+fn Week.run_waits(edit self, now: Duration) -> Outcome {
+  outcome = @turn_if_due(now)
+  if @open_if_due(now) is some(y) { :opened(y) } else { outcome }
+}
+
 fn Week.turn_if_due(edit self, now: Duration) -> Outcome {
   :dragging(drag) = edit @gesture else return :nothing
   point = drag.point
@@ -404,6 +416,17 @@ fn Week.turn_if_due(edit self, now: Duration) -> Outcome {
   if not @grid.turn(if toward == :left { -1 } else { 1 }) { return :nothing }
   @follow(point)
   :turned(@view().days)
+}
+
+// If a fold opens, returns where the time that the pointer meant is drawn now.
+fn Week.open_if_due(edit self, now: Duration) -> Int? {
+  wait = try @rules.fold_wait
+  :dragging(drag) = edit @gesture else return none
+  may_wait = drag.change?.when is some(:timed(_)) and drag.linger is none
+  place = if may_wait { @grid.fold_at(drag.point) } else { none }
+  fold = try watch(edit drag.fold_linger, place, now, wait)
+  drag.fold_linger = none
+  @grid.open_under(fold, drag.point)
 }
 
 fn Week.release(edit self, point: Point) -> Outcome {
@@ -546,6 +569,10 @@ spec fn carried_by(event: Event, carry: Carry, week: Week) -> Carry {
 
 spec fn linger_in(gesture: Gesture) -> Linger<Side>? {
   if gesture is :dragging(drag) { drag.linger } else { none }
+}
+
+spec fn fold_linger_in(gesture: Gesture) -> Linger<Hours>? {
+  if gesture is :dragging(drag) { drag.fold_linger } else { none }
 }
 
 spec fn pointer_after(event: Event, gesture: Gesture) -> Point? {

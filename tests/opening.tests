@@ -1,0 +1,160 @@
+// Folds that open under a pointer that stays in them.
+import weekdrag { Appointment, Event, Hours, Point, Rules, View, Week, When }
+import ../src/samples { booked, new_york, timed, whole_days }
+import ./driver { folded_week, night, on_monday, plain_week, play, point, proposal, week_with }
+
+const waiting = Rules { fold_wait: 500ms }
+const lunch = Hours { from: 12h, to: 13h }
+
+// The press is at 0 ms and the move at 100 ms, so a fold that it's in is due at 600 ms.
+fn dragging(
+  appointments: List<Appointment>,
+  from: Point,
+  to: Point,
+  rules: Rules = waiting,
+  view: View = folded_week(),
+) -> Week {
+  var week = week_with(appointments, rules, view)
+  _ = week.handle(:press(from), 0ms)
+  expect week.handle(:move(to), 100ms) == :nothing
+  week
+}
+
+fn ghost(week: Week) -> When? { week.preview()?.change.when }
+
+fn nine_to_ten() -> Appointment { on_monday("09:00", "10:00") }
+
+// The start of 09:00 to 10:00 has been pulled up to 07:00, which was at y = 33 and is now at 360.
+fn with_night_open() -> Week {
+  var week = dragging([nine_to_ten()], point(60, 133), point(60, 33))
+  expect week.handle(:tick, 600ms) == :opened(360)
+  week
+}
+
+test "a shift can be drawn into tomorrow's fold, which closes at the release" {
+  var week = dragging([], point(60, 757), point(60, 777))
+  whole_night = timed("2027-03-01 22:00", "2027-03-02 07:00")
+  expect ghost(week) == whole_night and week.wake_at() == 600ms
+  expect week.handle(:tick, 599ms) == :nothing
+  expect week.handle(:tick, 600ms) == :opened(1512)
+  expect ghost(week) == whole_night and week.wake_at() is none
+  expect week.bounds().height == 1176 and week.fold_rects().is_empty()
+  expect proposal(week.handle(:release(point(60, 1464)), 700ms))
+    == timed("2027-03-01 22:00", "2027-03-02 06:00")
+  expect week.bounds().height == 768
+}
+
+test "with no wait set, the pointer opens nothing" {
+  var week = dragging([], point(60, 757), point(60, 777), Rules {})
+  expect week.wake_at() is none and week.handle(:tick, 600ms) == :nothing
+  expect proposal(week.handle(:release(point(60, 777)), 700ms))
+    == timed("2027-03-01 22:00", "2027-03-02 07:00")
+}
+
+test "nor does a release, however late" {
+  var week = dragging([nine_to_ten()], point(60, 133), point(60, 33))
+  expect proposal(week.handle(:release(point(60, 33)), 900ms)) == on_monday("07:00", "10:00").when
+  expect week.bounds().height == 768
+}
+
+test "nor a press that hasn't moved" {
+  var week = dragging([], point(60, 757), point(60, 760))
+  expect week.wake_at() is none and week.handle(:tick, 600ms) == :nothing
+}
+
+test "yesterday's fold opens above the grid" {
+  var week = dragging([nine_to_ten()], point(60, 133), point(60, 14))
+  expect week.handle(:tick, 600ms) == :opened(-72)
+  expect ghost(week) == timed("2027-02-28 22:00", "2027-03-01 10:00")
+}
+
+test "the wait goes on between a night's two bands, and a move is followed before it opens" {
+  var week = dragging([nine_to_ten()], point(60, 156), point(60, 758))
+  expect week.handle(:move(point(180, 33)), 600ms) == :opened(360)
+  expect ghost(week) == timed("2027-03-02 06:30", "2027-03-02 07:30")
+}
+
+test "the wait stops outside the fold and at a side, and one fold opens alone" {
+  view = View { ..plain_week(), folds: [night, lunch] }
+  var week = dragging([nine_to_ten()], point(60, 156), point(180, 278), view: view)
+  expect week.bounds().height == 732 and week.wake_at() == 600ms
+  _ = week.handle(:move(point(300, 280)), 300ms)
+  expect week.wake_at() == 600ms
+  _ = week.handle(:move(point(300, 300)), 400ms)
+  expect week.wake_at() is none
+  _ = week.handle(:move(point(835, 280)), 500ms)
+  expect week.wake_at() == 1100ms
+  expect week.handle(:tick, 1000ms) == :nothing
+  expect week.handle(:tick, 1100ms) is :turned(_)
+  _ = week.handle(:move(point(300, 280)), 1200ms)
+  expect week.wake_at() == 1700ms
+  expect week.handle(:tick, 1700ms) == :opened(276)
+  expect week.bounds().height == 768
+  expect ghost(week) == timed("2027-03-10 11:30", "2027-03-10 12:30")
+}
+
+test "a bar opens a fold only once its ghost is timed" {
+  bar = booked("m", whole_days("2027-03-01", "2027-03-01"))
+  var stretching = dragging([bar], point(119, 10), point(180, 30))
+  expect stretching.wake_at() is none and stretching.handle(:tick, 600ms) == :nothing
+
+  var moving = dragging([bar], point(60, 10), point(180, 33))
+  expect ghost(moving) == timed("2027-03-02 07:00", "2027-03-02 08:00")
+  expect moving.handle(:tick, 600ms) == :opened(360)
+}
+
+test "open hours are drawn and hit as if they had never been folded" {
+  booking = [nine_to_ten(), booked("call", timed("2027-03-01 05:00", "2027-03-01 06:30"))]
+  var week = with_night_open()
+  week.set_appointments(booking)
+  _ = week.handle(:move(point(60, 120)), 700ms)
+
+  plain = dragging(booking, point(60, 457), point(60, 120), view: plain_week())
+  expect week.preview() == plain.preview() and week.preview()?.conflicts.size == 1
+  expect week.tiles() == plain.tiles() and week.y_of(6h) == 312
+  expect week.hit_at(point(60, 290))?.id == "call"
+}
+
+test "the night stays open through a turn, a view and a list" {
+  var week = with_night_open()
+  _ = week.handle(:move(point(835, 312)), 700ms)
+  expect week.handle(:tick, 1300ms) is :turned(_)
+  expect week.bounds().height == 1176
+  week.set_view(folded_week())
+  week.set_appointments([nine_to_ten()])
+  expect week.bounds().height == 1176 and week.view().folds == [night]
+}
+
+test "it closes however the drag ends" {
+  var week = with_night_open()
+  match each(0..4) {
+    0 => _ = week.handle(:cancel, 700ms)
+    1 => week.set_appointments([on_monday("09:00", "12:00")])
+    2 => week.set_view(View { ..folded_week(), zone: new_york() })
+    else => week.pick_up("m")
+  }
+
+  expect week.bounds().height == 768
+}
+
+test "a press that closes it cancels the drag and starts nothing" {
+  var week = with_night_open()
+  expect week.handle(:press(point(60, 480)), 700ms) == :canceled
+  expect week.bounds().height == 768
+  expect week.handle(:release(point(60, 480)), 700ms) == :nothing
+}
+
+test "a new view keeps its other hours folded, and each run of them has its own wait" {
+  var week = with_night_open()
+  week.set_view(View { ..plain_week(), folds: [Hours { from: 20h, to: 8h }] })
+  expect week.fold_rects().map(fold => fold.y) == [360, 948]
+  _ = week.handle(:move(point(60, 370)), 700ms)
+  expect week.handle(:tick, 1200ms) == :opened(408)
+  expect week.fold_rects().map(fold => fold.y) == [984]
+}
+
+test "a fold that a new view has taken from under the pointer doesn't open" {
+  var week = dragging([nine_to_ten()], point(60, 133), point(60, 33))
+  week.set_view(View { ..plain_week(), folds: [lunch] })
+  expect week.handle(:tick, 600ms) == :nothing and week.wake_at() is none
+}
