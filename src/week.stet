@@ -67,10 +67,17 @@ data Drag {
   linger: Linger<Side>? = none,
   fold_linger: Linger<Hours>? = none,
 
+  // After a fold opens, the change stays as it was until the page turns or the pointer moves on.
+  shift: Shift? = none,
+
   // A press that happens to be near a side doesn't ask for a new page. So this holds that side
   // until the pointer has left it, or left the view.
   pressed_side: Side?,
 }
+
+// The pointer was at this point when a fold opened, and the time that it meant went to this y. A
+// caller who scrolls keeps the pointer there, and one who doesn't leaves it where it was.
+data Shift { point: Point, y: Int }
 
 pub type Week { grid: Grid, rules: Rules, appointments: List<Appointment>, gesture: Gesture }
   // Whatever came between the press and now, the change is one that the press allows.
@@ -389,6 +396,11 @@ fn Week.follow(edit self, point: Point) {
 
   if edit @gesture is :dragging(drag) {
     drag.point = point
+    if drag.shift is some(shift) and shift.is_near(point, @grid.view.layout.drag_distance) {
+      return
+    }
+
+    drag.shift = none
     spot = @grid.spot_at(point)
     change = drag.grab.change_at(spot, @rules, @grid.view)
     if change?.is_in_calendar(@grid.view.zone) == true {
@@ -397,6 +409,11 @@ fn Week.follow(edit self, point: Point) {
       drag.change = drag.grab.unless_contrary(last, spot)
     }
   }
+}
+
+fn Shift.is_near(self, point: Point, distance: Int) -> Bool {
+  (point.x - @point.x).abs() < distance
+    and min((point.y - @point.y).abs(), (point.y - @y).abs()) < distance
 }
 
 // The page goes first, since no fold's wait runs while a page's does.
@@ -414,6 +431,7 @@ fn Week.turn_if_due(edit self, now: Duration) -> Outcome {
 
   toward = watch(edit drag.linger, side, now, @rules.linger) else return :nothing
   if not @grid.turn(if toward == :left { -1 } else { 1 }) { return :nothing }
+  drag.shift = none
   @follow(point)
   :turned(@view().days)
 }
@@ -422,11 +440,13 @@ fn Week.turn_if_due(edit self, now: Duration) -> Outcome {
 fn Week.open_if_due(edit self, now: Duration) -> Int? {
   wait = try @rules.fold_wait
   :dragging(drag) = edit @gesture else return none
-  may_wait = drag.change?.when is some(:timed(_)) and drag.linger is none
+  may_wait = drag.change?.when is some(:timed(_)) and drag.linger is none and drag.shift is none
   place = if may_wait { @grid.fold_at(drag.point) } else { none }
   fold = try watch(edit drag.fold_linger, place, now, wait)
   drag.fold_linger = none
-  @grid.open_under(fold, drag.point)
+  y = @grid.open_under(fold, drag.point)
+  drag.shift = Shift { point: drag.point, y }
+  y
 }
 
 fn Week.release(edit self, point: Point) -> Outcome {

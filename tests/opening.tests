@@ -158,3 +158,44 @@ test "a fold that a new view has taken from under the pointer doesn't open" {
   week.set_view(View { ..plain_week(), folds: [lunch] })
   expect week.handle(:tick, 600ms) == :nothing and week.wake_at() is none
 }
+
+test "the change stays as it was near the old point or the new one, even for a release" {
+  var week = with_night_open()
+  near = each(point(61, 35), point(60, 357), point(57, 30), point(63, 363))
+  expect proposal(week.handle(:release(near), 700ms)) == on_monday("07:00", "10:00").when
+}
+
+test "it follows the pointer again from the drag distance on" {
+  (far, start) = each((point(60, 37), "00:15"), (point(64, 33), "00:15"), (point(60, 29), "00:00"))
+  var week = with_night_open()
+  expect proposal(week.handle(:release(far), 700ms)) == on_monday(start, "10:00").when
+}
+
+test "the pointer can go between the two points, but once it has left them they're like any other" {
+  var week = with_night_open()
+  _ = play(edit week, [:move(point(60, 360)), :move(point(60, 33))])
+  expect ghost(week) == on_monday("07:00", "10:00").when
+  _ = play(edit week, [:move(point(60, 100)), :move(point(60, 33))])
+  expect ghost(week) == on_monday("00:15", "10:00").when
+}
+
+test "a fold that has shifted under the pointer has no wait until the pointer moves on" {
+  // The rows 744 to 755 have the evening's band, and then this fold.
+  view = View { ..plain_week(), folds: [night, Hours { from: 15h, to: 15h + 30m }] }
+  var week = dragging([], point(60, 200), point(60, 746), view: view)
+  expect week.handle(:tick, 600ms) == :opened(1068)
+  for event in [Event.tick, :move(point(60, 749))] {
+    expect week.handle(event, 700ms) == :nothing and week.wake_at() is none
+  }
+
+  _ = week.handle(:move(point(60, 750)), 800ms)
+  expect week.handle(:tick, 1300ms) == :opened(768)
+}
+
+test "a turn of the page takes the change along, though the pointer has hardly moved" {
+  var week = dragging([nine_to_ten()], point(60, 156), point(823, 33))
+  expect week.handle(:tick, 600ms) == :opened(360)
+  _ = week.handle(:move(point(824, 360)), 700ms)
+  expect week.handle(:tick, 1300ms) is :turned(_)
+  expect ghost(week) == timed("2027-03-14 06:30", "2027-03-14 07:30")
+}
