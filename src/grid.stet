@@ -6,7 +6,7 @@ import ./days { WallTime, daily_pieces, day_at, midnight, start_of_day, wall_tim
 import ./hours { Hours }
 import ./paging { Side, turned_days }
 import ./span { Span }
-import ./view { Coordinate, Layout, Point, Rect, View, ViewError }
+import ./view { Layout, Point, Rect, View, ViewError }
 
 pub type Grid {
   pub readonly view: View,
@@ -17,7 +17,7 @@ pub type Grid {
 
 // What a point means. day is its column's day, while wall runs on into tomorrow below the grid,
 // and back into yesterday above it.
-pub data Spot { day: Int, wall: WallTime, y: Coordinate, is_above_grid: Bool, is_in_fold: Bool }
+pub data Spot { day: Int, wall: WallTime, y: Int, is_above_grid: Bool, is_in_fold: Bool }
 
 // A rectangle for part of an appointment. has_start and has_end say which of the appointment's own
 // edges it has, as opposed to cuts at midnight or at the side of the page.
@@ -90,15 +90,23 @@ pub fn Grid.spot_at(self, point: Point) -> Spot {
 
   layout = @view.layout
   column = (point.x - layout.left).floor_div(layout.day_width).clamp(0, @view.days.size - 1)
-  day = @day_of(column)
-  depth = point.y - @top()
-  y = depth.floor_mod(@axis.height)
+  @spot_on(@day_of(column), point.y)
+}
+
+// Returns the spot where a day's column draws a time. The day needn't be on this page.
+pub fn Grid.spot_of(self, day: Int, wall: WallTime) -> Spot {
+  @spot_on(day, @top() + @row_of(day, wall))
+}
+
+fn Grid.spot_on(self, day: Int, y: Int) -> Spot {
+  depth = y - @top()
+  row = depth.floor_mod(@axis.height)
   Spot {
     day,
-    wall: midnight(day + depth.floor_div(@axis.height)) + @axis.time_at(y),
-    y: point.y,
+    wall: midnight(day + depth.floor_div(@axis.height)) + @axis.time_at(row),
+    y,
     is_above_grid: depth < 0,
-    is_in_fold: @axis.band_at(y).is_folded,
+    is_in_fold: @axis.band_at(row).is_folded,
   }
 }
 
@@ -171,18 +179,19 @@ fn Grid.timed_pieces(self, span: Span) -> List<Piece> {
 
 fn Grid.timed_rect(self, column: Int, part: Span) -> Rect {
   zone = @view.zone
-  top = @row_of(column, wall_time_at(zone, part.start))
+  day = @day_of(column)
+  top = @row_of(day, wall_time_at(zone, part.start))
 
   // A part that ends just as the clocks change ends at the time that they were about to show.
-  bottom = @row_of(column, wall_time_at(zone, part.last_moment()) + 1us)
+  bottom = @row_of(day, wall_time_at(zone, part.last_moment()) + 1us)
   height = max(bottom - top, min(@view.layout.min_tile_height, @axis.height))
   y = @top() + min(top, @axis.height - height)
   Rect { x: @x_of(column), y, width: @view.layout.day_width, height }
 }
 
 // Clocks that go back across midnight show a time before their day's, which is drawn at the top.
-fn Grid.row_of(self, column: Int, wall: WallTime) -> Int {
-  @axis.y_of((wall - midnight(@day_of(column))).clamp(0s, 24h))
+fn Grid.row_of(self, day: Int, wall: WallTime) -> Int {
+  @axis.y_of((wall - midnight(day)).clamp(0s, 24h))
 }
 
 fn Grid.x_of(self, column: Int) -> Int { @view.layout.left + column * @view.layout.day_width }

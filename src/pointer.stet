@@ -1,11 +1,11 @@
 // Works out the change that a pointer asks for, from where it was pressed and where it is now.
-// Nothing in between matters, so dragging back always undoes dragging away.
+// Nothing in between matters but the folds that open, so dragging back undoes dragging away.
 
 import zone { Zone }
 import ./appointment { Appointment, all_day }
 import ./change { Change }
 import ./days { WallTime, moment_at, wall_time_at }
-import ./grid { Spot }
+import ./grid { Grid, Spot }
 import ./rules { Rules }
 import ./span { Span }
 import ./stretch { Edge, edge_day, edge_of, is_stretch_of, stops_at_forbidden, target_at }
@@ -25,7 +25,26 @@ pub fn Held.original(self) -> Appointment? {
   if self is :appointment(appointment, _) { appointment } else { none }
 }
 
-pub data Grab { held: Held, pressed: Spot }
+// Distance and direction are measured from origin. That's the pressed spot, until a fold opens.
+pub data Grab { held: Held, pressed: Spot, origin: Spot }
+
+pub fn Grab.new(take held: Held, pressed: Spot) -> Grab { Grab { held, pressed, origin: pressed } }
+
+// Returns the grab as if the press had been where this grid draws the time that's held.
+pub fn Grab.redrawn(self, grid: Grid) -> Grab {
+  :appointment(appointment, grip) = @held else return self
+  :timed(span) = appointment.when else return self
+  zone = grid.view.zone
+  held_time = match grip {
+    :body => grabbed_time(span, @pressed, grid.view)
+
+    // An end that's just as the clocks change is drawn at the time that they were about to show.
+    :edge(:end) if span.length() > 0s => wall_time_at(zone, span.last_moment()) + 1us
+    :edge(edge) => wall_time_at(zone, edge_of(span, edge))
+  }
+
+  Grab { ..self, origin: grid.spot_of(@pressed.day, held_time) }
+}
 
 // Returns none if the change would run off the calendar.
 pub fn Grab.change_at(self, spot: Spot, rules: Rules, view: View) -> Change? {
@@ -35,9 +54,8 @@ pub fn Grab.change_at(self, spot: Spot, rules: Rules, view: View) -> Change? {
 
   change = try match @held {
     :empty_slot => create(@pressed, spot, rules, view.zone)
-    :appointment(appointment, :body) => move(appointment, @pressed, spot, rules, view)
-    :appointment(appointment, :edge(edge)) =>
-      stretch(appointment, edge, @pressed, spot, rules, view)
+    :appointment(appointment, :body) => move(appointment, @pressed, @origin, spot, rules, view)
+    :appointment(appointment, :edge(edge)) => stretch(appointment, edge, @origin, spot, rules, view)
   }
 
   @unless_contrary(change, spot)
@@ -50,7 +68,7 @@ pub fn Grab.unless_contrary(self, take change: Change, spot: Spot) -> Change {
   (:timed(before), :timed(after)) = (appointment.when, change.when) else return change
   edge = grip.dragged_edge()
   shift = (edge_of(after, edge) - edge_of(before, edge)).micros().sign()
-  is_contrary = spot.day == @pressed.day and shift * (spot.y - @pressed.y) < 0
+  is_contrary = spot.day == @pressed.day and shift * (spot.y - @origin.y) < 0
   if is_contrary { Change.picking_up(appointment) } else { change }
 }
 
@@ -79,7 +97,14 @@ fn create(pressed: Spot, spot: Spot, rules: Rules, zone: Zone) -> Change? {
   }
 }
 
-fn move(appointment: Appointment, pressed: Spot, spot: Spot, rules: Rules, view: View) -> Change? {
+fn move(
+  appointment: Appointment,
+  pressed: Spot,
+  origin: Spot,
+  spot: Spot,
+  rules: Rules,
+  view: View,
+) -> Change? {
   zone = view.zone
   change = Change.picking_up(appointment)
   match appointment.when {
@@ -91,7 +116,7 @@ fn move(appointment: Appointment, pressed: Spot, spot: Spot, rules: Rules, view:
       change.moved_to_time(moment_at(zone, rules.snapped(spot.wall)), rules.starting_length())
     :timed(span) => {
       wanted = spot.wall - (grabbed_time(span, pressed, view) - wall_time_at(zone, span.start))
-      sideways = sideways_travel(pressed, spot, rules, view.layout)
+      sideways = sideways_travel(origin, spot, rules, view.layout)
       start = follow(span, :start, wanted, sideways, rules, zone)
       change.moved_to_time(start, rules.starting_length())
     }
@@ -110,7 +135,7 @@ fn grabbed_time(span: Span, pressed: Spot, view: View) -> WallTime {
 fn stretch(
   appointment: Appointment,
   edge: Edge,
-  pressed: Spot,
+  origin: Spot,
   spot: Spot,
   rules: Rules,
   view: View,
@@ -118,9 +143,9 @@ fn stretch(
   zone = view.zone
   change = Change.picking_up(appointment)
   match appointment.when {
-    :all_day(dates) => change.stretched_to_day(edge, edge_day(dates, edge) + spot.day - pressed.day)
+    :all_day(dates) => change.stretched_to_day(edge, edge_day(dates, edge) + spot.day - origin.day)
     :timed(span) => {
-      sideways = sideways_travel(pressed, spot, rules, view.layout)
+      sideways = sideways_travel(origin, spot, rules, view.layout)
       target = follow(span, edge, spot.wall, sideways, rules, zone)
       change.stretched_to_time(edge, target, rules, zone)
     }
@@ -129,16 +154,16 @@ fn stretch(
 
 // Returns the whole days that the pointer has traveled, if that's all, to within half a slot. But
 // within the pressed day and its column, the drag distance up or down is enough to be snapped.
-fn sideways_travel(pressed: Spot, spot: Spot, rules: Rules, layout: Layout) -> Duration? {
+fn sideways_travel(origin: Spot, spot: Spot, rules: Rules, layout: Layout) -> Duration? {
   // A wobble is measured as if there were no folds, in which one pixel can be hours.
-  wobble = (spot.y - pressed.y).abs()
+  wobble = (spot.y - origin.y).abs()
   if wobble < layout.drag_distance and layout.duration_of(wobble) * 2 < rules.snap {
-    return 24h * (spot.day - pressed.day)
+    return 24h * (spot.day - origin.day)
   }
 
-  travel = spot.wall - pressed.wall
+  travel = spot.wall - origin.wall
   sideways = (travel + 12h).round_down(24h)
-  if spot.day == pressed.day and sideways == 0s and wobble >= layout.drag_distance { return none }
+  if spot.day == origin.day and sideways == 0s and wobble >= layout.drag_distance { return none }
   if (travel - sideways).abs() * 2 < rules.snap { sideways } else { none }
 }
 
@@ -178,7 +203,7 @@ pub spec fn Grab.goes_with_pointer(self, change: Change, spot: Spot) -> Bool {
   :appointment(appointment, grip) = @held else return true
   if spot.day == @pressed.day and appointment.when is :timed(span) and change.when is :timed(next) {
     (from, to) = if grip == :edge(:end) { (span.end, next.end) } else { (span.start, next.start) }
-    (if spot.y < @pressed.y { to <= from }) and (if spot.y > @pressed.y { to >= from })
+    (if spot.y < @origin.y { to <= from }) and (if spot.y > @origin.y { to >= from })
   }
 }
 

@@ -373,7 +373,7 @@ fn Week.press(edit self, point: Point) -> Outcome {
   closes_a_fold = @grid.has_open_fold()
   outcome = @cancel()
   if not closes_a_fold and @bounds().contains(point) {
-    grab = Grab { held: @held_at(point), pressed: @grid.spot_at(point) }
+    grab = Grab.new(@held_at(point), @grid.spot_at(point))
     @gesture = :pressed(Press { point, grab })
   }
 
@@ -445,6 +445,7 @@ fn Week.open_if_due(edit self, now: Duration) -> Int? {
   fold = try watch(edit drag.fold_linger, place, now, wait)
   drag.fold_linger = none
   y = @grid.open_under(fold, drag.point)
+  drag.grab = drag.grab.redrawn(@grid)
   drag.shift = Shift { point: drag.point, y }
   y
 }

@@ -1,6 +1,6 @@
 // Folds that open under a pointer that stays in them.
-import weekdrag { Appointment, Event, Hours, Point, Rules, View, Week, When }
-import ../src/samples { booked, new_york, timed, whole_days }
+import weekdrag { Appointment, Event, ForbiddenHours, Hours, Point, Rules, View, Week, When }
+import ../src/samples { booked, date, new_york, timed, whole_days }
 import ./driver { folded_week, night, on_monday, plain_week, play, point, proposal, week_with }
 
 const waiting = Rules { fold_wait: 500ms }
@@ -198,4 +198,74 @@ test "a turn of the page takes the change along, though the pointer has hardly m
   _ = week.handle(:move(point(824, 360)), 700ms)
   expect week.handle(:tick, 1300ms) is :turned(_)
   expect ghost(week) == timed("2027-03-14 06:30", "2027-03-14 07:30")
+}
+
+// Moves to each point in turn, and returns the ghost at each.
+fn ghosts_at(edit week: Week, points: [Point]) -> List<When?> {
+  points.map(to => {
+    _ = week.handle(:move(to), 700ms)
+    ghost(week)
+  })
+}
+
+test "a start is measured from where it's now drawn" {
+  var week = with_night_open()
+  expect proposal(week.handle(:release(point(60, 312)), 700ms)) == on_monday("06:00", "10:00").when
+}
+
+test "so is an end, which still stops at forbidden hours" {
+  late = [ForbiddenHours { hours: Hours { from: 23h, to: 6h } }]
+  (rules, end) = each((waiting, "23:30"), (Rules { ..waiting, forbidden: late }, "23:00"))
+  var week = dragging([on_monday("20:00", "21:00")], point(60, 707), point(60, 758), rules)
+  expect week.handle(:tick, 600ms) == :opened(1080)
+  expect ghosts_at(edit week, [point(60, 1152), point(60, 1008)])
+    == [on_monday("20:00", end).when, on_monday("20:00", "20:30").when]
+}
+
+test "an end that was grabbed in the fold goes both ways once it's open" {
+  early = on_monday("03:00", "04:00")
+  var week = dragging([early], point(60, 40), point(60, 32))
+  expect week.handle(:tick, 600ms) == :opened(360) and ghost(week) == early.when
+  expect ghosts_at(edit week, [point(60, 264), point(60, 192)])
+    == [on_monday("03:00", "05:00").when, on_monday("03:00", "03:30").when]
+}
+
+test "a body that was grabbed in the fold keeps the same time under the pointer" {
+  var week = dragging([on_monday("03:00", "04:00")], point(60, 35), point(180, 35))
+  expect week.handle(:tick, 600ms) == :opened(360)
+  expect ghost(week) == timed("2027-03-02 03:00", "2027-03-02 04:00")
+  expect ghosts_at(edit week, [point(180, 264), point(180, 360)]) == [
+    timed("2027-03-02 04:00", "2027-03-02 05:00"),
+    timed("2027-03-02 06:00", "2027-03-02 07:00"),
+  ]
+}
+
+test "an odd time is kept where it's now drawn, even after a second fold and a turn" {
+  view = View { ..plain_week(), folds: [night, lunch] }
+  odd = on_monday("14:07", "15:07")
+  var week = dragging([odd], point(60, 360), point(60, 33), view: view)
+  expect week.handle(:tick, 600ms) == :opened(360)
+  _ = week.handle(:move(point(839, 602)), 700ms)
+  expect week.handle(:tick, 1300ms) is :turned(_)
+  _ = week.handle(:move(point(60, 602)), 1400ms)
+  expect week.handle(:tick, 1900ms) == :opened(600)
+
+  // The press was at 14:30.
+  expect ghosts_at(edit week, [point(60, 720)]) == [timed("2027-03-08 14:07", "2027-03-08 15:07")]
+}
+
+test "an end at a change of the clocks is measured from its tile's edge" {
+  // The tile ends at 02:00 and y = 120, though the clocks then show 01:00.
+  view = View { ..folded_week(), days: [date("2027-11-07")], zone: new_york() }
+  first = booked("m", timed("2027-11-07 00:00-04:00", "2027-11-07 01:00-05:00"))
+  var week = dragging([first], point(60, 35), point(60, 25), view: view)
+  expect week.handle(:tick, 600ms) == :opened(24)
+  expect ghosts_at(edit week, [point(60, 96)]) == [first.when]
+}
+
+test "a new appointment keeps its pressed slot" {
+  var week = dragging([], point(60, 140), point(60, 33))
+  expect week.handle(:tick, 600ms) == :opened(360)
+  expect ghosts_at(edit week, [point(60, 288), point(60, 504)])
+    == [on_monday("05:30", "09:15").when, on_monday("09:00", "10:00").when]
 }
