@@ -1,5 +1,7 @@
 // Folds that open under a pointer that stays in them.
-import weekdrag { Appointment, Event, ForbiddenHours, Hours, Point, Rules, View, Week, When }
+import weekdrag {
+  Appointment, Event, ForbiddenHours, Hours, Layout, Point, Rules, View, Week, When,
+}
 import ../src/samples { booked, date, new_york, timed, whole_days }
 import ./driver { folded_week, night, on_monday, plain_week, play, point, proposal, week_with }
 
@@ -268,4 +270,14 @@ test "a new appointment keeps its pressed slot" {
   expect week.handle(:tick, 600ms) == :opened(360)
   expect ghosts_at(edit week, [point(60, 288), point(60, 504)])
     == [on_monday("05:30", "09:15").when, on_monday("09:00", "10:00").when]
+}
+
+test "a fold opens at the furthest point, where each row is a day and the ghost is left behind" {
+  layout = Layout { hour_height: 100_000, fold_height: 1 }
+  view = View { ..plain_week(), layout, folds: [Hours { from: 0h, to: 24h }] }
+  y = each((1 << 31) - 1, -(1 << 31))
+  var week = dragging([], point(60, 24), point(180, 24), view: view)
+  _ = week.handle(:move(point(180, y)), 200ms)
+  expect week.handle(:tick, 600ms) == :opened(24 + (y - 24) * 2_400_000)
+  expect ghost(week) == timed("2027-03-01 00:00", "2027-03-02 00:00")
 }

@@ -40,6 +40,12 @@ fn some_point(edit rng: random.Rng, week: Week) -> Point {
   Point { x: rng.below(bounds.width + 100) - 50, y }
 }
 
+fn some_point_in_a_fold(edit rng: random.Rng, week: Week) -> Point {
+  anywhere = some_point(edit rng, week)
+  fold = rng.choice(week.fold_rects()) else return anywhere
+  Point { ..anywhere, y: fold.y + rng.below(fold.height) }
+}
+
 // Most presses are on a tile, and many of those on its handles.
 fn some_press(edit rng: random.Rng, week: Week) -> Point {
   tiles = week.tiles()
@@ -55,8 +61,9 @@ fn some_press(edit rng: random.Rng, week: Week) -> Point {
 
 fn some_key(edit rng: random.Rng) -> Key {
   direction = Direction.all[rng.below(4)]
-  match rng.below(6) {
+  match rng.below(7) {
     0 => :toggle_all_day
+    6 => :open_folds
     1 | 2 => :stretch(Edge.all[rng.below(2)], direction)
     else => :move(direction)
   }
@@ -140,7 +147,12 @@ fn check_preview(preview: Preview, appointments: [Appointment], week: Week) {
   if change.when is :timed(_) { expect end - start >= min(minimum, before else minimum) }
 }
 
-test "the rules hold through a session of drags" (seed: Int, has_folds: Bool, has_weekend: Bool) {
+test "the rules hold through a session of drags" (
+  seed: Int,
+  has_folds: Bool,
+  has_weekend: Bool,
+  has_wait: Bool,
+) {
   var rng = random.new(seed)
   (zone_name, monday) = weeks[rng.below(weeks.size)]
   all_days = List.filled_by(7, i => date(monday).plus_days(i) else panic("in the calendar"))
@@ -153,10 +165,12 @@ test "the rules hold through a session of drags" (seed: Int, has_folds: Bool, ha
   rules = Rules {
     min_length: minimum,
     forbidden: [ForbiddenHours { hours: Hours { from: 4h, to: 5h } }],
+    fold_wait: if has_wait { 200ms } else { none },
   }
 
   var appointments = some_appointments(edit rng, view), now = 0s
   var week = week_with(appointments, rules, view)
+  given_folds = week.fold_rects()
   for drag in 0..12 {
     week.set_view(view)
     var events = List<Event>(), grip: weekdrag.Grip? = none
@@ -167,13 +181,22 @@ test "the rules hold through a session of drags" (seed: Int, has_folds: Bool, ha
       press = some_press(edit rng, week)
       grip = week.hit_at(press)?.grip
       events.push(:press(press))
+      if has_wait {
+        events.extend([:move(some_point_in_a_fold(edit rng, week)), :tick])
+      }
+
       for _ in 0..3 { events.extend([:move(some_point(edit rng, week)), :tick]) }
       events.push(:release(some_point(edit rng, week)))
     }
 
     for event in events {
       now += 1ms * rng.below(900)
+      before = week.preview()?.change
       outcome = week.handle(event, now)
+      if event == :key(:open_folds) or (event == :tick and outcome is :opened(_)) {
+        expect week.preview()?.change == before
+      }
+
       if week.preview() is some(preview) { check_preview(preview, appointments, week) }
       if outcome is :forbidden(change) {
         expect enters_forbidden_hours(change, view.zone) and grip is not some(:edge(_))
@@ -189,7 +212,7 @@ test "the rules hold through a session of drags" (seed: Int, has_folds: Bool, ha
       }
     }
 
-    expect week.preview() is none
+    expect week.preview() is none and week.fold_rects() == given_folds
   }
 }
 
