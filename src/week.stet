@@ -277,26 +277,45 @@ pub fn Week.handle(edit self, event: Event, now: Duration) -> Outcome {
     if event is :press(point) {
       press.point == point
         and press.grab.pressed == @grid.spot_at(point)
+        and press.grab.origin == press.grab.pressed
         and if press.grab.held is :appointment(held, _) { @appointments.has(held) }
     } else {
       @gesture == old @gesture
     }
   }
 
-  // A drag keeps hold of what was pressed, and its ghost follows the pointer.
+  // But not if it has closed a fold.
+  claim if event is :press(_) and (old @grid).axis != @grid.axis {
+    result == :canceled and @gesture is :idle
+  }
+
+  // A drag keeps hold of what was pressed, and only an opening moves where it's measured from.
   claim if @gesture is :dragging(drag) {
-    grab_in(old @gesture) == drag.grab
-      and if event is :move(_) or result is :turned(_) {
-        if aimed_at(drag.point, drag.grab, self) is some(change) { drag.change == change }
-      } else {
-        drag.change == change_in(old @gesture)
-      }
+    grab_in(old @gesture) is some(grab)
+      and drag.grab.held == grab.held
+      and drag.grab.pressed == grab.pressed
+      and if result is not :opened(_) { drag.grab.origin == grab.origin }
+  }
+
+  // Its ghost follows the pointer, unless that's resting after an opening. A move goes by the grid
+  // as it was, so the change is the same whether or not a fold then opens.
+  spec stays = is_resting(event, old self) and result is not :turned(_)
+
+  claim if @gesture is :dragging(drag) and grab_in(old @gesture) is some(grab) {
+    if result is :turned(_) {
+      if aimed_at(drag.point, grab, self) is some(change) { drag.change == change }
+    } else if event is :move(point) and not stays {
+      drag.change == followed(point, old self)
+    } else {
+      drag.change == change_in(old @gesture)
+    }
   }
 
   // Neither the ghost nor what's released goes against the pointer.
   claim if event is :move(point) | :release(point) and grab_in(old @gesture) is some(grab) {
-    if (change_of(result) else change_in(@gesture)) is some(change) {
-      grab.goes_with_pointer(change, @grid.spot_at(point))
+    if not stays and (change_of(result) else change_in(@gesture)) is some(change) {
+      spot = if result is :turned(_) { @grid.spot_at(point) } else { (old @grid).spot_at(point) }
+      grab.goes_with_pointer(change, spot)
     }
   }
 
@@ -329,6 +348,48 @@ pub fn Week.handle(edit self, event: Event, now: Duration) -> Outcome {
       } else {
         drag.linger == linger_in(old @gesture)
       }
+  }
+
+  // A fold opens just when a move or a tick finds the pointer still in it after the whole wait.
+  claim (result is :opened(_))
+    == has_waited_in(awaited_fold(event, old self, @gesture), now, old self)
+
+  // That wait carries on while the pointer stays in one fold, and otherwise starts now.
+  claim if @gesture is :dragging(drag) {
+    before = fold_linger_in(old @gesture)
+    if event is not :move(_) | :tick or @rules.fold_wait is none {
+      drag.fold_linger == before
+    } else if result is not :opened(_) and awaited_fold(event, old self, @gesture) is some(place) {
+      drag.fold_linger == if before?.place == place { before } else { Linger { place, since: now } }
+    } else {
+      drag.fold_linger is none
+    }
+  }
+
+  // The pointer rests from an opening until it has moved on, or the page turns.
+  claim if @gesture is :dragging(drag) {
+    drag.shift == match result {
+      :opened(y) => Shift { point: drag.point, y }
+      else => if stays { shift_in(old @gesture) } else { none }
+    }
+  }
+
+  // While a drag lasts its hours stay open, and only a wait or the key opens more.
+  claim if @gesture is :dragging(_) | :carrying(_) {
+    every hours: Hours {
+      @grid.opened.has(hours)
+        == ((old @grid).opened.has(hours)
+          or (result is :opened(_) and fold_linger_in(old @gesture)?.place == hours)
+          or (event == :key(:open_folds)
+            and @gesture is :carrying(_)
+            and hours.from == 0h
+            and hours.to == 24h))
+    }
+  }
+
+  // The key leaves what's in hand, and the page, as they were.
+  claim if event == :key(:open_folds) {
+    result == :nothing and change_in(@gesture) == change_in(old @gesture)
   }
 
   // Nothing else changes.
@@ -552,19 +613,55 @@ spec fn change_of(outcome: Outcome) -> Change? {
 
 // The change that an event lets go of, if any.
 spec fn dropped_by(event: Event, week: Week) -> Change? {
-  match (event, week.gesture) {
-    (:drop, _) => change_in(week.gesture)
-    (:release(point), :dragging(drag)) =>
-      aimed_at(point, drag.grab, week) else left_behind(point, drag, week)
-    (:release(point), :pressed(press)) if is_a_drag(press.point, point, week) =>
+  match event {
+    :drop => change_in(week.gesture)
+    :release(point) => if is_resting(event, week) {
+      change_in(week.gesture)
+    } else {
+      followed(point, week)
+    }
+    else => none
+  }
+}
+
+// The change that's in hand once the pointer has been followed to a point.
+spec fn followed(point: Point, week: Week) -> Change? {
+  match week.gesture {
+    :dragging(drag) => aimed_at(point, drag.grab, week) else left_behind(point, drag, week)
+    :pressed(press) if is_far(point, press.point.x, press.point.y, week) =>
       aimed_at(point, press.grab, week)
     else => none
   }
 }
 
-spec fn is_a_drag(from: Point, to: Point, week: Week) -> Bool {
+spec fn is_far(point: Point, x: Int, y: Int, week: Week) -> Bool {
   limit = week.grid.view.layout.drag_distance
-  not (-limit < to.x - from.x < limit and -limit < to.y - from.y < limit)
+  not (-limit < point.x - x < limit and -limit < point.y - y < limit)
+}
+
+// A fold has opened, and this event doesn't take the pointer away from both of its points.
+spec fn is_resting(event: Event, week: Week) -> Bool {
+  shift = shift_in(week.gesture) else return false
+  (:move(point) | :release(point)) = event else return true
+  not (is_far(point, shift.point.x, shift.point.y, week)
+    and is_far(point, shift.point.x, shift.y, week))
+}
+
+// The fold whose wait runs after a move or a tick, if there's one.
+spec fn awaited_fold(event: Event, before: Week, after: Gesture) -> Hours? {
+  :dragging(drag) = after else return none
+  may_wait = event is :move(_) | :tick
+    and drag.change?.when is some(:timed(_))
+    and drag.linger is none
+    and not is_resting(event, before)
+  if may_wait { before.grid.fold_at(drag.point) } else { none }
+}
+
+spec fn has_waited_in(fold: Hours?, now: Duration, week: Week) -> Bool {
+  week.rules.fold_wait is some(wait)
+    and fold_linger_in(week.gesture) is some(linger)
+    and fold == linger.place
+    and now >= linger.since + wait
 }
 
 // The change that a pointer here asks for, unless that's outside the calendar.
@@ -594,6 +691,10 @@ spec fn linger_in(gesture: Gesture) -> Linger<Side>? {
 
 spec fn fold_linger_in(gesture: Gesture) -> Linger<Hours>? {
   if gesture is :dragging(drag) { drag.fold_linger } else { none }
+}
+
+spec fn shift_in(gesture: Gesture) -> Shift? {
+  if gesture is :dragging(drag) { drag.shift } else { none }
 }
 
 spec fn pointer_after(event: Event, gesture: Gesture) -> Point? {
