@@ -1,7 +1,9 @@
 // Drags through a calendar that's far larger than a person's, and prints how long each part takes.
 import time { Date }
 import tzdata
-import weekdrag { Appointment, ForbiddenHours, Hours, Point, Rules, Span, View, Week }
+import weekdrag {
+  Appointment, ForbiddenHours, Hours, Point, PositiveDuration, Rules, Span, View, Week,
+}
 import zone { Zone }
 
 const monday = Date { year: 2027, month: 3, day: 8 }
@@ -14,10 +16,10 @@ fn crowd(count: Int, gap: Duration, length: Duration, zone: Zone) -> List<Appoin
   })
 }
 
-fn crowded_week(count: Int, gap: Duration) -> Week {
+fn crowded_week(count: Int, gap: Duration, fold_wait: PositiveDuration? = none) -> Week {
   zone = tzdata.load("America/New_York") else panic("a known zone")
   sunday = monday.plus_days(6) else panic("a day in 2027")
-  rules = Rules { forbidden: [ForbiddenHours { hours: Hours { from: 22h, to: 6h } }] }
+  rules = Rules { forbidden: [ForbiddenHours { hours: Hours { from: 22h, to: 6h } }], fold_wait }
   var week = Week.new(View { days: monday.through(sunday), zone }, rules)
   week.set_appointments(crowd(count, gap, 1h, zone))
   week
@@ -55,6 +57,26 @@ fn reload(count: Int) {
   if week.preview() is not none { panic("a drag ends if its appointment is edited") }
 }
 
+// Every other minute of the morning is a fold of its own, and the drag opens them one by one.
+fn open_folds(count: Int) {
+  var week = crowded_week(count, 6s, fold_wait: 500ms)
+  folds = List.filled_by(300, i => Hours { from: 2m * i, to: 2m * i + 1m })
+  week.set_view(View { ..week.view(), folds })
+  _ = week.handle(:press(Point { x: 60, y: week.y_of(12h) }), 0s)
+  began = Clock.monotonic()
+  for i, fold in folds {
+    // It changes columns each time, so that the pointer never rests.
+    _ = week.handle(:move(Point { x: 60 + 120 * (i % 2), y: week.y_of(fold.from) }), 1s * i)
+    if week.handle(:tick, 1s * i + 500ms) is not :opened(_) { panic("the wait is over") }
+    if week.preview() is none { panic("it's being dragged") }
+  }
+
+  Console.print("{count} appointments, 300 folds: opening {(Clock.monotonic() - began) / 300}")
+  if not week.fold_rects().is_empty() { panic("they've all opened") }
+  _ = week.handle(:cancel, 1h)
+  if week.fold_rects().size != folds.size { panic("they all close") }
+}
+
 // It takes the best of three tries, since the machine may be busy.
 fn layout_time(week: Week) -> Duration {
   times = List.filled_by(3, _ => {
@@ -70,6 +92,7 @@ fn main() {
   run(100_000, 1h)
   run(100_000, 6s)  // All of these are on the page.
   reload(100_000)
+  open_folds(100_000)
 
   spread = layout_time(crowded_week(100_000, 6s))
   piled = layout_time(crowded_week(100_000, 0s))
