@@ -69,7 +69,8 @@ Opening folds
 - If the rules have a `fold_wait`, a fold opens once a drag whose ghost is timed has stayed in it for
   that long. That includes tomorrow's folds below the grid, and yesterday's above it.
 - Folds that overlap or touch, even at midnight, are one, and open in every column. Moving within one
-  doesn't restart the wait, even across columns or between a night's two bands. Leaving it does.
+  doesn't restart the wait, even across columns or between a night's two bands. Leaving it does,
+  and so does a new view that changes its hours.
 - A move or a tick opens a fold, and a release never does. A move is followed first, on the grid as it
   was. No fold's wait runs while a page's does.
 - The y that's reported is where the time that the pointer meant is now drawn. That's the nearer end

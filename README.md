@@ -40,8 +40,8 @@ src/rules.stet.
 - **`View`** has the visible days, their zone, the folded hours, how many days a page turns by, and a
   `Layout` in whole pixels. Folds look like `Hours { from: 22h, to: 7h }`. If your view scrolls, add
   the scroll offset to each point. `set_view` changes any of this later.
-- **`Rules`** has the slot that times snap to, the minimum and default lengths, the forbidden hours
-  and how long the pointer lingers to turn a page.
+- **`Rules`** has the slot that times snap to, the minimum and default lengths, the forbidden hours,
+  and how long the pointer lingers to turn a page or open a fold.
 - **`set_appointments`** takes what's already booked, including the days around the page. When you
   save an all-day appointment, save its `timed_length` too, since that's what a drag back restores.
 
@@ -59,8 +59,9 @@ Call `week.handle(event, now)`, where `now` is the time since any fixed moment, 
 | Event | When to send it |
 |-|-|
 | `:press(point)`, `:move(point)`, `:release(point)` | For the pointer, even while it's outside the view |
-| `:tick` | At `week.wake_at()`, so that a resting pointer can turn the page |
+| `:tick` | At `week.wake_at()`, so that a resting pointer can turn the page or open a fold |
 | `:key(:move(:up))`, `:key(:stretch(:end, :down))`, `:key(:toggle_all_day)` | For keys of your choice, after `pick_up(id)` or `begin_new(date, start)` |
+| `:key(:open_folds)` | For a key that opens every fold until that drag ends |
 | `:drop`, `:cancel` | For Enter and Escape |
 
 | Outcome | What to do |
@@ -68,8 +69,56 @@ Call `week.handle(event, now)`, where `now` is the time since any fixed moment, 
 | `:proposed(change)` | Save `change.when` and call `set_appointments`. `change.original` is what was grabbed, or none if it's new |
 | `:forbidden(change)` | Tell the user that it was dropped in forbidden hours |
 | `:turned(days)` | Load those days' appointments. The drag goes on |
+| `:opened(y)` | If your view scrolls, put `y` under the pointer. The drag goes on |
 | `:clicked(hit)` | Open the appointment, if there's one |
 | `:canceled`, `:nothing` | Nothing |
+
+## Opening folds
+A drag can open folded hours, which close again when it ends. Meanwhile every call for drawing shows
+them at full height, so read the frame and the hour lines afresh each time. `view()` keeps your folds.
+
+With `fold_wait` in the rules, a fold opens once a drag with a timed ghost has stayed in it that long.
+By default the pointer opens nothing. A drag by keys opens them all with `:open_folds`, wait or no wait.
+
+```stet
+import time { Date }
+import tzdata
+import calendar/weekdrag { Hours, Point, Rules, View, Week }
+
+fn main() {
+  zone = tzdata.load("Europe/Berlin") else panic("a known zone")
+  monday = Date { year: 2027, month: 3, day: 1 }
+  view = View { days: [monday], zone, folds: [Hours { from: 22h, to: 7h }] }
+  var week = Week.new(view, Rules { fold_wait: 500ms })
+
+  // Draw from 22:00 into tomorrow's fold, where the pointer means 07:00, and wait there.
+  var scroll = 0, screen_y = 777
+  _ = week.handle(:press(Point { x: 60, y: 757 }), 0ms)
+  _ = week.handle(:move(Point { x: 60, y: screen_y + scroll }), 100ms)
+  if week.wake_at() is some(due) and week.handle(:tick, due) is :opened(y) {
+    scroll = y - screen_y  // 07:00 is now at y = 1512, and this keeps it under the pointer.
+  }
+
+  screen_y -= 48  // Up by an hour.
+  outcome = week.handle(:release(Point { x: 60, y: screen_y + scroll }), 900ms)
+  if outcome is :proposed(change) and change.when is :timed(span) {
+    Console.print(zone.format("%a %R", span.end))  // Tue 06:00
+  }
+
+  week.begin_new(monday, 7h)
+  _ = week.handle(:key(:open_folds), 1s)
+  _ = week.handle(:key(:move(:up)), 2s)
+  if week.preview()?.change.when is some(:timed(span)) {
+    Console.print(zone.format("%R", span.start))  // 06:45
+  }
+}
+```
+
+`y` is where the time that the pointer meant is now drawn, in the same coordinates as your points. For
+yesterday's or tomorrow's fold it's outside the frame. You needn't scroll, since the change stays as it
+was until the page turns, or the pointer is `drag_distance` from both its last point and that point at
+`y`. The frame shrinks when the drag ends, so set your scroll offset again then. A press that closes a
+fold returns `:canceled` and starts nothing.
 
 ## Drawing
 | Call | What it gives |
@@ -98,7 +147,8 @@ These hold for every call that returns. The numbers are those of the rules in NO
 - **Direction (9).** In the column of the day that was pressed, a move or a release above the press
   never leaves a timed appointment's dragged edge later than it was, nor one below it earlier. A move
   drags the start, and isn't covered while it's in the strip. This is checked on every call, and an
-  appointment that would break it stays as it was grabbed.
+  appointment that would break it stays as it was grabbed. After a fold opens, it doesn't apply while
+  the change stays as it was, and then goes by a new row in place of the press's.
 - **Stopping.** A stretch by pointer or key takes in none of your forbidden hours. Nor does a new
   appointment that's drawn, apart from the minimum length that it began with. A timed edge stops short
   of the time it's aimed at only at forbidden hours or the minimum length, unless it stays as it was
@@ -111,6 +161,14 @@ These hold for every call that returns. The numbers are those of the rules in NO
 - **Pages (7).** Keys aside, the page turns just when a move or a tick finds a drag still at the same
   side after your `linger`, and there's a page to turn to. It turns by one page, toward that side,
   and the wait starts again. `wake_at` is when the wait ends.
+- **Opening (10).** A fold opens just when a move or a tick finds a drag with a timed ghost still in
+  it after your `fold_wait`, with no page's wait running. `wake_at` is when that wait ends. A tick or
+  the key that opens folds leaves the change alone, and a move gives the one that it would have given
+  anyway. After the pointer opens one, the change stays, even for a release, and no fold's wait starts,
+  until the page turns or the pointer is `drag_distance` from both points.
+- **Closing (11).** Opened hours stay open until the drag ends, and no others are opened. With no drag
+  under way, or one that has just been picked up or begun, the hours are laid out from your folds
+  alone. A press that closes a fold cancels the drag and starts nothing.
 - **Reloading (8).** A drop never returns a change to an appointment that your latest list gives
   differently. `set_appointments` ends a drag just if it accepts such a list, and `set_view` just if
   it accepts a zone with a different name. Events then return `:nothing` until the next drag.
@@ -132,9 +190,12 @@ These hold for every call that returns. The numbers are those of the rules in NO
 - How many days a timed appointment gets in the strip, and the time of day that it comes back to.
 - That left and right remember a time that the clocks skip, and other keys forget it.
 - That the page follows the keys, and when a drag that began at a side may start to turn it.
+- Which fold a point is in, how folds are joined and laid out, the `y` of an opening, and that a drag
+  is then measured from where its held time is drawn.
+- How keys step through opened hours, and leave the strip while they're open.
 - Every rectangle: ghosts, marks, tiles and folds.
 - Freedom from panics.
 
 Besides examples, the tests play generated sessions in weeks when the clocks change and in made-up
 zones, reloads during each kind of drag, drags from each row of a tile, walks by keys over jumps of the
-clocks, and drags against plain models of snapping and of the page turns.
+clocks, and drags against plain models of snapping, of the page turns and of opening folds.
