@@ -1,9 +1,11 @@
 # Notes
 
 ## Open questions about the spec
-- **If a new view widens a fold that's open, is what's left of it one fold?** Here the pointer goes by
-  what's drawn. With 22:00 to 07:00 open and 20:00 to 08:00 then given, 20:00 to 22:00 and 07:00 to
-  08:00 each take a wait of their own. They could open together.
+- **May a copy take up forbidden hours that its original is already in?** Here it may not, since the
+  copy is a new appointment that was never in them (rule 5). With 18:00 on forbidden, 17:00 to 19:00
+  can be moved half an hour earlier, but a copy there is reported as forbidden.
+- **Does a stretch key that does nothing, because copying is on, still forget a skipped time that was
+  meant?** Here it does, like any other key that changes nothing. It could leave that time alone.
 
 ## Rules that must always hold
 1. Moving my appointment never changes how long it is.
@@ -19,6 +21,8 @@
    makes it earlier. This doesn't cover a move into the strip, since a bar has no time of day.
 10. Opening a fold never changes the times of what I'm dragging.
 11. When no drag is under way, every fold is just as I gave it.
+12. A copy has just the times that the same move would have had, in the grid or the strip.
+13. Turning copying on or off never changes the times of what I'm dragging.
 
 ## Other rules
 Pointer
@@ -71,6 +75,7 @@ Opening folds
 - Folds that overlap or touch, even at midnight, are one, and open in every column. Moving within one
   doesn't restart the wait, even across columns or between a night's two bands. Leaving it does,
   and so does a new view that changes its hours.
+- When a new view widens a fold that's open, each part that's left takes its own wait.
 - A move or a tick opens a fold, and a release never does. A move is followed first, on the grid as it
   was. No fold's wait runs while a page's does.
 - The y that's reported is where the time that the pointer meant is now drawn. That's the nearer end
@@ -84,6 +89,20 @@ Opening folds
   adds. It needs no `fold_wait` and turns no page. A drag by pointer ignores it.
 - Opened hours are drawn, hit, snapped and stepped through like any others. They stay open through
   page turns, new lists and new views, and close when the drag ends, however it ends.
+
+Copying
+- `:copy` acts on a drag by pointer or keys, or on a press that hasn't moved yet. Each drag begins
+  with copying off. It lasts through page turns, new lists and new views, until it's turned off.
+- The event returns `:nothing`. It turns no page, opens no fold and restarts no wait, even one that's
+  due. It isn't a key, so a skipped time that was meant is kept. A press that never moves is a click.
+- Only a move can copy. A drag of an edge ignores the event even before the edge has moved, and so
+  does a new appointment. So does a drag by keys once a stretch has changed it, even if another has
+  changed it back. While copying is on, the stretch keys do nothing.
+- A copy is busy just if its original is. The original stays, so the copy can clash with it (rule 6),
+  if it's in the latest list.
+- All of the forbidden time that a copy takes up is new, even where its original is (rule 5).
+- A copy that's dropped at its original's own times is canceled, even in forbidden hours.
+- A list that gives the original differently ends the drag, as it does a move (rule 8).
 
 Keys
 - Up and down go to the next slot, and cross a fold in one step. An overnight fold takes two, with a
