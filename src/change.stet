@@ -14,8 +14,9 @@ import ./stretch { goes_as_far_as_allowed, stops_at_forbidden }
 // looks this far first, and a wild pointer doesn't make it list them for centuries.
 const lookahead = 3 * 7 * 24h
 
-// A change that's both moved and stretched, as keys can do, counts as a stretch.
-pub type Action = create | move | stretch
+// A change that's both moved and stretched, as keys can do, counts as a stretch. A copy is a move
+// that leaves its original where it is.
+pub type Action = create | move | stretch | copy
 
 // original is the appointment as it was when the drag began, and is none for a new one.
 pub type Change {
@@ -26,18 +27,18 @@ pub type Change {
   claim (@action == :create) == (@original is none)
 
   // However far it's moved, and however often it visits the strip, it keeps its length.
-  claim if @action == :move and @original is some(before) {
+  claim if @action is :move | :copy and @original is some(before) {
     if before.when is :timed(span) { has_length(@when, span.end - span.start) }
   }
 
-  claim if @action == :move and @original is some(before) {
+  claim if @action is :move | :copy and @original is some(before) {
     if before.when is :all_day(dates) and dates.timed_length is some(length) {
       has_length(@when, length)
     }
   }
 
   // Whenever one that came from the strip is there, it has as many days as it had.
-  claim if @action == :move and @original is some(before) {
+  claim if @action is :move | :copy and @original is some(before) {
     if before.when is :all_day(_) and @when is :all_day(_) { is_as_long(before.when, @when) }
   }
 
@@ -67,6 +68,17 @@ internal fn Change.creating(when: When) -> Change {
   Change { action: :create, original: none, when }
 }
 
+internal fn Change.as_copy(take self) -> Change {
+  require @action == :move
+
+  Change { ..self, action: :copy }
+}
+
+// Returns the appointment that it takes the place of. A copy has none, like one that's new.
+internal fn Change.replaced(self) -> read Appointment? {
+  if @action == :copy { none } else { @original }
+}
+
 internal fn Change.changes_nothing(self) -> Bool { @original?.when == @when }
 
 // Says whether all of its days are in the years 0 to 9999, beyond which no caller could show them.
@@ -81,7 +93,7 @@ internal fn Change.moved_to_time(self, start: Moment, default_length: Duration) 
 
 internal fn Change.moved_to_day(self, first: Int) -> Change? {
   // An all-day appointment that has only visited the grid gets all of its days back.
-  if @action == :move and @original is some(before) and before.when is :all_day(_) {
+  if @action is :move | :copy and @original is some(before) and before.when is :all_day(_) {
     return Change { ..self, when: try before.when.moved_to_day(first) }
   }
 

@@ -35,8 +35,9 @@ pub fn conflicts_of(
   if change.original is some(original) and not original.is_busy { return conflicts }
 
   taken = change.when.span(zone)
+  replaced = change.replaced()
   for other in appointments {
-    if not other.is_busy or change.original?.id == other.id { continue }
+    if not other.is_busy or replaced?.id == other.id { continue }
     span = taken.overlap(other.when.span(zone)) else continue
     conflicts.push(Conflict {
       cause: :appointment(other.id),
@@ -49,8 +50,8 @@ pub fn conflicts_of(
 }
 
 // Returns the forbidden time that a change would newly take up. An appointment that's already in
-// forbidden hours can thus be eased out of them. The strip has no hours, so none are forbidden
-// there.
+// forbidden hours can thus be eased out of them, but a copy was never in any. The strip has no
+// hours, so none are forbidden there.
 pub fn trespasses(change: Change, forbidden: [ForbiddenHours], zone: Zone) -> List<Span> {
   claim every part in result { part.start < part.end }
   claim every moment: Moment {
@@ -62,7 +63,7 @@ pub fn trespasses(change: Change, forbidden: [ForbiddenHours], zone: Zone) -> Li
   }
 
   :timed(span) = change.when else return []
-  some(:timed(before)) = change.original?.when else return forbidden_parts(span, forbidden, zone)
+  some(:timed(before)) = change.replaced()?.when else return forbidden_parts(span, forbidden, zone)
   span.without(before).flat_map(gained => forbidden_parts(gained, forbidden, zone))
 }
 
@@ -83,7 +84,7 @@ fn on_ghost(mark: Rect, ghosts: [Piece]) -> Rect {
   Rect { ..mark, y: mark.y.clamp(ghost.y, ghost.y + ghost.height - height), height }
 }
 
-// The moment is forbidden, and the change takes it up where the original didn't.
+// The moment is forbidden, and the change takes it up where the original didn't, or is a copy.
 pub spec fn trespasses_at(
   moment: Moment,
   change: Change,
@@ -92,7 +93,8 @@ pub spec fn trespasses_at(
 ) -> Bool {
   change.when is :timed(span)
     and covers(span, moment)
-    and not (change.original?.when is some(:timed(before)) and covers(before, moment))
+    and (change.action == :copy
+      or not (change.original?.when is some(:timed(before)) and covers(before, moment)))
     and is_forbidden(moment, forbidden, zone)
 }
 
@@ -142,7 +144,9 @@ spec fn clashes(change: Change, other: Appointment, zone: Zone) -> Bool {
   (start, end) = shared_time(change.when, other.when, zone)
   start < end
     and other.is_busy
-    and if change.original is some(mine) { mine.is_busy and mine.id != other.id }
+    and if change.original is some(mine) {
+      mine.is_busy and (change.action == :copy or mine.id != other.id)
+    }
 }
 
 spec fn reports(conflict: Conflict, change: Change, other: Appointment, zone: Zone) -> Bool {

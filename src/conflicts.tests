@@ -77,3 +77,32 @@ test "forbidden hours count only where the appointment wasn't already" {
   expect conflicts(moved(late, "2027-03-02 17:00")).map(conflict => conflict.span)
     == [between("2027-03-02 18:00", "2027-03-02 19:00")]
 }
+
+test "a copy clashes with its original, unless that isn't busy or isn't listed" {
+  mine = booked("mine", timed("2027-03-01 09:00", "2027-03-01 11:00"))
+  expect conflicts(moved(mine, "2027-03-01 10:00").as_copy(), [mine]) == [
+    Conflict {
+      cause: :appointment("mine"),
+      span: between("2027-03-01 10:00", "2027-03-01 11:00"),
+      marks: [rect(0, 600, 100, 60)],
+    },
+  ]
+
+  expect conflicts(moved(mine, "2027-03-01 11:00").as_copy(), [mine]) == []
+  expect conflicts(moved(mine, "2027-03-01 10:00").as_copy(), []) == []
+
+  free = Appointment { ..mine, is_busy: false }
+  expect conflicts(moved(free, "2027-03-01 10:00").as_copy(), [free, booked("busy", mine.when)])
+    == []
+}
+
+test "forbidden hours count for a copy even where its original is" {
+  late = booked("late", timed("2027-03-01 17:00", "2027-03-01 19:00"))
+  expect conflicts(moved(late, "2027-03-01 16:30").as_copy()) == [
+    Conflict {
+      cause: :forbidden_hours,
+      span: between("2027-03-01 18:00", "2027-03-01 18:30"),
+      marks: [rect(0, 1080, 100, 30)],
+    },
+  ]
+}
