@@ -21,10 +21,11 @@ pub type Event =
   | press(Point)
   | move(Point)
   | release(Point)
-  | tick      // Send this at the time that wake_at gives, since a resting pointer has no events.
-  | key(Key)  // It acts on what pick_up or begin_new has put in hand.
-  | drop      // For the Enter key.
-  | cancel    // For the Escape key, or a pointer that's been lost.
+  | tick        // Send this at the time that wake_at gives, since a resting pointer has no events.
+  | key(Key)    // It acts on what pick_up or begin_new has put in hand.
+  | copy(Bool)  // Turns copying on or off, for the move or the press that's under way.
+  | drop        // For the Enter key.
+  | cancel      // For the Escape key, or a pointer that's been lost.
 
 pub type Outcome =
   | nothing
@@ -79,7 +80,15 @@ data Drag {
 // caller who scrolls keeps the pointer there, and one who doesn't leaves it where it was.
 data Shift { point: Point, y: Int }
 
-pub type Week { grid: Grid, rules: Rules, appointments: List<Appointment>, gesture: Gesture }
+pub type Week {
+  grid: Grid,
+  rules: Rules,
+  appointments: List<Appointment>,
+  gesture: Gesture,
+
+  // The gesture still holds a move, which only becomes a copy as it's shown or dropped.
+  is_copying: Bool = false,
+}
   // Whatever came between the press and now, the change is one that the press allows.
   claim if @gesture is :dragging(drag) and drag.change is some(change) {
     drag.grab.held.allows(change, @rules.min_length)
@@ -405,16 +414,32 @@ pub fn Week.handle(edit self, event: Event, now: Duration) -> Outcome {
     :release(point) => @release(point)
     :tick => @run_waits(now)
     :key(key) => @apply_key(key)
+    :copy(is_on) => {
+      @is_copying = is_on and @gesture.is_move()
+      :nothing
+    }
     :drop => @drop()
     :cancel => @cancel()
   }
 }
 
 fn Week.change(self) -> Change? {
-  match @gesture {
-    :idle | :pressed(_) => none
-    :dragging(drag) => drag.change
+  change = match @gesture {
+    :idle | :pressed(_) => return none
+    :dragging(drag) => try drag.change
     :carrying(carry) => carry.change
+  }
+
+  if @is_copying { change.as_copy() } else { change }
+}
+
+// The pointer goes by its grip, since an edge that's still where it was has the action move too.
+fn Gesture.is_move(self) -> Bool {
+  match self {
+    :idle => false
+    :pressed(press) => press.grab.held is :appointment(_, :body)
+    :dragging(drag) => drag.grab.held is :appointment(_, :body)
+    :carrying(carry) => carry.change.action == :move
   }
 }
 
@@ -527,6 +552,7 @@ fn Week.release(edit self, point: Point) -> Outcome {
 // The page follows the edge that the key moved.
 fn Week.apply_key(edit self, key: Key) -> Outcome {
   :carrying(carry) = @gesture else return :nothing
+  if @is_copying and key is :stretch(_, _) { return @ignore(key) }
   if key == :open_folds { @grid.open(Hours { from: 0h, to: 24h }) }
   next = carry.after(key, @rules, @grid) else return @ignore(key)
   if not next.change.is_in_calendar(@view().zone) { return @ignore(key) }
@@ -564,6 +590,7 @@ fn Week.cancel(edit self) -> Outcome {
 
 fn Week.end_drag(edit self) {
   @gesture = :idle
+  @is_copying = false
   @grid.close_folds()
 }
 
