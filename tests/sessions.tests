@@ -91,8 +91,9 @@ fn enters_forbidden_hours(change: Change, zone: Zone) -> Bool {
   :timed(span) = change.when else return false
   for i in 0..(span.end - span.start) / 5m {
     moment = span.start + 5m * i
-    was_taken =
-      change.original?.when is some(:timed(before)) and before.start <= moment < before.end
+    was_taken = change.action != :copy
+      and change.original?.when is some(:timed(before))
+      and before.start <= moment < before.end
     if zone.to_local(moment).time.hour == 4 and not was_taken { return true }
   }
 
@@ -112,7 +113,7 @@ fn check_preview(preview: Preview, appointments: [Appointment], week: Week) {
     (other_start, other_end) = bounds_of(other.when, zone)
     other.is_busy
       and (change.original?.is_busy else true)
-      and change.original?.id != other.id
+      and (change.action == :copy or change.original?.id != other.id)
       and max(start, other_start) < min(end, other_end)
   })
 
@@ -143,7 +144,10 @@ fn check_preview(preview: Preview, appointments: [Appointment], week: Week) {
 
   // One that was already too short may stay so.
   before = change.original.map(original => length_of(original.when)) else none
-  if change.action == :move and before is some(length) { expect length_of(change.when) == length }
+  if change.action is :move | :copy and before is some(length) {
+    expect length_of(change.when) == length
+  }
+
   if change.when is :timed(_) { expect end - start >= min(minimum, before else minimum) }
 }
 
@@ -152,6 +156,7 @@ test "the rules hold through a session of drags" (
   has_folds: Bool,
   has_weekend: Bool,
   has_wait: Bool,
+  has_copies: Bool,
 ) {
   var rng = random.new(seed)
   (zone_name, monday) = weeks[rng.below(weeks.size)]
@@ -189,6 +194,8 @@ test "the rules hold through a session of drags" (
       events.push(:release(some_point(edit rng, week)))
     }
 
+    if has_copies { events.insert(1 + rng.below(events.size - 1), :copy(true)) }
+
     for event in events {
       now += 1ms * rng.below(900)
       before = week.preview()?.change
@@ -204,8 +211,16 @@ test "the rules hold through a session of drags" (
 
       if outcome is :proposed(change) {
         expect not enters_forbidden_hours(change, view.zone)
-        if grip == :body { expect change.action == :move }
-        id = change.original?.id else "new {drag}"
+        if grip == :body {
+          expect change.action == if has_copies { :copy } else { :move }
+        }
+
+        id = if change.action == :copy {
+          "copy {drag}"
+        } else {
+          change.original?.id else "new {drag}"
+        }
+
         appointments.retain(other => other.id != id)
         appointments.push(Appointment { id, when: change.when })
         week.set_appointments(appointments)
@@ -213,6 +228,83 @@ test "the rules hold through a session of drags" (
     }
 
     expect week.preview() is none and week.fold_rects() == given_folds
+  }
+}
+
+fn some_event(edit rng: random.Rng, week: Week) -> Event {
+  // A press is likelier when nothing is being dragged.
+  if rng.below(if week.preview() is none { 3 } else { 20 }) == 0 {
+    return :press(some_press(edit rng, week))
+  }
+
+  match rng.below(20) {
+    0 | 1 => [Event.drop, :cancel, :release(some_point(edit rng, week))][rng.below(3)]
+    2..=5 => :move(some_point(edit rng, week))
+    6 | 7 => :move(some_point_in_a_fold(edit rng, week))
+    8..=10 => :tick
+    11..=14 => :copy(rng.below(3) > 0)
+    else => :key(some_key(edit rng))
+  }
+}
+
+fn expect_same_times(change: Change, plain: Change, is_copying: Bool) {
+  expect change.when == plain.when and change.original == plain.original
+  expect change.action == if is_copying { :copy } else { plain.action }
+}
+
+test "a copy has the times of the same move, in a week that's never told to copy" (seed: Int) {
+  var rng = random.new(seed)
+  (zone_name, monday) = weeks[rng.below(weeks.size)]
+  days = List.filled_by(7, i => date(monday).plus_days(i) else panic("in the calendar"))
+  view = View { days, zone: zone_named(zone_name), folds: [Hours { from: 23h, to: 3h }] }
+  var week = week_with(some_appointments(edit rng, view), Rules { fold_wait: 200ms }, view)
+  var plain = copy week, uses_keys = false, holds_body = false, is_copying = false, now = 0s
+  for _ in 0..80 {
+    now += 1ms * rng.below(400)
+    if plain.preview() is none and rng.below(8) == 0 {
+      id = "{rng.below(8)}"
+      week.pick_up(id)
+      plain.pick_up(id)
+      uses_keys = true
+      is_copying = false
+    }
+
+    var event = some_event(edit rng, plain)
+    match event {
+      :press(point) => {
+        holds_body = plain.hit_at(point)?.grip == :body
+        uses_keys = false
+        is_copying = false
+      }
+      :copy(is_on) => {
+        is_move = if uses_keys { plain.preview()?.change.action == :move } else { holds_body }
+        is_copying = is_on and is_move
+      }
+
+      // Only the copy gets this key. Both then get one that forgets a skipped time, as it does.
+      :key(:stretch(_, _)) if is_copying => {
+        expect week.handle(event, now) == :nothing
+        event = :key(:open_folds)
+      }
+      else => {}
+    }
+
+    outcome = week.handle(event, now)
+    expected = if event is :copy(_) { Outcome.nothing } else { plain.handle(event, now) }
+    if (outcome, expected) is (:proposed(change), :proposed(move)) {
+      expect_same_times(change, move, is_copying)
+    } else {
+      expect outcome == expected
+    }
+
+    if (week.preview(), plain.preview()) is (some(preview), some(move)) {
+      expect_same_times(preview.change, move.change, is_copying)
+      expect preview.ghosts == move.ghosts
+    }
+
+    expect (week.preview() is none) == (plain.preview() is none)
+    expect week.wake_at() == plain.wake_at() and week.view().days == plain.view().days
+    expect week.fold_rects() == plain.fold_rects()
   }
 }
 
