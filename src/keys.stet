@@ -33,7 +33,7 @@ pub type Carry {
   claim if @last_bar is some(bar) { is_visit(bar, @change) }
 
   // A bar that's only being moved is never forgotten.
-  claim if @change.action == :move and @change.original?.when is some(:all_day(_)) {
+  claim if @change.action is :move | :copy and @change.original?.when is some(:all_day(_)) {
     @change.when is :all_day(_) or @last_bar is not none
   }
 

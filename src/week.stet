@@ -101,6 +101,9 @@ pub type Week {
   claim not repeats_an_id(@appointments)
   claim not is_stale(held_in(@gesture), @appointments)
 
+  // Only a move can copy.
+  claim if @is_copying { holds_a_move(@gesture) }
+
   // Hours are only open during a drag.
   claim if @gesture is :idle | :pressed(_) { @grid.opened.is_empty() }
 
@@ -127,6 +130,7 @@ pub fn Week.set_view(edit self, take view: View) fails ViewError {
     ..old self,
     grid: @grid,
     gesture: if succeeds and has_new_zone { :idle } else { old @gesture },
+    is_copying: old @is_copying and @gesture is not :idle,
   })
 
   claim @grid.opened == if @gesture is :idle { [] } else { old @grid.opened }
@@ -149,6 +153,7 @@ pub fn Week.set_appointments(edit self, take appointments: List<Appointment>) fa
     grid: @grid,
     appointments: if succeeds { given } else { old @appointments },
     gesture: if succeeds and is_stale(held_in(old @gesture), given) { :idle } else { old @gesture },
+    is_copying: old @is_copying and @gesture is not :idle,
   })
 
   claim identical(@grid.view, old @grid.view)
@@ -189,7 +194,7 @@ pub fn Week.hit_at(self, point: Point) -> Hit? {
 
 // Returns none if nothing is being dragged.
 pub fn Week.preview(self) -> Preview? {
-  claim result?.change == change_in(@gesture)
+  claim is_given_as(change_in(@gesture), result?.change, @is_copying)
   claim if result is some(preview) {
     lists_clashes(preview.conflicts, preview.change, @appointments, @grid.view.zone)
       and lists_trespasses(preview.conflicts, preview.change, @rules.forbidden, @grid.view.zone)
@@ -267,9 +272,10 @@ pub fn Week.handle(edit self, event: Event, now: Duration) -> Outcome {
 
   // A drop returns what was in hand, unless that changes nothing. No other event returns a change.
   spec dropped = dropped_by(event, old self)
+  spec returned = if dropped?.original?.when == dropped?.when { none } else { dropped }
 
-  claim change_of(result) == if dropped?.original?.when == dropped?.when { none } else { dropped }
-  claim if change_of(result) is some(change) and grab_in(old @gesture) is some(grab) {
+  claim is_given_as(returned, change_of(result), old @is_copying)
+  claim if returned is some(change) and grab_in(old @gesture) is some(grab) {
     grab.held.allows(change, @rules.min_length)
   }
 
@@ -398,6 +404,19 @@ pub fn Week.handle(edit self, event: Event, now: Duration) -> Outcome {
 
   // The key leaves what's in hand, and the page, as they were.
   claim if event == :key(:open_folds) {
+    result == :nothing and change_in(@gesture) == change_in(old @gesture)
+  }
+
+  // Copying is turned on only for a move, and that changes nothing else. It lasts as the drag does.
+  claim if event is :copy(is_on) {
+    result == :nothing
+      and identical(self, Week { ..old self, is_copying: is_on and holds_a_move(old @gesture) })
+  } else {
+    @is_copying == (old @is_copying and event is not :press(_) and @gesture is not :idle)
+  }
+
+  // The stretch keys leave a copy, and the page, as they were.
+  claim if event is :key(:stretch(_, _)) and old @is_copying {
     result == :nothing and change_in(@gesture) == change_in(old @gesture)
   }
 
@@ -617,6 +636,21 @@ spec fn held_in(gesture: Gesture) -> Appointment? {
   if grab_in(gesture)?.held is some(:appointment(held, _)) { held } else { none }
 }
 
+// A body has been pressed, or keys have picked an appointment up and not stretched it.
+spec fn holds_a_move(gesture: Gesture) -> Bool {
+  if gesture is :carrying(carry) { return carry.change.action == :move }
+  grab_in(gesture)?.held is some(:appointment(_, :body))
+}
+
+// The caller is given just what's in hand, except that its action is copy while copying is on.
+spec fn is_given_as(in_hand: Change?, given: Change?, is_copying: Bool) -> Bool {
+  match (in_hand, given) {
+    (some(move), some(change)) if is_copying =>
+      change.action == :copy and change.original == move.original and change.when == move.when
+    else => given == in_hand
+  }
+}
+
 spec fn is_stale(grabbed: Appointment?, appointments: [Appointment]) -> Bool {
   grabbed is some(held) and any listed in appointments { listed.id == held.id and listed != held }
 }
@@ -629,7 +663,7 @@ spec fn repeats_an_id(appointments: [Appointment]) -> Bool {
 
 // A new drag has taken the place of any other, whose folds have closed, and nothing else differs.
 spec fn has_only_begun(week: Week, before: Week) -> Bool {
-  identical(week, Week { ..before, grid: week.grid, gesture: week.gesture })
+  identical(week, Week { ..before, grid: week.grid, gesture: week.gesture, is_copying: false })
     and identical(week.grid.view, before.grid.view)
     and week.grid.opened.is_empty()
 }
@@ -705,9 +739,11 @@ spec fn left_behind(point: Point, drag: Drag, week: Week) -> Change? {
   Change.picking_up(try last.original)
 }
 
-// What's in hand after an event. A key is ignored if it would leave the calendar.
+// What's in hand after an event. A key is ignored if it would leave the calendar, or stretch a
+// copy.
 spec fn carried_by(event: Event, carry: Carry, week: Week) -> Carry {
   :key(key) = event else return carry
+  if week.is_copying and key is :stretch(_, _) { return carry.ignoring(key) }
   next = carry.after(key, week.rules, week.grid) else return carry.ignoring(key)
   if next.change.is_in_calendar(week.grid.view.zone) { next } else { carry.ignoring(key) }
 }
