@@ -613,6 +613,26 @@ fn Week.end_drag(edit self) {
   @grid.close_folds()
 }
 
+// This is only here to be proved. From any state, any event but a stretch key gives a copy the
+// times that it gives the move, in hand and as they're dropped. Page turns aren't covered.
+pub fn copy_follows_move(week: Week, event: Event, now: Duration) -> ProofOnly<Bool> {
+  require event is not :key(:stretch(_, _))
+
+  claim result
+
+  var copying = copy week, moving = copy week
+  _ = copying.handle(:copy(true), now)
+  _ = moving.handle(:copy(false), now)
+  copied = copying.handle(event, now)
+  moved = moving.handle(event, now)
+  proof_only(
+    change_of(copied)?.when == change_of(moved)?.when
+      and if copied is not :turned(_) and moved is not :turned(_) {
+        change_in(copying.gesture) == change_in(moving.gesture)
+      }
+  )
+}
+
 // The rest of this file defines the terms that the claims above use.
 
 spec fn change_in(gesture: Gesture) -> Change? {
