@@ -57,6 +57,21 @@ fn reload(count: Int) {
   if week.preview() is not none { panic("a drag ends if its appointment is edited") }
 }
 
+// The copy stays over its original, which is the last in the list.
+fn drop_copy(count: Int) {
+  var week = crowded_week(count, 0s)
+  week.pick_up("{count - 1}")
+  _ = week.handle(:key(:move(:down)), 0s)
+  began = Clock.monotonic()
+  _ = week.handle(:copy(true), 0s)
+  preview = week.preview() else panic("it's being dragged")
+  Console.print("{count} appointments, all in a copy's way: preview {Clock.monotonic() - began}")
+
+  clashes = preview.conflicts.count(conflict => conflict.cause is :appointment(_))
+  if clashes != count { panic("a copy clashes with its original too") }
+  if week.handle(:drop, 0s) != :forbidden(preview.change) { panic("the night is forbidden") }
+}
+
 // Every other minute of the morning is a fold of its own, and the drag opens them one by one.
 fn open_folds(count: Int) {
   var week = crowded_week(count, 6s, fold_wait: 500ms)
@@ -92,6 +107,7 @@ fn main() {
   run(100_000, 1h)
   run(100_000, 6s)  // All of these are on the page.
   reload(100_000)
+  drop_copy(100_000)
   open_folds(100_000)
 
   spread = layout_time(crowded_week(100_000, 6s))
