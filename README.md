@@ -62,16 +62,57 @@ Call `week.handle(event, now)`, where `now` is the time since any fixed moment, 
 | `:tick` | At `week.wake_at()`, so that a resting pointer can turn the page or open a fold |
 | `:key(:move(:up))`, `:key(:stretch(:end, :down))`, `:key(:toggle_all_day)` | For keys of your choice, after `pick_up(id)` or `begin_new(date, start)` |
 | `:key(:open_folds)` | For a key that opens every fold until that drag ends |
+| `:copy(true)`, `:copy(false)` | When a key such as Alt goes down or up, to drop a copy in place of a move |
 | `:drop`, `:cancel` | For Enter and Escape |
 
 | Outcome | What to do |
 |-|-|
-| `:proposed(change)` | Save `change.when` and call `set_appointments`. `change.original` is what was grabbed, or none if it's new |
+| `:proposed(change)` | Save `change.when` and call `set_appointments`. `change.original` is what was grabbed, or none if it's new. If `change.action` is `:copy`, save it under a new id |
 | `:forbidden(change)` | Tell the user that it was dropped in forbidden hours |
 | `:turned(days)` | Load those days' appointments. The drag goes on |
 | `:opened(y)` | If your view scrolls, put `y` under the pointer. The drag goes on |
 | `:clicked(hit)` | Open the appointment, if there's one |
 | `:canceled`, `:nothing` | Nothing |
+
+## Copying
+`:copy(true)` makes a move a copy, by pointer or by keys, and `:copy(false)` makes it a move again.
+Each drag begins with copying off. So if the key is already down, send the event just after the press
+or `pick_up`. It returns `:nothing`, but redraw, since the preview's action and conflicts may differ.
+
+```stet
+import time { Date }
+import tzdata
+import calendar/weekdrag { Appointment, Point, Span, View, Week }
+
+fn main() {
+  zone = tzdata.load("Europe/Berlin") else panic("a known zone")
+  monday = Date { year: 2027, month: 3, day: 1 }
+  var week = Week.new(View { days: monday.through(monday.with_day(7)), zone })
+
+  start = zone.start_of_day(monday) + 9h
+  var saved: List<Appointment> = [
+    Appointment { id: "shift", when: :timed(Span { start, end: start + 8h }) },
+  ]
+  week.set_appointments(saved)
+
+  _ = week.handle(:press(Point { x: 60, y: week.y_of(10h) }), 0ms)
+  _ = week.handle(:copy(true), 100ms)
+  outcome = week.handle(:release(Point { x: 180, y: week.y_of(10h) }), 400ms)
+
+  // Leave the original as it is, and add one like it with a new id and the new times.
+  if outcome is :proposed(change) and change.action == :copy and change.original is some(original) {
+    saved.push(Appointment { ..original, id: "shift 2", when: change.when })
+    week.set_appointments(saved)
+  }
+
+  Console.print("{week.tiles().size} tiles")  // 2 tiles
+}
+```
+
+A drag of an edge, a new appointment and a drag by keys that has stretched all ignore the event, and
+the stretch keys do nothing while it's on. A copy is busy just if its original is. That stays where it
+is, so the copy can clash with it, and may not take up forbidden hours even where the original does.
+A copy that's dropped at its original's own times is canceled.
 
 ## Opening folds
 A drag can open folded hours, which close again when it ends. Meanwhile every call for drawing shows
@@ -137,8 +178,15 @@ time for each day that an appointment gains.
 These hold for every call that returns. The numbers are those of the rules in NOTES.md.
 - **Moving (1, 3).** A move keeps a timed appointment's exact length, however often it goes through
   the all-day strip, in one drag or several. An all-day one keeps its number of days in the strip.
-  Dragging the body is always a move. The move and all-day keys keep the length even of an
-  appointment that's new or has been stretched, and give it its days back after a visit to the grid.
+  Dragging the body is always a move or a copy, which keeps these too. The move and all-day keys keep
+  the length even of an appointment that's new or has been stretched, and give it its days back after
+  a visit to the grid.
+- **Copying (12, 13).** The event returns `:nothing`, and changes nothing but whether copying is on. It
+  turns that on just for a press or drag of a body, or a drag by keys whose action is still move. It
+  then stays on until it's turned off or the drag ends, and each drag begins with it off. While it's
+  on, the preview and the drop give the move's times and original with the action copy, and the stretch
+  keys change neither them nor the page. Any other event that turns no page gives a copy the same times
+  as it gives the move.
 - **Daily pieces (2).** They follow one another with no gap, and add up to the span's length. Every
   cut is at a midnight, and no piece has a midnight inside it.
 - **Stretching (4).** By pointer or key, it leaves the other edge alone, in the grid or the strip, and
@@ -155,9 +203,11 @@ These hold for every call that returns. The numbers are those of the rules in NO
   grabbed so as not to go against the pointer.
 - **Dropping (5).** `handle` never proposes a change that takes up new forbidden time, and reports
   one as `:forbidden` only if it does. It looks for that time at each drop, and the search is proved
-  too. A drop returns the change that was in hand, unless that changes nothing.
+  too. All of a copy's forbidden time is new. A drop returns the change that was in hand, unless that
+  has its original's own times.
 - **Conflicts (6).** A preview lists each of your appointments that the change clashes with, and the
-  time that they share, and no other. It lists all of the new forbidden time, and no other.
+  time that they share, and no other. It lists all of the new forbidden time, and no other. A copy can
+  clash with its original.
 - **Pages (7).** Keys aside, the page turns just when a move or a tick finds a drag still at the same
   side after your `linger`, and there's a page to turn to. It turns by one page, toward that side,
   and the wait starts again. `wake_at` is when the wait ends.
@@ -192,10 +242,12 @@ These hold for every call that returns. The numbers are those of the rules in NO
 - That the page follows the keys, and when a drag that began at a side may start to turn it.
 - Which fold a point is in, how folds are joined and laid out, the `y` of an opening, and that a drag
   is then measured from where its held time is drawn.
+- That the page turns under a copy, and takes it along, just as it does a move.
 - How keys step through opened hours, and leave the strip while they're open.
 - Every rectangle: ghosts, marks, tiles and folds.
 - Freedom from panics.
 
 Besides examples, the tests play generated sessions in weeks when the clocks change and in made-up
 zones, reloads during each kind of drag, drags from each row of a tile, walks by keys over jumps of the
-clocks, and drags against plain models of snapping, of the page turns and of opening folds.
+clocks, copies beside the same moves, and drags against plain models of snapping, of the page turns
+and of opening folds.

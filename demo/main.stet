@@ -98,6 +98,7 @@ fn main() {
     :release(point(week, 1, 9h)),
   ])
   show("Move onto lunch", edit week, [:press(standup), :release(point(week, 0, 12h + 20m))])
+  show("Drop a copy", edit week, [:press(standup), :copy(true), :release(point(week, 2, 9h + 20m))])
   show("Linger at the side", edit week, [
     :press(standup),
     :move(side),

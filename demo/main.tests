@@ -18,6 +18,8 @@ test "each drag says what came of it" {
       stretch: Tue 2 Mar 13:00 to Tue 16:00
     Move onto lunch
       forbidden: Mon 1 Mar 12:00 to Mon 12:50
+    Drop a copy
+      copy: Wed 3 Mar 09:00 to Wed 09:50
     Linger at the side
       turned to the week of 2027-03-08
       move: Sun 14 Mar 09:00 to Sun 09:50
