@@ -176,72 +176,78 @@ time for each day that an appointment gains.
 
 ## What's proved
 These hold for every call that returns. The numbers are those of the rules in NOTES.md.
-- **Moving (1, 3).** A move keeps a timed appointment's exact length, however often it goes through
-  the all-day strip, in one drag or several. An all-day one keeps its number of days in the strip.
-  Dragging the body is always a move or a copy, which keeps these too. The move and all-day keys keep
-  the length even of an appointment that's new or has been stretched, and give it its days back after
-  a visit to the grid.
-- **Copying (12, 13).** The event returns `:nothing`, and changes nothing but whether copying is on. It
-  turns that on just for a press or drag of a body, or a drag by keys whose action is still move. It
-  then stays on until it's turned off or the drag ends, and each drag begins with it off. While it's
-  on, the preview and the drop give the move's times and original with the action copy, and the stretch
-  keys change neither them nor the page. Any other event that turns no page gives a copy the same times
-  as it gives the move.
-- **Daily pieces (2).** They follow one another with no gap, and add up to the span's length. Every
-  cut is at a midnight, and no piece has a midnight inside it.
+- **Moving (1, 3).** A move or a copy keeps a timed appointment's exact length, however often it goes
+  through the all-day strip, in one drag or several. An all-day one keeps its number of days in the
+  strip. Dragging the body is always a move or a copy. The move and all-day keys keep the length even
+  of an appointment that's new or has been stretched, and give it its days back after a visit to the
+  grid.
+- **Copying (12, 13).** `:copy` returns `:nothing`, and changes nothing but whether copying is on. It
+  works just on a press or drag of a body, or a drag by keys whose action is still move. Each drag
+  begins with copying off, and once it's on, it lasts until it's turned off or the drag ends. The
+  preview and the drop then give the move's times and original, with the action copy. The stretch keys
+  leave a copy and the page alone. Any other event that turns no page gives a copy the same times as
+  it gives the move.
+- **Daily pieces (2).** The pieces from `daily_pieces` follow one another with no gap, and add up to
+  the span's length. Every cut is at a midnight, and no piece has a midnight inside it.
 - **Stretching (4).** By pointer or key, it leaves the other edge alone, in the grid or the strip, and
   never shrinks a timed appointment below the minimum length. A timed one that's drawn with the
   pointer, or begun by `begin_new`, is at least that long.
-- **Direction (9).** In the column of the day that was pressed, a move or a release above the press
-  never leaves a timed appointment's dragged edge later than it was, nor one below it earlier. A move
-  drags the start, and isn't covered while it's in the strip. This is checked on every call, and an
-  appointment that would break it stays as it was grabbed. After a fold opens, it doesn't apply while
-  the change stays as it was, and then goes by a new row in place of the press's.
-- **Stopping.** A stretch by pointer or key takes in none of your forbidden hours. Nor does a new
-  appointment that's drawn, apart from the minimum length that it began with. A timed edge stops short
-  of the time it's aimed at only at forbidden hours or the minimum length, unless it stays as it was
-  grabbed so as not to go against the pointer.
-- **Dropping (5).** `handle` never proposes a change that takes up new forbidden time, and reports
-  one as `:forbidden` only if it does. It looks for that time at each drop, and the search is proved
-  too. All of a copy's forbidden time is new. A drop returns the change that was in hand, unless that
-  has its original's own times.
-- **Conflicts (6).** A preview lists each of your appointments that the change clashes with, and the
-  time that they share, and no other. It lists all of the new forbidden time, and no other. A copy can
-  clash with its original.
-- **Pages (7).** Keys aside, the page turns just when a move or a tick finds a drag still at the same
-  side after your `linger`, and there's a page to turn to. It turns by one page, toward that side,
-  and the wait starts again. `wake_at` is when the wait ends.
-- **Opening (10).** A fold opens just when a move or a tick finds a drag with a timed ghost still in
-  it after your `fold_wait`, with no page's wait running. `wake_at` is when that wait ends. A tick or
-  the key that opens folds leaves the change alone, and a move gives the one that it would have given
-  anyway. After the pointer opens one, the change stays, even for a release, and no fold's wait starts,
-  until the page turns or the pointer is `drag_distance` from both points.
-- **Closing (11).** Opened hours stay open until the drag ends, and no others are opened. With no drag
-  under way, or one that has just been picked up or begun, the hours are laid out from your folds
-  alone. A press that closes a fold cancels the drag and starts nothing.
+- **Direction (9).** In the pressed day's column, a timed appointment's dragged edge (its start, in a
+  move) is never later than when it was grabbed while the pointer is above the press, nor earlier while
+  it's below. This is checked on every move and release, and an appointment that would break it stays
+  as it was grabbed. It doesn't cover a move that's in the strip. Once a fold has opened, it's only
+  tested that up and down are measured from the right place.
+- **Stopping.** Stretching a timed appointment, by pointer or key, adds no forbidden time to it. A new
+  timed one that's drawn has none, except within the minimum length at one of its ends.
+- **Dropping (5).** `handle` never proposes a timed appointment that takes up new forbidden time, and
+  reports a change as `:forbidden` only if it does. This is checked on every drop, by a search that's
+  proved too. All of a copy's forbidden time is new. Forbidden hours don't apply to an all-day
+  appointment, even if they cover its whole day. A drop returns the change that was being dragged,
+  unless that has its original's own times.
+- **Conflicts (6).** If the dragged appointment is busy or new, a preview lists each other busy one in
+  your latest list that shares time with it, and that time. For a copy, that includes its original. It
+  also lists all of the new forbidden time, and nothing else.
+- **Pages (7).** Keys aside, the page turns only when a move or a tick finds a drag still at the same
+  side after your `linger`. It turns by one page, toward that side, and the wait starts again. Once a
+  wait has started, `wake_at` is when it ends, and the page does turn then, if there's one to turn to.
+  That reaching a side starts a wait is only tested.
+- **Opening (10).** The pointer opens a fold just when a move or a tick finds a drag with a timed ghost
+  still in it after your `fold_wait`, with no page's wait running. `wake_at` is when that wait ends.
+  Opening a fold, by pointer or key, never changes the times of what's dragged. After the pointer opens
+  one, the times stay as they are, even for a release, and no fold's wait starts. That lasts until the
+  page turns, or the pointer is `drag_distance` from both where it was and that point at the reported
+  `y`.
+- **Closing (11).** Opened hours stay open until the drag ends, and only a wait or the key opens any.
+  With no drag under way, or one that has just been picked up or begun, the hours are laid out from
+  your folds alone. A press that closes a fold cancels the drag and starts nothing.
 - **Reloading (8).** A drop never returns a change to an appointment that your latest list gives
-  differently. `set_appointments` ends a drag just if it accepts such a list, and `set_view` just if
-  it accepts a zone with a different name. Events then return `:nothing` until the next drag.
-- **Setting up.** `Week.new` and `set_view` refuse a view just if it has no days, or they're out of
-  order. They, `set_appointments`, `pick_up`, `begin_new` and `handle` keep the rules, view and
-  appointments that you last gave, apart from turning the page.
+  differently, though it may to one that the list leaves out. `set_appointments` ends a drag just if it
+  accepts a list that gives its appointment differently, and `set_view` just if it accepts a zone with
+  a different name. Events then return `:nothing` until the next press, `pick_up` or `begin_new`.
+- **Setting up.** `Week.new` and `set_view` refuse a view just if it has no days, or they're repeated or
+  out of order. No call alters the rules, view or appointments that you last gave, apart from turning
+  the page.
 - **Points.** A point's column and side are right for any `Layout`.
 - **Clocks.** A midnight, or either end of forbidden hours, is the first moment at which the zone's
   clocks show that time or a later one.
 
 ### Where the proofs stop
 - That no midnight or forbidden hour is missed is proved for the years 0 to 9999, in any zone.
-- The claims allow a pointer or a key to give no change at all, as they do beyond the calendar.
+- The proofs limit what a drag may do to an appointment, but don't say where it lands. They would still
+  hold if it went to the wrong time, or didn't move at all. REVIEWS.md has two cases where it lands
+  wrongly.
 
 ### What's only tested
-- That a drag gives a change, and aims at the right snapped time or day, with folds and across changes
+- That a drag gives a change, and goes to the right snapped time or day, with folds and across changes
   of the clocks. That it stays within the years 0 to 9999.
-- Which appointment and handle a press is on, clicks, canceling and where `begin_new` starts.
+- That a stretched edge goes all the way, unless it meets forbidden hours or the minimum length. The
+  step that stops it is proved, but not how the pointer and the keys use that step.
+- That a release, a drop or a cancel ends a drag, and that a move, a tick or a key doesn't.
+- Which appointment and handle a press is on, clicks and where `begin_new` starts.
 - How many days a timed appointment gets in the strip, and the time of day that it comes back to.
 - That left and right remember a time that the clocks skip, and other keys forget it.
 - That the page follows the keys, and when a drag that began at a side may start to turn it.
-- Which fold a point is in, how folds are joined and laid out, the `y` of an opening, and that a drag
-  is then measured from where its held time is drawn.
+- Whether a point is in a fold and which, how folds are joined and laid out, and the `y` of an opening.
 - That the page turns under a copy, and takes it along, just as it does a move.
 - How keys step through opened hours, and leave the strip while they're open.
 - Every rectangle: ghosts, marks, tiles and folds.
