@@ -1,11 +1,7 @@
 # Notes
 
 ## Open questions about the spec
-- **May a copy take up forbidden hours that its original is already in?** Here it may not, since the
-  copy is a new appointment that was never in them (rule 5). With 18:00 on forbidden, 17:00 to 19:00
-  can be moved half an hour earlier, but a copy there is reported as forbidden.
-- **Does a stretch key that does nothing, because copying is on, still forget a skipped time that was
-  meant?** Here it does, like any other key that changes nothing. It could leave that time alone.
+None.
 
 ## Rules that must always hold
 1. Moving my appointment never changes how long it is.
@@ -97,10 +93,13 @@ Copying
   due. It isn't a key, so a skipped time that was meant is kept. A press that never moves is a click.
 - Only a move can copy. A drag of an edge ignores the event even before the edge has moved, and so
   does a new appointment. So does a drag by keys once a stretch has changed it, even if another has
-  changed it back. While copying is on, the stretch keys do nothing.
+  changed it back. While copying is on, the stretch keys are ignored, but they still forget a skipped
+  time that was meant.
 - A copy is busy just if its original is. The original stays, so the copy can clash with it (rule 6),
   if it's in the latest list.
-- All of the forbidden time that a copy takes up is new, even where its original is (rule 5).
+- A copy may not take up forbidden hours that its original is in, since all of its forbidden time is
+  new (rule 5). With 18:00 on forbidden, 17:00 to 19:00 can be moved half an hour earlier, but a copy
+  there is reported as forbidden.
 - A copy that's dropped at its original's own times is canceled, even in forbidden hours.
 - A list that gives the original differently ends the drag, as it does a move (rule 8).
 
