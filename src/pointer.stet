@@ -51,6 +51,7 @@ pub fn Grab.change_at(self, spot: Spot, rules: Rules, view: View) -> Change? {
   claim if result is some(change) { @held.allows(change, rules.min_length) }
   claim if result is some(change) { @held.stops_in_time(change, rules, view.zone) }
   claim if result is some(change) { @goes_with_pointer(change, spot) }
+  claim if result is some(change) { @keeps_bar_under_pointer(change, spot) }
 
   change = try match @held {
     :empty_slot => create(@pressed, spot, rules, view.zone)
@@ -204,6 +205,14 @@ pub spec fn Grab.goes_with_pointer(self, change: Change, spot: Spot) -> Bool {
   if spot.day == @pressed.day and appointment.when is :timed(span) and change.when is :timed(next) {
     (from, to) = if grip == :edge(:end) { (span.end, next.end) } else { (span.start, next.start) }
     (if spot.y < @origin.y { to <= from }) and (if spot.y > @origin.y { to >= from })
+  }
+}
+
+// A timed appointment that's been moved into the strip covers the day that the pointer is on.
+pub spec fn Grab.keeps_bar_under_pointer(self, change: Change, spot: Spot) -> Bool {
+  :appointment(appointment, :body) = @held else return true
+  if spot.is_above_grid and appointment.when is :timed(_) and change.when is :all_day(bar) {
+    bar.first.day_number() <= spot.day <= bar.last.day_number()
   }
 }
 

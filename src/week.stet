@@ -326,12 +326,17 @@ pub fn Week.handle(edit self, event: Event, now: Duration) -> Outcome {
     }
   }
 
-  // Neither the ghost nor what's released goes against the pointer.
+  // Neither the ghost nor what's released goes against the pointer, or is a bar on other days.
   claim if event is :move(point) | :release(point) and grab_in(old @gesture) is some(grab) {
     if not stays and (change_of(result) else change_in(@gesture)) is some(change) {
       spot = if result is :turned(_) { @grid.spot_at(point) } else { (old @grid).spot_at(point) }
-      grab.goes_with_pointer(change, spot)
+      grab.goes_with_pointer(change, spot) and grab.keeps_bar_under_pointer(change, spot)
     }
+  }
+
+  // A page that turns under a resting pointer doesn't leave that bar behind.
+  claim if result is :turned(_) and @gesture is :dragging(drag) and drag.change is some(change) {
+    drag.grab.keeps_bar_under_pointer(change, @grid.spot_at(drag.point))
   }
 
   // Only keys change what's carried.

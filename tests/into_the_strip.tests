@@ -1,5 +1,6 @@
 // Which days a timed appointment gets when the pointer takes it into the strip.
-import ../src/samples { booked, timed, whole_days }
+import weekdrag { Span, View }
+import ../src/samples { booked, date, timed, whole_days, zone_named }
 import ./driver { dragged, plain_week, play, point, proposal, week_with }
 
 test "a conference that's pulled straight up from its last day keeps its days" {
@@ -28,4 +29,49 @@ test "a bar with too few days for the pressed one has its last under the pointer
   two_nights = timed("2027-03-01 22:00", "2027-03-03 04:00")
   expect dragged(two_nights, point(300, 120), point(300, 10), plain_week())
     == whole_days("2027-03-02", "2027-03-03", 30h)
+}
+
+test "a bar that can't follow the pointer to the calendar's end doesn't stay on other days" {
+  view = View { ..plain_week(), days: date("9999-12-25").through(date("9999-12-31")) }
+  conference = booked("m", timed("9999-12-25 09:00", "9999-12-27 17:00"))
+  var week = week_with([conference], view: view)
+  _ = play(edit week, [:press(point(60, 480)), :move(point(540, 10)), :move(point(780, 10))])
+  expect week.preview()?.change.when == whole_days("9999-12-29", "9999-12-31", 56h)
+  expect play(edit week, [:move(point(180, 10)), :release(point(780, 10))]) == :canceled
+}
+
+type Hour = Int where 0 <= it < 10 * 24
+
+test "from any tile to any column, the bar has the pressed day there, or else its last" (
+  first_hour: Hour,
+  hours: Hour,
+  has_weekend: Bool,
+  is_copy: Bool,
+) {
+  // The clocks change on the Sunday that's in the middle of each page.
+  (zone_name, first, last) = each(
+    ("America/New_York", "2027-03-10", "2027-03-18"),
+    ("Europe/Berlin", "2027-10-27", "2027-11-04"),
+  )
+
+  zone = zone_named(zone_name)
+  all_days = date(first).through(date(last))
+  days = if has_weekend { all_days } else { all_days[..3] + all_days[5..] }
+  start = zone.start_of_day(days[0]) + 1h * (first_hour - 72)
+  span = Span { start, end: start + 1h * hours }
+  count = max(hours.ceil_div(24), 1)
+
+  var week = week_with([booked("m", :timed(span))], view: View { days, zone })
+  for tile in week.tiles() {
+    rect = tile.piece.rect
+    days_in = days[rect.x / 120].day_number() - zone.to_local(start).date.day_number()
+    _ = play(edit week, [:press(point(rect.x + 60, rect.y + rect.height / 2)), :copy(is_copy)])
+    for column, day in days {
+      _ = play(edit week, [:move(point(120 * column + 60, 10))])
+      some(:all_day(bar)) = week.preview()?.change.when else panic("it's in the strip")
+      bar_days = bar.first.through(bar.last)
+      expect bar_days.size == count and bar.timed_length == 1h * hours
+      expect (bar_days.get(days_in) else bar.last) == day
+    }
+  }
 }
