@@ -19,6 +19,7 @@ None.
 11. When no drag is under way, every fold is just as I gave it.
 12. A copy has just the times that the same move would have had, in the grid or the strip.
 13. Turning copying on or off never changes the times of what I'm dragging.
+14. When I move a timed appointment into the strip, its bar always covers the day under my pointer.
 
 ## Other rules
 Pointer
@@ -52,6 +53,8 @@ Stretching
 
 The strip
 - A timed appointment gets one day for each 24 hours or part of them.
+- When it's moved or copied there, the pressed day stays under the pointer, counting from the day on
+  which it starts. If the bar has too few days for that, its last day is under the pointer.
 - "And back" includes a later drag. An all-day appointment carries the length that it had, and the
   caller has to save that with it.
 - An all-day appointment that never had a length gets the default one in the grid. Once it's dropped
@@ -128,4 +131,4 @@ Time
 - Appointments that only touch don't conflict, and nor does one with no length.
 - A conflict's mark lies within the ghost, even if that shifts it from its times.
 - A drag stays within the years 0 to 9999. Beyond them the ghost stays where it last was, or goes
-  back to where it was grabbed if that would break rule 9.
+  back to where it was grabbed if that would break rule 9 or 14.

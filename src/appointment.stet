@@ -49,18 +49,18 @@ internal fn When.moved_to_time(self, start: Moment, default_length: Duration) ->
   :timed(try Span.lasting(start, @timed_length() else default_length))
 }
 
-// Puts it in the strip. A timed appointment gets a day for each 24 hours or part of them, so an
-// overnight one gets just one. Returns none if a day would be outside the years 0 to 9999.
+// A timed appointment gets a day for each 24 hours or part of them, so an overnight one gets just
+// one.
+internal fn days_in_strip(span: Span) -> Int { max(span.length().round_up(24h) / 24h, 1) }
+
+// Puts it in the strip. Returns none if a day would be outside the years 0 to 9999.
 internal fn When.moved_to_day(self, first: Int) -> When? {
   claim if result is some(moved) {
     moved is :all_day(_) and moved.timed_length() == @timed_length()
   }
 
   match self {
-    :timed(span) => {
-      count = max(span.length().round_up(24h) / 24h, 1)
-      :all_day(try all_day(first, first + count - 1, span.length()))
-    }
+    :timed(span) => :all_day(try all_day(first, first + days_in_strip(span) - 1, span.length()))
     :all_day(dates) =>
       :all_day(try all_day(first, first + dates.day_count() - 1, dates.timed_length))
   }

@@ -2,9 +2,9 @@
 // Nothing in between matters but the folds that open, so dragging back undoes dragging away.
 
 import zone { Zone }
-import ./appointment { Appointment, all_day }
+import ./appointment { Appointment, all_day, days_in_strip }
 import ./change { Change }
-import ./days { WallTime, moment_at, wall_time_at }
+import ./days { WallTime, day_at, moment_at, wall_time_at }
 import ./grid { Grid, Spot }
 import ./rules { Rules }
 import ./span { Span }
@@ -62,9 +62,22 @@ pub fn Grab.change_at(self, spot: Spot, rules: Rules, view: View) -> Change? {
   @unless_contrary(change, spot)
 }
 
+// Returns what stays in hand when a spot's change would run off the calendar. That's the last
+// change, unless it's now at odds with the pointer.
+pub fn Grab.left_behind(self, take last: Change, spot: Spot) -> Change {
+  if @held is :appointment(appointment, :body) and appointment.when is :timed(_) {
+    is_on_other_days = spot.is_above_grid
+      and last.when is :all_day(bar)
+      and not (bar.first.day_number() <= spot.day <= bar.last.day_number())
+    if is_on_other_days { return Change.picking_up(appointment) }
+  }
+
+  @unless_contrary(last, spot)
+}
+
 // Returns the change, unless it takes the dragged edge against the pointer in the pressed day's
 // column. Then the appointment stays as it was grabbed.
-pub fn Grab.unless_contrary(self, take change: Change, spot: Spot) -> Change {
+fn Grab.unless_contrary(self, take change: Change, spot: Spot) -> Change {
   :appointment(appointment, grip) = @held else return change
   (:timed(before), :timed(after)) = (appointment.when, change.when) else return change
   edge = grip.dragged_edge()
@@ -109,7 +122,11 @@ fn move(
   zone = view.zone
   change = Change.picking_up(appointment)
   match appointment.when {
-    :timed(_) if spot.is_above_grid => change.moved_to_day(spot.day)
+    :timed(span) if spot.is_above_grid => {
+      // The pressed day stays under the pointer, or the bar's last if it has too few.
+      days_in = (pressed.day - day_at(zone, span.start)).clamp(0, days_in_strip(span) - 1)
+      change.moved_to_day(spot.day - days_in)
+    }
     :all_day(dates) if spot.is_above_grid => {
       change.moved_to_day(dates.first.day_number() + spot.day - pressed.day)
     }

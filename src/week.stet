@@ -516,7 +516,7 @@ fn Week.follow(edit self, point: Point) {
     if change?.is_in_calendar(@grid.view.zone) == true {
       drag.change = change
     } else if drag.change is some(last) {
-      drag.change = drag.grab.unless_contrary(last, spot)
+      drag.change = drag.grab.left_behind(last, spot)
     }
   }
 }
@@ -760,7 +760,11 @@ spec fn aimed_at(point: Point, grab: Grab, week: Week) -> Change? {
 // The change that stays in hand when the pointer has left the calendar.
 spec fn left_behind(point: Point, drag: Drag, week: Week) -> Change? {
   last = try drag.change
-  if drag.grab.goes_with_pointer(last, week.grid.spot_at(point)) { return last }
+  spot = week.grid.spot_at(point)
+  if drag.grab.goes_with_pointer(last, spot) and drag.grab.keeps_bar_under_pointer(last, spot) {
+    return last
+  }
+
   Change.picking_up(try last.original)
 }
 
