@@ -1,7 +1,7 @@
 // Sideways drags that stray by less than the drag distance, in and beside a fold.
-import weekdrag { Layout, Rules, View, When }
-import ../src/samples { booked, timed }
-import ./driver { dragged, folded_week, play, point, week_with }
+import weekdrag { Grip, Hours, Layout, Rules, Span, View, Week, When }
+import ../src/samples { at, booked, timed }
+import ./driver { dragged, folded_week, night, play, point, presses, week_with }
 
 const fine = Rules { snap: 5m }
 
@@ -30,4 +30,46 @@ test "a wobble that's wholly in open hours is snapped from half a slot on" {
   )
   expect dragged(night_shift(), from, to, folded_week(), fine)
     == timed("2027-03-02 20:05", "2027-03-03 09:05")
+}
+
+// The rows above and below the grid are those of yesterday and tomorrow.
+fn is_folded(y: Int, week: Week) -> Bool {
+  row = 24 + (y - 24).floor_mod(week.bounds().height - 24)
+  week.fold_rects().any(fold => fold.y <= row < fold.y + fold.height)
+}
+
+type Minute = Int where 0 <= it < 24 * 60
+type Small = Int where 1 <= it <= 8
+
+test "a wobble that touches a fold keeps the time of day, whatever the slots and the layout" (
+  minute: Minute,
+  hours: Small,
+  snap: Small,
+  hour_height: Small,
+  fold_height: Small,
+  drag_distance: Small,
+  grip: Grip,
+) {
+  // A wobble can cross a thin fold, or reach one over midnight.
+  layout = Layout { hour_height: 3 * hour_height, fold_height, drag_distance }
+  other = each(night, Hours { from: 0h, to: 7h }, Hours { from: 20h, to: 24h })
+  view = View { ..folded_week(), layout, folds: [other, Hours { from: 12h, to: 14h }] }
+  start = at("2027-03-03 00:00") + 1m * minute
+  span = Span { start, end: start + 1h * hours }
+  (columns, expected) = match grip {
+    :body => (1, Span { start: span.start + 24h, end: span.end + 24h })
+    :edge(:start) => (-1, Span { ..span, start: span.start - 24h })
+    :edge(:end) => (1, Span { ..span, end: span.end + 24h })
+  }
+
+  var week = week_with([booked("m", :timed(span))], Rules { snap: 1m * snap }, view)
+  for press in presses(:timed(span), grip, view) {
+    _ = play(edit week, [:press(press)])
+    for y in press.y - drag_distance + 1..press.y + drag_distance {
+      rows = List.filled_by((y - press.y).abs() + 1, i => min(y, press.y) + i)
+      if (grip == :body and y < 24) or not rows.any(row => is_folded(row, week)) { continue }
+      _ = play(edit week, [:move(point(press.x + 120 * columns, y))])
+      expect week.preview()?.change.when == When.timed(expected)
+    }
+  }
 }
