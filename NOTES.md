@@ -28,8 +28,9 @@ Pointer
 - In the pressed day's column, a move or stretch that's at least `drag_distance` above or below the
   press is snapped, even if that's under half a slot or within one end of a fold.
 - Any other drag that's only sideways, to within half a slot, keeps its time of day and isn't snapped.
-  So does one that goes a whole day down or up its own column. In a fold, a wobble of less than
-  `drag_distance` counts for as little as it would in open hours.
+  So does one that goes a whole day down or up its own column.
+- So does a move or stretch in the grid that's less than `drag_distance` above or below the press,
+  whatever the slots, if the press, the pointer or any row between them is in a fold.
 - A move keeps the pressed part of the tile under the pointer. A stretched edge goes to the line
   that's nearest the pointer, even if its tile was drawn taller than its times.
 - In the pressed day's column, if snapping would take a timed appointment's dragged edge (its start,

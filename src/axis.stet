@@ -77,6 +77,14 @@ pub fn Axis.fold_at(self, y: Int) -> Hours? {
   Hours { from: band.from, to: band.to }
 }
 
+// Says whether a fold has any of the rows from first to last, which may run on into other days.
+pub fn Axis.has_fold_in(self, first: Int, last: Int) -> Bool {
+  @bands.filter(band => band.is_folded).any(band => {
+    starts_inside = (first - band.top).floor_mod(@height) < band.height
+    starts_inside or (band.top - first).floor_mod(@height) <= last - first
+  })
+}
+
 pub fn Axis.band_at(self, y: Int) -> Band {
   require 0 <= y < @height
 

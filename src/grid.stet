@@ -115,6 +115,11 @@ pub fn Grid.fold_at(self, point: Point) -> Hours? {
   @axis.fold_at((point.y - @top()).floor_mod(@axis.height))
 }
 
+// Says whether either spot's row, or any between them, is in a fold.
+pub fn Grid.has_fold_between(self, a: Spot, b: Spot) -> Bool {
+  @axis.has_fold_in(min(a.y, b.y) - @top(), max(a.y, b.y) - @top())
+}
+
 // The middle third is never a side, however narrow the view is.
 pub fn Grid.side_at(self, point: Point) -> Side? {
   claim (result == :left) == is_at_side(@view, point, :left)

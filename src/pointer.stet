@@ -10,7 +10,7 @@ import ./rules { Rules }
 import ./span { Span }
 import ./stretch { Edge, edge_day, edge_of, is_stretch_of, stops_at_forbidden, target_at }
 import ./tiles { Grip, Hit }
-import ./view { Layout, View }
+import ./view { View }
 
 pub type Held = empty_slot | appointment(Appointment, Grip)
 
@@ -47,16 +47,16 @@ pub fn Grab.redrawn(self, grid: Grid) -> Grab {
 }
 
 // Returns none if the change would run off the calendar.
-pub fn Grab.change_at(self, spot: Spot, rules: Rules, view: View) -> Change? {
+pub fn Grab.change_at(self, spot: Spot, rules: Rules, grid: Grid) -> Change? {
   claim if result is some(change) { @held.allows(change, rules.min_length) }
-  claim if result is some(change) { @held.stops_in_time(change, rules, view.zone) }
+  claim if result is some(change) { @held.stops_in_time(change, rules, grid.view.zone) }
   claim if result is some(change) { @goes_with_pointer(change, spot) }
   claim if result is some(change) { @keeps_bar_under_pointer(change, spot) }
 
   change = try match @held {
-    :empty_slot => create(@pressed, spot, rules, view.zone)
-    :appointment(appointment, :body) => move(appointment, @pressed, @origin, spot, rules, view)
-    :appointment(appointment, :edge(edge)) => stretch(appointment, edge, @origin, spot, rules, view)
+    :empty_slot => create(@pressed, spot, rules, grid.view.zone)
+    :appointment(appointment, :body) => move(appointment, @pressed, @origin, spot, rules, grid)
+    :appointment(appointment, :edge(edge)) => stretch(appointment, edge, @origin, spot, rules, grid)
   }
 
   @unless_contrary(change, spot)
@@ -117,9 +117,9 @@ fn move(
   origin: Spot,
   spot: Spot,
   rules: Rules,
-  view: View,
+  grid: Grid,
 ) -> Change? {
-  zone = view.zone
+  zone = grid.view.zone
   change = Change.picking_up(appointment)
   match appointment.when {
     :timed(span) if spot.is_above_grid => {
@@ -133,8 +133,8 @@ fn move(
     :all_day(_) =>
       change.moved_to_time(moment_at(zone, rules.snapped(spot.wall)), rules.starting_length())
     :timed(span) => {
-      wanted = spot.wall - (grabbed_time(span, pressed, view) - wall_time_at(zone, span.start))
-      sideways = sideways_travel(origin, spot, rules, view.layout)
+      wanted = spot.wall - (grabbed_time(span, pressed, grid.view) - wall_time_at(zone, span.start))
+      sideways = sideways_travel(origin, spot, rules, grid)
       start = follow(span, :start, wanted, sideways, rules, zone)
       change.moved_to_time(start, rules.starting_length())
     }
@@ -156,14 +156,14 @@ fn stretch(
   origin: Spot,
   spot: Spot,
   rules: Rules,
-  view: View,
+  grid: Grid,
 ) -> Change? {
-  zone = view.zone
+  zone = grid.view.zone
   change = Change.picking_up(appointment)
   match appointment.when {
     :all_day(dates) => change.stretched_to_day(edge, edge_day(dates, edge) + spot.day - origin.day)
     :timed(span) => {
-      sideways = sideways_travel(origin, spot, rules, view.layout)
+      sideways = sideways_travel(origin, spot, rules, grid)
       target = follow(span, edge, spot.wall, sideways, rules, zone)
       change.stretched_to_time(edge, target, rules, zone)
     }
@@ -172,12 +172,13 @@ fn stretch(
 
 // Returns the whole days that the pointer has traveled, if that's all, to within half a slot. But
 // within the pressed day and its column, the drag distance up or down is enough to be snapped.
-fn sideways_travel(origin: Spot, spot: Spot, rules: Rules, layout: Layout) -> Duration? {
-  // A wobble is measured as if there were no folds, in which one pixel can be hours.
+fn sideways_travel(origin: Spot, spot: Spot, rules: Rules, grid: Grid) -> Duration? {
+  layout = grid.view.layout
   wobble = (spot.y - origin.y).abs()
-  if wobble < layout.drag_distance and layout.duration_of(wobble) * 2 < rules.snap {
-    return 24h * (spot.day - origin.day)
-  }
+
+  // A wobble that touches a fold never counts, since one pixel there can be hours.
+  is_slight = layout.duration_of(wobble) * 2 < rules.snap or grid.has_fold_between(origin, spot)
+  if wobble < layout.drag_distance and is_slight { return 24h * (spot.day - origin.day) }
 
   travel = spot.wall - origin.wall
   sideways = (travel + 12h).round_down(24h)

@@ -15,7 +15,7 @@ fn drag(
   rules: Rules = usual_rules,
 ) -> When? {
   grid = Grid.new(view)
-  Grab.new(held, grid.spot_at(from)).change_at(grid.spot_at(to), rules, view)?.when
+  Grab.new(held, grid.spot_at(from)).change_at(grid.spot_at(to), rules, grid)?.when
 }
 
 fn body(when: When) -> Held { :appointment(booked("a", when), :body) }

@@ -512,7 +512,7 @@ fn Week.follow(edit self, point: Point) {
 
     drag.shift = none
     spot = @grid.spot_at(point)
-    change = drag.grab.change_at(spot, @rules, @grid.view)
+    change = drag.grab.change_at(spot, @rules, @grid)
     if change?.is_in_calendar(@grid.view.zone) == true {
       drag.change = change
     } else if drag.change is some(last) {
@@ -752,9 +752,8 @@ spec fn has_waited_in(fold: Hours?, now: Duration, week: Week) -> Bool {
 
 // The change that a pointer here asks for, unless that's outside the calendar.
 spec fn aimed_at(point: Point, grab: Grab, week: Week) -> Change? {
-  view = week.grid.view
-  change = try grab.change_at(week.grid.spot_at(point), week.rules, view)
-  if change.is_in_calendar(view.zone) { change } else { none }
+  change = try grab.change_at(week.grid.spot_at(point), week.rules, week.grid)
+  if change.is_in_calendar(week.grid.view.zone) { change } else { none }
 }
 
 // The change that stays in hand when the pointer has left the calendar.
