@@ -1,7 +1,8 @@
 // Folds that open under a move or stretch that's only sideways.
-import weekdrag { Appointment, Point, Rules, View, Week, When }
-import ../src/samples { booked, timed }
-import ./driver { folded_week, on_monday, play, point, proposal, week_with }
+import random
+import weekdrag { Appointment, Grip, Hours, Point, Rules, Span, View, Week, When }
+import ../src/samples { at, booked, date, timed, whole_days }
+import ./driver { folded_week, night, on_monday, play, point, presses, proposal, week_with }
 
 const waiting = Rules { fold_wait: 500ms }
 
@@ -43,4 +44,55 @@ test "y goes with a drag that has gone a whole day down its column" {
   var week = dragging(on_monday("03:00", "04:00"), point(60, 35), point(60, 35 + 744))
   expect week.handle(:tick, 500ms) == :opened(216 + 1152)
   expect ghost_at(edit week, point(64, 216 + 1152)) == timed("2027-03-02 03:00", "2027-03-02 04:00")
+}
+
+test "a move that has gone a whole day up stays timed at its y, though that's in the strip" {
+  // It's pressed at Monday's last midnight, which holds 23:30, and taken to Wednesday's first.
+  var week = dragging(on_monday("22:30", "23:30"), point(60, 763), point(300, 25))
+  expect week.handle(:tick, 500ms) == :opened(0)
+  expect ghost_at(edit week, point(420, each(-3, 0, 3)))
+    == timed("2027-03-03 22:30", "2027-03-03 23:30")
+  expect ghost_at(edit week, point(420, each(-4, 4))) == whole_days("2027-03-04", "2027-03-04", 1h)
+}
+
+type Slot = Int where 0 <= it < 24 * 4
+type Slots = Int where 1 <= it <= 40
+
+test "going on sideways at the reported y gives the times that it would with no opening" (
+  slot: Slot,
+  length: Slots,
+  grip: Grip,
+  seed: Int,
+) {
+  var rng = random.new(seed)
+  days = date("2027-03-01").through(date("2027-03-14"))
+  folds = [night, Hours { from: 12h, to: 14h }, Hours { from: 14h + 5m, to: 17h }]
+  view = View { ..folded_week(), days, folds }
+
+  // Neither edge is on a line, so only a drag that isn't snapped keeps its time of day.
+  start = at("2027-03-07 00:07") + 15m * slot
+  span = Span { start, end: start + 15m * length }
+  points = presses(:timed(span), grip, view)
+  if points.is_empty() { return }
+
+  closed = week_with([booked("m", :timed(span))], view: view)
+  height = closed.bounds().height - 24
+  step = if grip == :edge(:start) { -120 } else { 120 }
+  for press in [points[0], points[rng.below(points.size)], points[points.size - 1]] {
+    for fold in closed.fold_rects() {
+      for days_down in -1..=1 {
+        to = point(press.x + 3 * step, fold.y + rng.below(fold.height) + height * days_down)
+        var plain = copy closed
+        _ = play(edit plain, [:press(press)])
+        some(:timed(ghost)) = ghost_at(edit plain, to) else continue
+        if (ghost.start - span.start) % 24h != 0s or (ghost.end - span.end) % 24h != 0s { continue }
+
+        var week = dragging(booked("m", :timed(span)), press, to, view)
+        :opened(y) = week.handle(:tick, 500ms) else panic("it has waited in a fold")
+        for x in [to.x + 4, to.x + step, to.x, to.x - 5 * step] {
+          expect ghost_at(edit week, point(x, y)) == ghost_at(edit plain, point(x, to.y))
+        }
+      }
+    }
+  }
 }
