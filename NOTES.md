@@ -20,6 +20,8 @@ None.
 12. A copy has just the times that the same move would have had, in the grid or the strip.
 13. Turning copying on or off never changes the times of what I'm dragging.
 14. When I move a timed appointment into the strip, its bar always covers the day under my pointer.
+15. After a fold opens under a sideways drag, going on sideways at the reported y gives the times that
+    it would have with no opening.
 
 ## Other rules
 Pointer
@@ -78,13 +80,17 @@ Opening folds
 - When a new view widens a fold that's open, each part that's left takes its own wait.
 - A move or a tick opens a fold, and a release never does. A move is followed first, on the grid as it
   was. No fold's wait runs while a page's does.
-- The y that's reported is where the time that the pointer meant is now drawn. That's the nearer end
+- If a move or stretch is only sideways, and so keeps its time of day, the y that's reported is where
+  the held time is now drawn. That's the dragged edge as it was grabbed, or the time that a move keeps
+  under the pointer. If the drag has gone a whole day down or up its column, y goes with it.
+- That can put a move's y above the grid, if it went from the bottom of a column to the top of one.
+  Within `drag_distance` of that y, it then stays timed and doesn't go to the strip (rule 15).
+- For any other drag, y is where the time that the pointer meant is now drawn. That's the nearer end
   of the band that it was in, which may be midnight.
 - The change then stays as it was, even for a release, and no fold's wait starts. That lasts until the
   page turns, or the pointer is `drag_distance` from both where it was and that point at the reported y.
 - From then on, a move or stretch measures distance and direction, also for rule 9, as if the press had
-  been where the held time is drawn just after the opening. That's the dragged edge as it was grabbed,
-  or the time that a move keeps under the pointer. A new appointment keeps its pressed slot.
+  been where the held time is drawn just after the opening. A new appointment keeps its pressed slot.
 - The key `:open_folds` opens every fold for the rest of a drag by keys, even one that a later view
   adds. It needs no `fold_wait` and turns no page. A drag by pointer ignores it.
 - Opened hours are drawn, hit, snapped and stepped through like any others. They stay open through

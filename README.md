@@ -156,10 +156,12 @@ fn main() {
 ```
 
 `y` is where the time that the pointer meant is now drawn, in the same coordinates as your points. For
-yesterday's or tomorrow's fold it's outside the frame. You needn't scroll, since the change stays as it
-was until the page turns, or the pointer is `drag_distance` from both its last point and that point at
-`y`. The frame shrinks when the drag ends, so set your scroll offset again then. A press that closes a
-fold returns `:canceled` and starts nothing.
+a move or stretch that's only sideways, that's the time that it holds, so going on sideways at `y`
+keeps its time of day. `y` may be outside the frame, as it is for yesterday's or tomorrow's fold.
+
+You needn't scroll, since the change stays as it was until the page turns, or the pointer is
+`drag_distance` from both its last point and that point at `y`. The frame shrinks when the drag ends,
+so set your scroll offset again then. A press that closes a fold returns `:canceled` and starts nothing.
 
 ## Drawing
 | Call | What it gives |

@@ -26,12 +26,37 @@ pub fn Held.original(self) -> Appointment? {
 }
 
 // Distance and direction are measured from origin. That's the pressed spot, until a fold opens.
-pub data Grab { held: Held, pressed: Spot, origin: Spot }
+pub data Grab {
+  held: Held,
+  pressed: Spot,
+  origin: Spot,
+
+  // If the drag was only sideways when a fold last opened, this is where it carries on.
+  sideways_y: Int? = none,
+}
 
 pub fn Grab.new(take held: Held, pressed: Spot) -> Grab { Grab { held, pressed, origin: pressed } }
 
-// Returns the grab as if the press had been where this grid draws the time that's held.
-pub fn Grab.redrawn(self, grid: Grid) -> Grab {
+// If a move or stretch in the grid is only sideways, returns the whole days that it has gone down
+// its column.
+pub fn Grab.days_down(self, spot: Spot, rules: Rules, grid: Grid) -> Int? {
+  :appointment(appointment, grip) = @held else return none
+  if appointment.when is :all_day(_) or (grip == :body and @is_in_strip(spot, grid)) { return none }
+  (try sideways_travel(@origin, spot, rules, grid)) / 24h - (spot.day - @origin.day)
+}
+
+// A sideways move that has gone a day up may have been told to carry on above the grid. There it
+// has to keep its times.
+fn Grab.is_in_strip(self, spot: Spot, grid: Grid) -> Bool {
+  carries_on = @sideways_y is some(y)
+    and y < grid.top()
+    and (spot.y - y).abs() < grid.view.layout.drag_distance
+  spot.is_above_grid and not carries_on
+}
+
+// Returns the grab as if the press had been where this grid draws the time that's held. days_down
+// is from the grid as it was.
+pub fn Grab.redrawn(self, grid: Grid, days_down: Int?) -> Grab {
   :appointment(appointment, grip) = @held else return self
   :timed(span) = appointment.when else return self
   zone = grid.view.zone
@@ -43,7 +68,8 @@ pub fn Grab.redrawn(self, grid: Grid) -> Grab {
     :edge(edge) => wall_time_at(zone, edge_of(span, edge))
   }
 
-  Grab { ..self, origin: grid.spot_of(@pressed.day, held_time) }
+  origin = grid.spot_of(@pressed.day, held_time)
+  Grab { ..self, origin, sideways_y: days_down.map(days => origin.y + days * grid.axis.height) }
 }
 
 // Returns none if the change would run off the calendar.
@@ -55,7 +81,7 @@ pub fn Grab.change_at(self, spot: Spot, rules: Rules, grid: Grid) -> Change? {
 
   change = try match @held {
     :empty_slot => create(@pressed, spot, rules, grid.view.zone)
-    :appointment(appointment, :body) => move(appointment, @pressed, @origin, spot, rules, grid)
+    :appointment(appointment, :body) => @move(appointment, spot, rules, grid)
     :appointment(appointment, :edge(edge)) => stretch(appointment, edge, @origin, spot, rules, grid)
   }
 
@@ -111,30 +137,24 @@ fn create(pressed: Spot, spot: Spot, rules: Rules, zone: Zone) -> Change? {
   }
 }
 
-fn move(
-  appointment: Appointment,
-  pressed: Spot,
-  origin: Spot,
-  spot: Spot,
-  rules: Rules,
-  grid: Grid,
-) -> Change? {
+fn Grab.move(self, appointment: Appointment, spot: Spot, rules: Rules, grid: Grid) -> Change? {
   zone = grid.view.zone
   change = Change.picking_up(appointment)
   match appointment.when {
-    :timed(span) if spot.is_above_grid => {
+    :timed(span) if @is_in_strip(spot, grid) => {
       // The pressed day stays under the pointer, or the bar's last if it has too few.
-      days_in = (pressed.day - day_at(zone, span.start)).clamp(0, days_in_strip(span) - 1)
+      days_in = (@pressed.day - day_at(zone, span.start)).clamp(0, days_in_strip(span) - 1)
       change.moved_to_day(spot.day - days_in)
     }
     :all_day(dates) if spot.is_above_grid => {
-      change.moved_to_day(dates.first.day_number() + spot.day - pressed.day)
+      change.moved_to_day(dates.first.day_number() + spot.day - @pressed.day)
     }
     :all_day(_) =>
       change.moved_to_time(moment_at(zone, rules.snapped(spot.wall)), rules.starting_length())
     :timed(span) => {
-      wanted = spot.wall - (grabbed_time(span, pressed, grid.view) - wall_time_at(zone, span.start))
-      sideways = sideways_travel(origin, spot, rules, grid)
+      wanted =
+        spot.wall - (grabbed_time(span, @pressed, grid.view) - wall_time_at(zone, span.start))
+      sideways = sideways_travel(@origin, spot, rules, grid)
       start = follow(span, :start, wanted, sideways, rules, zone)
       change.moved_to_time(start, rules.starting_length())
     }

@@ -30,7 +30,7 @@ pub type Event =
 pub type Outcome =
   | nothing
   | turned(List<Date>)  // The view has these days now, and the drag goes on.
-  | opened(Int)  // A fold has opened, and the time that the pointer meant is now drawn at this y.
+  | opened(Int)  // A fold has opened, and the drag carries on from this y.
   | clicked(Hit?)  // The pointer was released without a drag, on an appointment or an empty place.
   | proposed(Change)  // Save it and call set_appointments, or ignore it to turn it down.
   | forbidden(Change)  // It was dropped where it would take up forbidden hours.
@@ -293,6 +293,7 @@ pub fn Week.handle(edit self, event: Event, now: Duration) -> Outcome {
       press.point == point
         and press.grab.pressed == @grid.spot_at(point)
         and press.grab.origin == press.grab.pressed
+        and press.grab.sideways_y is none
         and if press.grab.held is :appointment(held, _) { @appointments.has(held) }
     } else {
       @gesture == old @gesture
@@ -309,7 +310,7 @@ pub fn Week.handle(edit self, event: Event, now: Duration) -> Outcome {
     grab_in(old @gesture) is some(grab)
       and drag.grab.held == grab.held
       and drag.grab.pressed == grab.pressed
-      and if result is not :opened(_) { drag.grab.origin == grab.origin }
+      and if result is not :opened(_) { drag.grab == grab }
   }
 
   // Its ghost follows the pointer, unless that's resting after an opening. A move goes by the grid
@@ -546,7 +547,8 @@ fn Week.turn_if_due(edit self, now: Duration) -> Outcome {
   :turned(@view().days)
 }
 
-// If a fold opens, returns where the time that the pointer meant is drawn now.
+// If a fold opens, returns where the time that the pointer meant is drawn now. In a drag that's
+// only sideways, it means the held time.
 fn Week.open_if_due(edit self, now: Duration) -> Int? {
   wait = try @rules.fold_wait
   :dragging(drag) = edit @gesture else return none
@@ -554,8 +556,10 @@ fn Week.open_if_due(edit self, now: Duration) -> Int? {
   place = if may_wait { @grid.fold_at(drag.point) } else { none }
   fold = try watch(edit drag.fold_linger, place, now, wait)
   drag.fold_linger = none
-  y = @grid.open_under(fold, drag.point)
-  drag.grab = drag.grab.redrawn(@grid)
+  days_down = drag.grab.days_down(@grid.spot_at(drag.point), @rules, @grid)
+  meant_y = @grid.open_under(fold, drag.point)
+  drag.grab = drag.grab.redrawn(@grid, days_down)
+  y = drag.grab.sideways_y else meant_y
   drag.shift = Shift { point: drag.point, y }
   y
 }

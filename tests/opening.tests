@@ -234,7 +234,7 @@ test "an end that was grabbed in the fold goes both ways once it's open" {
 
 test "a body that was grabbed in the fold keeps the same time under the pointer" {
   var week = dragging([on_monday("03:00", "04:00")], point(60, 35), point(180, 35))
-  expect week.handle(:tick, 600ms) == :opened(360)
+  expect week.handle(:tick, 600ms) == :opened(216)
   expect ghost(week) == timed("2027-03-02 03:00", "2027-03-02 04:00")
   expect ghosts_at(edit week, [point(180, 264), point(180, 360)]) == [
     timed("2027-03-02 04:00", "2027-03-02 05:00"),

@@ -47,7 +47,8 @@ fn view_with(folded: [Bool]) -> View {
   View { ..plain_week(), folds }
 }
 
-// The appointment is Monday 09:00 to 10:07, and 09:00 to 12:00 is never folded.
+// The appointment is Monday 09:00 to 10:07, and 09:00 to 12:00 is never folded. So a drag in a fold
+// is only sideways if it holds 09:00 and the pointer means that too, and both give the same y.
 table Pressed | time: Duration {
   start       | 9h
   body        | 9h + 20m
