@@ -1,7 +1,9 @@
 # Notes
 
 ## Open questions about the spec
-None.
+- **Where should a new appointment be when its minimum length doesn't fit in the free time that was
+  pressed?** Here it starts from the whole slot. With one-hour slots and only 08:30 to 08:40 free,
+  drawing down from 08:35 reports 08:00 to 08:15 as forbidden. It could report 08:30 to 08:45.
 
 ## Rules that must always hold
 1. Moving my appointment never changes how long it is.
@@ -39,8 +41,12 @@ Pointer
   in a move) against the pointer, the appointment stays as it was grabbed. Up and down are measured
   in pixels from the press, even if `set_view` has changed the layout or the folds since.
 - A pointer in a fold means the fold's nearer end. An appointment that crosses a fold includes it.
-- A new appointment starts from the pressed slot. If even its minimum length is in forbidden hours,
-  it's reported as forbidden.
+- A new appointment starts from the free part of the pressed slot, around the pressed time. Drawn
+  down, it starts at that part's top, and drawn up, it ends at its bottom. It's drawn up once the
+  pointer is above the whole slot.
+- If the pressed time is forbidden, or the minimum length would reach forbidden hours from there, it
+  starts from the whole slot. From a press in a fold, it starts at the nearest line. If even its
+  minimum length is then in forbidden hours, it's reported as forbidden.
 - A move follows the pointer into forbidden hours, and is marked. A drop there, by pointer or key,
   is reported as forbidden and not as a proposal. The caller still gets the change, and may overrule
   that.

@@ -6,6 +6,7 @@ import ./appointment { Appointment, all_day, days_in_strip }
 import ./change { Change }
 import ./days { WallTime, day_at, moment_at, wall_time_at }
 import ./grid { Grid, Spot }
+import ./hours { forbidden_parts }
 import ./rules { Rules }
 import ./span { Span }
 import ./stretch { Edge, edge_day, edge_of, is_stretch_of, stops_at_forbidden, target_at }
@@ -127,14 +128,30 @@ fn create(pressed: Spot, spot: Spot, rules: Rules, zone: Zone) -> Change? {
   }
 
   bottom = if pressed.is_in_fold { top } else { rules.slot_end(pressed.wall) }
+  slot = Span.between(moment_at(zone, top), moment_at(zone, bottom))
+  edge: Edge = if spot.wall < top { :start } else { :end }
+  seed = try (free_seed(slot, pressed, edge, rules, zone) else seed_in(slot, edge, rules))
   target = moment_at(zone, rules.snapped(spot.wall))
-  if spot.wall < top {
-    seed = try Span.lasting(moment_at(zone, bottom) - rules.min_length, rules.min_length)
-    Change.creating(:timed(seed)).stretched_to_time(:start, target, rules, zone)
-  } else {
-    seed = try Span.lasting(moment_at(zone, top), rules.min_length)
-    Change.creating(:timed(seed)).stretched_to_time(:end, target, rules, zone)
-  }
+  Change.creating(:timed(seed)).stretched_to_time(edge, target, rules, zone)
+}
+
+// Returns the minimum length, with the edge that isn't dragged at that end of the span.
+fn seed_in(span: Span, dragged: Edge, rules: Rules) -> Span? {
+  start = if dragged == :start { span.end - rules.min_length } else { span.start }
+  Span.lasting(start, rules.min_length)
+}
+
+// If a slot is partly forbidden, returns the seed in its free part around the press. Returns none
+// if the pressed time is forbidden, or any of that seed would be.
+fn free_seed(slot: Span, pressed: Spot, dragged: Edge, rules: Rules, zone: Zone) -> Span? {
+  moment = moment_at(zone, pressed.wall)
+  parts = forbidden_parts(slot, rules.forbidden, zone)
+  if parts.is_empty() or parts.any(part => part.start <= moment < part.end) { return none }
+
+  top = parts.last_where(part => part.end <= moment)?.end else slot.start
+  bottom = parts.first_where(part => moment < part.start)?.start else slot.end
+  seed = try seed_in(Span.between(top, bottom), dragged, rules)
+  if forbidden_parts(seed, rules.forbidden, zone).is_empty() { seed } else { none }
 }
 
 fn Grab.move(self, appointment: Appointment, spot: Spot, rules: Rules, grid: Grid) -> Change? {
