@@ -1,8 +1,9 @@
 // Moving an appointment that ends as the clocks change, so that its end isn't drawn at the time
 // that they then show.
-import weekdrag { Layout, View }
-import ../src/samples { booked, timed, view_of, zone_named }
-import ./driver { dragged, play, point, week_with }
+import weekdrag { Hours, Layout, Span, View, When }
+import zone { Zone }
+import ../src/samples { at, booked, timed, view_of, zone_named }
+import ./driver { dragged, night, play, point, presses, week_with }
 
 fn plain_view(first: Str, last: Str, zone_name: Str) -> View {
   View { ..view_of(first, last, zone_named(zone_name)), layout: Layout {} }
@@ -28,4 +29,50 @@ test "so is a night shift" {
   shift = timed("2027-10-30 19:00+02:00", "2027-10-31 02:00+01:00")
   expect dragged(shift, point(780, 156), point(540, 204), view)
     == timed("2027-10-28 20:00+02:00", "2027-10-29 04:00+02:00")
+}
+
+test "so is an evening that ends after the clocks have gone back across midnight" {
+  // They go from 00:01 to 23:01, and Saturday's tile is drawn to the bottom.
+  view = plain_view("2010-11-01", "2010-11-07", "America/Goose_Bay")
+  evening = timed("2010-11-06 22:00-03:00", "2010-11-06 23:15-04:00")
+  expect dragged(evening, point(660, 1164), point(420, 588), view)
+    == timed("2010-11-04 10:00-03:00", "2010-11-04 12:15-03:00")
+}
+
+fn shifted(span: Span, by: Duration) -> When {
+  :timed(Span { start: span.start + by, end: span.end + by })
+}
+
+type Slots = Int where 0 <= it <= 24
+
+test "from each row, what ends by a change of the clocks moves as its tile would with no change" (
+  length: Slots,
+  has_folds: Bool,
+) {
+  // The clocks go back in the first four weeks, and forward in the others.
+  (first, last, zone_name) = each(
+    ("2027-11-01", "2027-11-07", "America/New_York"),
+    ("2027-03-29", "2027-04-04", "America/Santiago"),
+    ("2027-03-29", "2027-04-04", "Australia/Lord_Howe"),
+    ("2027-10-25", "2027-10-31", "Antarctica/Troll"),
+    ("2027-03-08", "2027-03-14", "America/New_York"),
+    ("2027-08-30", "2027-09-05", "America/Santiago"),
+  )
+
+  folds: List<Hours> = if has_folds { [night] } else { [] }
+  view = View { ..plain_view(first, last, zone_name), folds }
+  jump = view.zone.next_change(at("{first} 00:00")) else panic("the clocks change")
+  end = jump - each(0m, 10m)
+  span = Span { start: end - 10m * (length + 1), end }
+
+  // In UTC, an appointment that's later by the week's offset has the same tile.
+  offset = 1s * view.zone.offset_at(span.start).seconds
+  steady = View { ..view, zone: Zone.new_utc() }
+  points = presses(:timed(span), :body, view)
+  expect points == presses(shifted(span, offset), :body, steady)
+  for press in points {
+    to = point(300, 500)
+    some(:timed(moved)) = dragged(:timed(span), press, to, view) else panic("it's in the grid")
+    expect dragged(shifted(span, offset), press, to, steady) == shifted(moved, offset)
+  }
 }
