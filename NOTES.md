@@ -137,6 +137,8 @@ Time
   appointment's start, is already in the second.
 - An appointment's exact length is the time that passes, so eight hours from 22:00 end at 07:00 when
   the clocks go forward.
+- An appointment that ends just as the clocks change is drawn to the time that they were about to
+  show, and a move holds the pressed part of that tile as on any other day.
 - Forbidden hours that end in a repeated hour don't apply again. Hours until 01:30 end at the first
   01:30, and the second 01:00 to 01:30 is free.
 - A conflict is any time shared by two busy appointments, timed or all-day. It's marked, and doesn't

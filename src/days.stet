@@ -25,6 +25,13 @@ pub fn wall_time_at(zone: Zone, moment: Moment) -> WallTime {
   moment - Moment.epoch() + 1s * zone.offset_at(moment).seconds
 }
 
+// Returns the time that a span is drawn to. If it ends just as the clocks change, that's the time
+// that they were about to show.
+pub fn drawn_end(span: Span, zone: Zone) -> WallTime {
+  last = span.last_moment()
+  wall_time_at(zone, last) + (span.end - last)
+}
+
 // Returns the first moment at which the clocks show this time or a later one. So a time that's
 // repeated means its first occurrence, and one that's skipped means the moment of the jump.
 pub fn moment_at(zone: Zone, wall: WallTime) -> Moment {

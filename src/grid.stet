@@ -2,7 +2,7 @@
 
 import ./appointment { When }
 import ./axis { Axis }
-import ./days { WallTime, daily_pieces, day_at, midnight, start_of_day, wall_time_at }
+import ./days { WallTime, daily_pieces, day_at, drawn_end, midnight, start_of_day, wall_time_at }
 import ./hours { Hours }
 import ./paging { Side, turned_days }
 import ./span { Span }
@@ -186,9 +186,7 @@ fn Grid.timed_rect(self, column: Int, part: Span) -> Rect {
   zone = @view.zone
   day = @day_of(column)
   top = @row_of(day, wall_time_at(zone, part.start))
-
-  // A part that ends just as the clocks change ends at the time that they were about to show.
-  bottom = @row_of(day, wall_time_at(zone, part.last_moment()) + 1us)
+  bottom = @row_of(day, drawn_end(part, zone))
   height = max(bottom - top, min(@view.layout.min_tile_height, @axis.height))
   y = @top() + min(top, @axis.height - height)
   Rect { x: @x_of(column), y, width: @view.layout.day_width, height }

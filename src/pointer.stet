@@ -4,7 +4,7 @@
 import zone { Zone }
 import ./appointment { Appointment, all_day, days_in_strip }
 import ./change { Change }
-import ./days { WallTime, day_at, moment_at, wall_time_at }
+import ./days { WallTime, day_at, drawn_end, midnight, moment_at, wall_time_at }
 import ./grid { Grid, Spot }
 import ./hours { forbidden_parts }
 import ./rules { Rules }
@@ -63,10 +63,8 @@ pub fn Grab.redrawn(self, grid: Grid, days_down: Int?) -> Grab {
   zone = grid.view.zone
   held_time = match grip {
     :body => grabbed_time(span, @pressed, grid.view)
-
-    // An end that's just as the clocks change is drawn at the time that they were about to show.
-    :edge(:end) if span.length() > 0s => wall_time_at(zone, span.last_moment()) + 1us
-    :edge(edge) => wall_time_at(zone, edge_of(span, edge))
+    :edge(:start) => wall_time_at(zone, span.start)
+    :edge(:end) => drawn_end(span, zone)
   }
 
   origin = grid.spot_of(@pressed.day, held_time)
@@ -181,8 +179,10 @@ fn Grab.move(self, appointment: Appointment, spot: Spot, rules: Rules, grid: Gri
 // Returns the time that stays under the pointer. A tile can be drawn taller than its times, so the
 // press may be a little outside them. If a fold has put it far outside, it holds their nearer end.
 fn grabbed_time(span: Span, pressed: Spot, view: View) -> WallTime {
-  start = wall_time_at(view.zone, span.start)
-  inside = max(start, min(pressed.wall, wall_time_at(view.zone, span.end)))
+  zone = view.zone
+  is_cut = day_at(zone, span.last_moment()) > pressed.day
+  end = if is_cut { midnight(pressed.day + 1) } else { drawn_end(span, zone) }
+  inside = max(wall_time_at(zone, span.start), min(pressed.wall, end))
   overhang = view.layout.duration_of(view.layout.min_tile_height)
   if (pressed.wall - inside).abs() <= overhang { pressed.wall } else { inside }
 }
