@@ -4,6 +4,10 @@
 - **Where should a new appointment be when its minimum length doesn't fit in the free time that was
   pressed?** Here it starts from the whole slot. With one-hour slots and only 08:30 to 08:40 free,
   drawing down from 08:35 reports 08:00 to 08:15 as forbidden. It could report 08:30 to 08:45.
+- **Does rule 15 cover going back to the pressed column, from a row that would be snapped there?** Here
+  it doesn't, since with no opening that's no longer a sideways drag. Say that 03:00 to 04:00 is pressed
+  in the folded night, and taken to another day 4 pixels lower. Back in its own column it would be
+  snapped to 06:00, but after an opening it stays at 03:00.
 
 ## Rules that must always hold
 1. Moving my appointment never changes how long it is.

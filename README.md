@@ -183,6 +183,9 @@ These hold for every call that returns. The numbers are those of the rules in NO
   strip. Dragging the body is always a move or a copy. The move and all-day keys keep the length even
   of an appointment that's new or has been stretched, and give it its days back after a visit to the
   grid.
+- **Into the strip (14).** If a timed appointment that's moved or copied has a bar, and the pointer is
+  above the grid, the bar covers the pointer's day. That holds each time the drag follows the pointer:
+  at a move, a release or a turn of the page. That it becomes a bar is only tested.
 - **Copying (12, 13).** `:copy` returns `:nothing`, and changes nothing but whether copying is on. It
   works just on a press or drag of a body, or a drag by keys whose action is still move. Each drag
   begins with copying off, and once it's on, it lasts until it's turned off or the drag ends. The
@@ -235,9 +238,8 @@ These hold for every call that returns. The numbers are those of the rules in NO
 
 ### Where the proofs stop
 - That no midnight or forbidden hour is missed is proved for the years 0 to 9999, in any zone.
-- The proofs limit what a drag may do to an appointment, but don't say where it lands. They would still
-  hold if it went to the wrong time, or didn't move at all. REVIEWS.md has two cases where it lands
-  wrongly.
+- The proofs limit what a drag may do to an appointment, but don't say just where it lands. They would
+  still hold if it went to the wrong time, or didn't move at all.
 
 ### What's only tested
 - That a drag gives a change, and goes to the right snapped time or day, with folds and across changes
@@ -246,10 +248,14 @@ These hold for every call that returns. The numbers are those of the rules in NO
   step that stops it is proved, but not how the pointer and the keys use that step.
 - That a release, a drop or a cancel ends a drag, and that a move, a tick or a key doesn't.
 - Which appointment and handle a press is on, clicks and where `begin_new` starts.
-- How many days a timed appointment gets in the strip, and the time of day that it comes back to.
+- That a wobble which touches a fold keeps the time of day, and that a new appointment starts from the
+  free part of its slot.
+- How many days a timed appointment gets in the strip, which of them is under the pointer, and the time
+  of day that it comes back to.
 - That left and right remember a time that the clocks skip, and other keys forget it.
 - That the page follows the keys, and when a drag that began at a side may start to turn it.
 - Whether a point is in a fold and which, how folds are joined and laid out, and the `y` of an opening.
+- That going on sideways at that `y` gives the times that it would with no opening (15).
 - That the page turns under a copy, and takes it along, just as it does a move.
 - How keys step through opened hours, and leave the strip while they're open.
 - Every rectangle: ghosts, marks, tiles and folds.
@@ -257,5 +263,5 @@ These hold for every call that returns. The numbers are those of the rules in NO
 
 Besides examples, the tests play generated sessions in weeks when the clocks change and in made-up
 zones, reloads during each kind of drag, drags from each row of a tile, walks by keys over jumps of the
-clocks, copies beside the same moves, and drags against plain models of snapping, of the page turns
-and of opening folds.
+clocks, copies beside the same moves, sideways drags with and without an opening, and drags against
+plain models of snapping, of drawing beside forbidden hours, of the page turns and of opening folds.
