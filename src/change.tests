@@ -1,7 +1,7 @@
 import tzdata
 import zone { Offset }
 import ./hours { ForbiddenHours, Hours, Weekday }
-import ./samples { at, booked, day, new_york, timed, whole_days, zone_named }
+import ./samples { at, booked, day, forbidden_lunch, new_york, timed, whole_days, zone_named }
 
 fn holding(when: When) -> Change { Change.picking_up(booked("a", when)) }
 
@@ -42,11 +42,9 @@ test "nothing is moved off the end of the calendar" {
   expect holding(whole_days("2027-03-01", "2027-03-02")).moved_to_day(day("9999-12-31")) is none
 }
 
-const lunch = ForbiddenHours { hours: Hours { from: 12h, to: 13h } }
-
 // Stretches an appointment within one day, and returns its times as "09:00-10:00".
 fn stretch(from: Str, to: Str, edge: Edge, target: Str) -> Text {
-  rules = Rules { min_length: 30m, forbidden: [lunch] }
+  rules = Rules { min_length: 30m, forbidden: [forbidden_lunch] }
   change = holding(timed("2027-03-01 {from}", "2027-03-01 {to}"))
   result = change.stretched_to_time(edge, at("2027-03-01 {target}"), rules, Zone.new_utc())
   some(:timed(span)) = result?.when else panic("it's timed")

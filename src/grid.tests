@@ -1,5 +1,6 @@
 import ./hours { Hours }
-import ./samples { date, day, first_week, new_york, rect, slot, strip, timed, view_of, whole_days }
+import ./samples { date, day, first_week, lunch_fold, new_york, night_fold, rect, slot, strip }
+import ./samples { timed, view_of, whole_days }
 import ./view { Layout }
 
 fn rects(view: View, when: When) -> List<Rect> {
@@ -22,7 +23,7 @@ test "below the grid is tomorrow, and above it is yesterday" {
 }
 
 test "tomorrow's hours are folded like today's" {
-  grid = Grid.new(View { ..first_week(), folds: [Hours { from: 22h, to: 7h }] })
+  grid = Grid.new(View { ..first_week(), folds: [night_fold] })
   bottom = 10 + 15 * 60 + 10
   expect grid.spot_at(Point { x: 50, y: bottom + 10 + 60 }).wall == midnight(day("2027-03-02")) + 8h
 }
@@ -102,19 +103,18 @@ test "pieces are drawn by the clock when it changes" {
 }
 
 test "a fold opens and closes, and the view keeps it all the while" {
-  (night, lunch) = (Hours { from: 22h, to: 7h }, Hours { from: 12h, to: 13h })
-  var grid = Grid.new(View { ..first_week(), folds: [night, lunch] })
+  var grid = Grid.new(View { ..first_week(), folds: [night_fold, lunch_fold] })
   closed = grid.axis
-  grid.open(night)
-  expect grid.axis == Grid.new(View { ..first_week(), folds: [lunch] }).axis
-  expect grid.has_open_fold() and grid.view.folds == [night, lunch]
+  grid.open(night_fold)
+  expect grid.axis == Grid.new(View { ..first_week(), folds: [lunch_fold] }).axis
+  expect grid.has_open_fold() and grid.view.folds == [night_fold, lunch_fold]
 
   grid.close_folds()
   expect grid.axis == closed and not grid.has_open_fold()
 }
 
 test "opening hours that aren't folded opens no fold" {
-  var grid = Grid.new(View { ..first_week(), folds: [Hours { from: 22h, to: 7h }] })
+  var grid = Grid.new(View { ..first_week(), folds: [night_fold] })
   grid.open(Hours { from: 7h, to: 22h })
   expect not grid.has_open_fold()
 }

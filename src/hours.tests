@@ -1,10 +1,8 @@
-import ./samples { at, between, new_york }
-
-const nights = ForbiddenHours { hours: Hours { from: 22h, to: 6h } }
+import ./samples { at, between, forbidden_nights, new_york }
 
 test "overnight hours are found from either side of midnight" {
   span = between("2027-03-01 05:00", "2027-03-02 01:00")
-  expect forbidden_parts(span, [nights], Zone.new_utc()) == [
+  expect forbidden_parts(span, [forbidden_nights], Zone.new_utc()) == [
     between("2027-03-01 05:00", "2027-03-01 06:00"),
     between("2027-03-01 22:00", "2027-03-02 01:00"),
   ]
@@ -13,20 +11,20 @@ test "overnight hours are found from either side of midnight" {
 test "a weekend and the nights around it are one part" {
   weekend = ForbiddenHours { hours: Hours { from: 0h, to: 24h }, weekdays: [:sunday, :saturday] }
   span = between("2027-03-05 12:00", "2027-03-08 12:00")
-  expect forbidden_parts(span, [weekend, nights], Zone.new_utc())
+  expect forbidden_parts(span, [weekend, forbidden_nights], Zone.new_utc())
     == [between("2027-03-05 22:00", "2027-03-08 06:00")]
 }
 
 test "hours that only touch are one part, in whichever order they're given" {
   evenings = ForbiddenHours { hours: Hours { from: 18h, to: 22h } }
   span = between("2027-03-01 12:00", "2027-03-02 12:00")
-  expect forbidden_parts(span, [nights, evenings], Zone.new_utc())
+  expect forbidden_parts(span, [forbidden_nights, evenings], Zone.new_utc())
     == [between("2027-03-01 18:00", "2027-03-02 06:00")]
 }
 
 test "forbidden hours follow the clock when it changes" {
   span = between("2027-03-13 12:00-05:00", "2027-03-14 12:00-04:00")
-  expect forbidden_parts(span, [nights], new_york())
+  expect forbidden_parts(span, [forbidden_nights], new_york())
     == [between("2027-03-13 22:00-05:00", "2027-03-14 06:00-04:00")]
 }
 

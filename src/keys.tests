@@ -1,14 +1,12 @@
-import ./hours { ForbiddenHours, Hours }
-import ./samples { booked, first_week, new_york, timed, view_of, whole_days }
+import ./hours { Hours }
+import ./samples { booked, first_week, forbidden_lunch, new_york, timed, view_of, whole_days }
 import ./view { View }
-
-const lunch = ForbiddenHours { hours: Hours { from: 12h, to: 13h } }
 
 fn after(when: When, keys: [Key], view: View = first_week()) -> When? {
   grid = Grid.new(view)
   var carry = Carry { change: Change.picking_up(booked("a", when)) }
   for key in keys {
-    carry = try carry.after(key, Rules { forbidden: [lunch] }, grid)
+    carry = try carry.after(key, Rules { forbidden: [forbidden_lunch] }, grid)
   }
 
   carry.change.when

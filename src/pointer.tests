@@ -1,11 +1,11 @@
 import ./appointment { When }
 import ./grid { Grid }
-import ./hours { ForbiddenHours, Hours }
-import ./samples { booked, first_week, new_york, slot, strip, timed, view_of, whole_days }
+import ./hours { Hours }
+import ./samples { booked, first_week, forbidden_lunch, new_york, night_fold, slot, strip, timed }
+import ./samples { view_of, whole_days }
 import ./view { Point, View }
 
-const lunch = ForbiddenHours { hours: Hours { from: 12h, to: 13h } }
-const usual_rules = Rules { min_length: 30m, forbidden: [lunch] }
+const usual_rules = Rules { min_length: 30m, forbidden: [forbidden_lunch] }
 
 fn drag(
   held: Held,
@@ -23,9 +23,7 @@ fn body(when: When) -> Held { :appointment(booked("a", when), :body) }
 fn handle(when: When, edge: Edge) -> Held { :appointment(booked("a", when), :edge(edge)) }
 
 // On Monday the 1st, 07:00 is at y = 10, 22:00 is at 910 and the bottom is at 920.
-fn folded_nights() -> View {
-  View { ..first_week(), folds: [Hours { from: 22h, to: 7h }] }
-}
+fn folded_nights() -> View { View { ..first_week(), folds: [night_fold] } }
 
 test "a new appointment takes in the pressed slot, whichever way it's dragged" {
   press = slot(0, 9h + 10m)

@@ -4,8 +4,14 @@ import time { Date }
 import tzdata
 import zone { Zone }
 import ./appointment { AllDay, Appointment, When }
+import ./hours { ForbiddenHours, Hours }
 import ./span { Span }
 import ./view { Layout, Point, Rect, View }
+
+pub const night_fold = Hours { from: 22h, to: 7h }
+pub const lunch_fold = Hours { from: 12h, to: 13h }
+pub const forbidden_nights = ForbiddenHours { hours: Hours { from: 22h, to: 6h } }
+pub const forbidden_lunch = ForbiddenHours { hours: Hours { from: 12h, to: 13h } }
 
 pub fn date(text: Str) -> Date { Date.parse(text) else panic("not a date") }
 

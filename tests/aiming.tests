@@ -1,18 +1,8 @@
 // Where a drag or a key takes an appointment, when its tile isn't a plain picture of its times.
-import weekdrag { Direction, Event, Grip, Hours, Key, Layout, Point, Rules, Span, View, When }
-import ../src/samples {
-  at, booked, first_week, new_york, slot, timed, view_of, whole_days, zone_named,
-}
-import ./driver { dragged, keyed, play, presses, week_with }
-
-// What a drag by this much does on an ordinary day.
-fn shifted(span: Span, grip: Grip, by: Duration) -> When {
-  :timed(match grip {
-    :body => Span { start: span.start + by, end: span.end + by }
-    :edge(:start) => Span { ..span, start: min(span.start + by, span.end - 15m) }
-    :edge(:end) => Span { ..span, end: max(span.end + by, span.start + 15m) }
-  })
-}
+import weekdrag { Direction, Grip, Hours, Key, Layout, Point, Rules, Span, View, When }
+import ../src/samples { at, first_week, new_york, night_fold, slot, timed, view_of, whole_days }
+import ../src/samples { zone_named }
+import ./driver { Minute, dragged, keyed, play, presses, previewed, shifted, week_with }
 
 type Slots = Int where 1 <= it <= 10
 
@@ -70,7 +60,7 @@ test "what starts after the clocks have gone back is dragged as on any other day
 
 test "a step up from a skipped midnight crosses the evening's fold" {
   page = view_of("2027-08-30", "2027-09-05", zone_named("America/Santiago"))
-  view = View { ..page, folds: [Hours { from: 22h, to: 7h }] }
+  view = View { ..page, folds: [night_fold] }
   expect keyed(timed("2027-09-05 01:00-03:00", "2027-09-05 01:30-03:00"), [:move(:up)], view)
     == timed("2027-09-04 22:00-04:00", "2027-09-04 22:30-04:00")
 }
@@ -88,13 +78,13 @@ test "steps up retrace steps down, where the clocks go forward" (slots: Slots, h
   var week = week_with([], Rules { snap }, view), stops = List<When?>()
   week.begin_new(view.days[0], 0h)
   for _ in 0..36h / snap {
-    stops.push(week.preview()?.change.when)
+    stops.push(previewed(week))
     _ = play(edit week, [:key(:move(:down))])
   }
 
   for stop in reverse stops {
     _ = play(edit week, [:key(:move(:up))])
-    expect week.preview()?.change.when == stop
+    expect previewed(week) == stop
   }
 }
 
@@ -123,13 +113,11 @@ test "within the strip, keys do the same in every zone" (
 
 test "a pixel's wobble in a fold doesn't change the time of day" {
   // The evening's fold has the rows 732 to 743, and the tile covers them all.
-  view = View { ..first_week(), layout: Layout { top: -24 }, folds: [Hours { from: 22h, to: 7h }] }
+  view = View { ..first_week(), layout: Layout { top: -24 }, folds: [night_fold] }
   late = timed("2027-03-01 22:30", "2027-03-01 23:30")
   expect dragged(late, Point { x: 60, y: 737 }, Point { x: 180, y: 738 }, view)
     == timed("2027-03-02 22:30", "2027-03-02 23:30")
 }
-
-type Minute = Int where 0 <= it < 24 * 60
 
 test "a sideways drag keeps the time of day, wherever the tile is grabbed" (
   minute: Minute,
@@ -137,7 +125,7 @@ test "a sideways drag keeps the time of day, wherever the tile is grabbed" (
   fold_height: Slots,
 ) {
   layout = Layout { fold_height: each(1, 4) * fold_height }
-  folds = [Hours { from: 22h, to: 7h }, Hours { from: 12h, to: 14h }]
+  folds = [night_fold, Hours { from: 12h, to: 14h }]
   view = View { ..first_week(), layout, folds }
   start = at("2027-03-02 00:00") + 1m * minute
   span = Span { start, end: start + 10m * length }
@@ -178,7 +166,7 @@ test "a tile moves as far as the pointer, however tall it's drawn and wherever i
 }
 
 test "a drag isn't a wobble once it has gone the drag distance, or half a slot" {
-  view = View { ..first_week(), layout: Layout { top: -24 }, folds: [Hours { from: 22h, to: 7h }] }
+  view = View { ..first_week(), layout: Layout { top: -24 }, folds: [night_fold] }
   evening = timed("2027-03-01 21:00", "2027-03-01 22:00")
   end = Point { x: 60, y: 731 }
   expect dragged(evening, end, Point { x: 60, y: 740 }, view, Rules { snap: 1h })

@@ -1,25 +1,18 @@
 // Dropping a copy in place of a move.
 import weekdrag { Action, Appointment, Change, Event, Hit, Outcome, Rules, View, Week, When }
-import ../src/samples { booked, date, new_york, rect, timed, view_of, whole_days }
-import ./driver { folded_week, nights, on_monday, plain_week, play, point, week_with }
+import ../src/samples { booked, date, forbidden_nights, new_york, rect, timed, view_of, whole_days }
+import ./driver { dragged_to_tuesday, folded_week, nine_to_ten, on_monday, plain_week, play, point }
+import ./driver { week_with }
 
 const on = Event.copy(true)
 const off = Event.copy(false)
 const right = Event.key(:move(:right))
 const end_down = Event.key(:stretch(:end, :down))
 
-fn nine_to_ten() -> Appointment { on_monday("09:00", "10:00") }
-
 fn tuesday() -> When { timed("2027-03-02 09:00", "2027-03-02 10:00") }
 
 fn week_of(appointment: Appointment = nine_to_ten(), rules: Rules = Rules {}) -> Week {
   week_with([appointment], rules, plain_week())
-}
-
-fn dragged_to_tuesday() -> Week {
-  var week = week_of()
-  _ = play(edit week, [:press(point(60, 480)), :move(point(180, 480))])
-  week
 }
 
 fn carrying(appointment: Appointment = nine_to_ten(), view: View = plain_week()) -> Week {
@@ -208,7 +201,7 @@ test "an edit to the original or a new zone ends the drag, and its copying" {
 }
 
 test "a copy at its original's own times is canceled, even in forbidden hours" {
-  var week = week_of(on_monday("05:00", "10:00"), Rules { forbidden: [nights] })
+  var week = week_of(on_monday("05:00", "10:00"), Rules { forbidden: [forbidden_nights] })
   there = point(60, 480)
   expect play(edit week, [:press(there), on, :move(point(180, 480)), :release(there)]) == :canceled
   week.pick_up("m")
@@ -226,7 +219,7 @@ test "a copy is marked where it overlaps its original, and can still be dropped"
 }
 
 test "a move can ease out of forbidden hours, but a copy at those times is forbidden" {
-  var week = week_of(on_monday("05:00", "10:00"), Rules { forbidden: [nights] })
+  var week = week_of(on_monday("05:00", "10:00"), Rules { forbidden: [forbidden_nights] })
   (press, release) = (Event.press(point(60, 480)), Event.release(point(60, 504)))
   later = on_monday("05:30", "10:30").when
   expect proposed(play(edit week, [press, release])) == (:move, later)

@@ -1,8 +1,8 @@
-import weekdrag { DuplicateId, Event, Hit, Hours, Layout, Point, Rules, View, Week }
+import weekdrag { DuplicateId, Event, Hit, Layout, Point, Rules, View, Week }
 import zone { Offset, Zone }
-import ../src/samples { between, booked, date, first_week, rect, slot, strip, timed, whole_days }
-import ../src/samples { at, new_york, view_of }
-import ./driver { meeting, nights, play, proposal, week_with }
+import ../src/samples { at, between, booked, date, first_week, forbidden_nights, new_york }
+import ../src/samples { night_fold, rect, slot, strip, timed, view_of, whole_days }
+import ./driver { meeting, play, previewed, proposal, week_with }
 
 test "a drag shows ghosts and conflicts, and its release proposes the change" {
   var week = week_with([meeting(), booked("flight", timed("2027-03-03 00:00", "2027-03-03 04:00"))])
@@ -52,7 +52,7 @@ test "keys leave a drag by the pointer alone" {
   var week = week_with([meeting()])
   _ = play(edit week, [:press(slot(0, 570m)), :move(slot(2, 570m))])
   expect week.handle(:key(:move(:down)), 0s) == :nothing
-  expect week.preview()?.change.when == timed("2027-03-03 09:00", "2027-03-03 10:30")
+  expect previewed(week) == timed("2027-03-03 09:00", "2027-03-03 10:30")
 }
 
 test "the caller chooses how far a click may move, in any direction" {
@@ -88,7 +88,7 @@ test "a drag proposes nothing if it's canceled, loses its release or ends where 
 test "a drag into the strip and back restores the length" {
   var week = week_with([meeting()])
   _ = play(edit week, [:press(slot(0, 570m)), :move(strip(2))])
-  expect week.preview()?.change.when == whole_days("2027-03-03", "2027-03-03", 90m)
+  expect previewed(week) == whole_days("2027-03-03", "2027-03-03", 90m)
   expect proposal(week.handle(:release(slot(2, 870m)), 0s))
     == timed("2027-03-03 14:00", "2027-03-03 15:30")
 }
@@ -103,7 +103,7 @@ test "so does a drop in the strip, and a later drag back" {
 }
 
 test "a stretch stops at forbidden hours, while a move into them is marked and not proposed" {
-  var week = week_with([meeting()], Rules { forbidden: [nights] })
+  var week = week_with([meeting()], Rules { forbidden: [forbidden_nights] })
   expect proposal(play(edit week, [:press(slot(0, 628m)), :release(slot(1, 9h))]))
     == timed("2027-03-01 09:00", "2027-03-01 22:00")
 
@@ -118,13 +118,13 @@ test "the ghost stays behind when the pointer leaves the calendar" {
   var week = Week.new(View { ..first_week(), days: [date("9999-12-31")] })
   week.set_appointments([booked("last", whole_days("9999-12-30", "9999-12-31"))])
   _ = play(edit week, [:press(strip(0)), :move(slot(0, 9h)), :move(slot(0, 40h))])
-  expect week.preview()?.change.when == timed("9999-12-31 09:00", "9999-12-31 10:00")
+  expect previewed(week) == timed("9999-12-31 09:00", "9999-12-31 10:00")
 }
 
 test "the calendar ends at the zone's own midnight" {
   var week = week_with([], view: view_of("9999-12-31", "9999-12-31", new_york()))
   _ = play(edit week, [:press(slot(0, 23h)), :move(slot(0, 24h)), :move(slot(0, 25h))])
-  some(:timed(span)) = week.preview()?.change.when else panic("it's being dragged")
+  some(:timed(span)) = previewed(week) else panic("it's being dragged")
   expect span.start == at("9999-12-31 23:00") + 5h and span.length() == 1h
 }
 
@@ -136,16 +136,16 @@ test "appointments that share an id are refused, and the old ones are kept" {
 
 test "the caller is told where to draw the grid" {
   var week = week_with([])
-  week.set_view(View { ..week.view(), folds: [Hours { from: 22h, to: 7h }] })
+  week.set_view(View { ..week.view(), folds: [night_fold] })
   expect week.bounds() == rect(0, -30, 700, 950)
   expect week.fold_rects() == [rect(0, 0, 700, 10), rect(0, 910, 700, 10)]
   expect week.y_of(9h) == 130
 }
 
 test "a pointer that's absurdly far away still stretches only to tonight" {
-  var week = week_with([meeting()], Rules { forbidden: List.filled(100, nights) })
+  var week = week_with([meeting()], Rules { forbidden: List.filled(100, forbidden_nights) })
   _ = play(edit week, [:press(slot(0, 628m)), :move(Point { x: 50, y: (1 << 31) - 1 })])
-  expect week.preview()?.change.when == timed("2027-03-01 09:00", "2027-03-01 22:00")
+  expect previewed(week) == timed("2027-03-01 09:00", "2027-03-01 22:00")
 }
 
 test "a caller can cut a span at its zone's midnights" {

@@ -1,9 +1,9 @@
 // Moving an appointment that ends as the clocks change, so that its end isn't drawn at the time
 // that they then show.
-import weekdrag { Hours, Layout, Span, View, When }
+import weekdrag { Hours, Layout, Span, View }
 import zone { Zone }
-import ../src/samples { at, booked, timed, view_of, zone_named }
-import ./driver { dragged, night, play, point, presses, week_with }
+import ../src/samples { at, booked, night_fold, timed, view_of, zone_named }
+import ./driver { dragged, play, point, presses, shifted, week_with }
 
 fn plain_view(first: Str, last: Str, zone_name: Str) -> View {
   View { ..view_of(first, last, zone_named(zone_name)), layout: Layout {} }
@@ -39,10 +39,6 @@ test "so is an evening that ends after the clocks have gone back across midnight
     == timed("2010-11-04 10:00-03:00", "2010-11-04 12:15-03:00")
 }
 
-fn shifted(span: Span, by: Duration) -> When {
-  :timed(Span { start: span.start + by, end: span.end + by })
-}
-
 type Slots = Int where 0 <= it <= 24
 
 test "from each row, what ends by a change of the clocks moves as its tile would with no change" (
@@ -59,7 +55,7 @@ test "from each row, what ends by a change of the clocks moves as its tile would
     ("2027-08-30", "2027-09-05", "America/Santiago"),
   )
 
-  folds: List<Hours> = if has_folds { [night] } else { [] }
+  folds: List<Hours> = if has_folds { [night_fold] } else { [] }
   view = View { ..plain_view(first, last, zone_name), folds }
   jump = view.zone.next_change(at("{first} 00:00")) else panic("the clocks change")
   end = jump - each(0m, 10m)
@@ -69,10 +65,10 @@ test "from each row, what ends by a change of the clocks moves as its tile would
   offset = 1s * view.zone.offset_at(span.start).seconds
   steady = View { ..view, zone: Zone.new_utc() }
   points = presses(:timed(span), :body, view)
-  expect points == presses(shifted(span, offset), :body, steady)
+  expect points == presses(shifted(span, :body, offset), :body, steady)
   for press in points {
     to = point(300, 500)
     some(:timed(moved)) = dragged(:timed(span), press, to, view) else panic("it's in the grid")
-    expect dragged(shifted(span, offset), press, to, steady) == shifted(moved, offset)
+    expect dragged(shifted(span, :body, offset), press, to, steady) == shifted(moved, :body, offset)
   }
 }

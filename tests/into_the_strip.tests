@@ -1,7 +1,7 @@
 // Which days a timed appointment gets when the pointer takes it into the strip.
 import weekdrag { Span, View }
 import ../src/samples { booked, date, timed, whole_days, zone_named }
-import ./driver { dragged, plain_week, play, point, proposal, week_with }
+import ./driver { dragged, plain_week, play, point, previewed, proposal, week_with }
 
 test "a conference that's pulled straight up from its last day keeps its days" {
   conference = booked("m", timed("2027-03-01 09:00", "2027-03-03 17:00"))
@@ -36,7 +36,7 @@ test "a bar that can't follow the pointer to the calendar's end doesn't stay on 
   conference = booked("m", timed("9999-12-25 09:00", "9999-12-27 17:00"))
   var week = week_with([conference], view: view)
   _ = play(edit week, [:press(point(60, 480)), :move(point(540, 10)), :move(point(780, 10))])
-  expect week.preview()?.change.when == whole_days("9999-12-29", "9999-12-31", 56h)
+  expect previewed(week) == whole_days("9999-12-29", "9999-12-31", 56h)
   expect play(edit week, [:move(point(180, 10)), :release(point(780, 10))]) == :canceled
 }
 
@@ -68,7 +68,7 @@ test "from any tile to any column, the bar has the pressed day there, or else it
     _ = play(edit week, [:press(point(rect.x + 60, rect.y + rect.height / 2)), :copy(is_copy)])
     for column, day in days {
       _ = play(edit week, [:move(point(120 * column + 60, 10))])
-      some(:all_day(bar)) = week.preview()?.change.when else panic("it's in the strip")
+      some(:all_day(bar)) = previewed(week) else panic("it's in the strip")
       bar_days = bar.first.through(bar.last)
       expect bar_days.size == count and bar.timed_length == 1h * hours
       expect (bar_days.get(days_in) else bar.last) == day

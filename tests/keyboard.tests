@@ -1,8 +1,7 @@
 import weekdrag { Direction, Event, Key, Rules, Span, View, When }
-import ../src/samples {
-  at, booked, date, first_week, new_york, rect, slot, timed, view_of, whole_days, zone_named,
-}
-import ./driver { keyed, meeting, nights, play, proposal, week_with }
+import ../src/samples { at, booked, date, first_week, forbidden_nights, new_york, rect, slot }
+import ../src/samples { timed, view_of, whole_days, zone_named }
+import ./driver { keyed, meeting, play, previewed, proposal, week_with }
 
 test "keys move an appointment, and the page follows it" {
   var week = week_with([meeting()])
@@ -35,7 +34,7 @@ test "the page follows a stretched end once it's past the zone's midnight" {
   var week = week_with([], view: view_of("2027-03-01", "2027-03-07", new_york()))
   week.begin_new(date("2027-03-07"), 22h + 45m)
   expect play(edit week, [:key(:stretch(:end, :down))]) == :nothing
-  expect week.preview()?.change.when == timed("2027-03-07 22:45-05:00", "2027-03-08 00:00-05:00")
+  expect previewed(week) == timed("2027-03-07 22:45-05:00", "2027-03-08 00:00-05:00")
   expect play(edit week, [:key(:stretch(:end, :down))])
     == :turned(date("2027-03-08").through(date("2027-03-14")))
 }
@@ -67,7 +66,7 @@ test "a stretch in the strip doesn't lose the time of day that it left" {
   var week = week_with([hour])
   week.pick_up("m")
   _ = play(edit week, [:key(:toggle_all_day), :key(:stretch(:end, :right)), :key(:toggle_all_day)])
-  expect week.preview()?.change.when == hour.when
+  expect previewed(week) == hour.when
   expect play(edit week, [:drop]) == :canceled
 }
 
@@ -84,12 +83,12 @@ test "keys use the caller's slot and default length, but never less than the min
   rules = Rules { snap: 30m, default_length: 40m, min_length }
   var week = week_with([booked("trip", whole_days("2027-03-02", "2027-03-02"))], rules)
   week.begin_new(date("2027-03-02"), each(9h + 15m, 9h + 44m))
-  expect week.preview()?.change.when == timed("2027-03-02 09:30", "2027-03-02 {end}")
+  expect previewed(week) == timed("2027-03-02 09:30", "2027-03-02 {end}")
 
   // It enters the grid at midnight, which is 19 slots above 09:30.
   week.pick_up("trip")
   _ = play(edit week, [Event.key(:toggle_all_day)] + List.filled(19, Event.key(:move(:down))))
-  expect week.preview()?.change.when == timed("2027-03-02 09:30", "2027-03-02 {end}")
+  expect previewed(week) == timed("2027-03-02 09:30", "2027-03-02 {end}")
 }
 
 test "a new appointment is snapped, and is at least the minimum length" {
@@ -101,7 +100,7 @@ test "a new appointment is snapped, and is at least the minimum length" {
 }
 
 test "a drop by keys in forbidden hours isn't proposed" {
-  var week = week_with([], Rules { forbidden: [nights] })
+  var week = week_with([], Rules { forbidden: [forbidden_nights] })
   week.begin_new(date("2027-03-02"), 6h)
   expect play(edit week, [:key(:move(:up)), :drop]) is :forbidden(_)
 }
@@ -110,7 +109,7 @@ test "a hovering pointer leaves a drag by keys alone, and a press or Escape ends
   var week = week_with([meeting()])
   week.pick_up("meeting")
   expect play(edit week, [:move(slot(9, 3h)), :release(slot(3, 3h))]) == :nothing
-  expect week.preview()?.change.when == meeting().when
+  expect previewed(week) == meeting().when
   expect play(edit week, [each(:press(slot(3, 3h)), :cancel)]) == :canceled
   expect play(edit week, [:key(:move(:down)), :drop]) == :nothing
 }
@@ -127,7 +126,7 @@ fn expect_ignored(when: When, day: Str, zone_name: Str, key: Key) {
   var week = week_with([booked("a", when)], view: view_of(day, day, zone_named(zone_name)))
   week.pick_up("a")
   expect play(edit week, [:key(key)]) == :nothing
-  expect week.preview()?.change.when == when and week.view().days == [date(day)]
+  expect previewed(week) == when and week.view().days == [date(day)]
 }
 
 test "keys stop at both ends of the calendar, by the zone's own clock" {

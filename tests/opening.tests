@@ -1,30 +1,8 @@
 // Folds that open under a pointer that stays in them.
-import weekdrag {
-  Appointment, Event, ForbiddenHours, Hours, Layout, Point, Rules, View, Week, When,
-}
-import ../src/samples { booked, date, new_york, timed, whole_days }
-import ./driver { folded_week, night, on_monday, plain_week, play, point, proposal, week_with }
-
-const waiting = Rules { fold_wait: 500ms }
-const lunch = Hours { from: 12h, to: 13h }
-
-// The press is at 0 ms and the move at 100 ms, so a fold that it's in is due at 600 ms.
-fn dragging(
-  appointments: List<Appointment>,
-  from: Point,
-  to: Point,
-  rules: Rules = waiting,
-  view: View = folded_week(),
-) -> Week {
-  var week = week_with(appointments, rules, view)
-  _ = week.handle(:press(from), 0ms)
-  expect week.handle(:move(to), 100ms) == :nothing
-  week
-}
-
-fn ghost(week: Week) -> When? { week.preview()?.change.when }
-
-fn nine_to_ten() -> Appointment { on_monday("09:00", "10:00") }
+import weekdrag { Event, ForbiddenHours, Hours, Layout, Rules, View, Week }
+import ../src/samples { booked, date, lunch_fold, new_york, night_fold, timed, whole_days }
+import ./driver { dragging, folded_week, move_to, nine_to_ten, on_monday, plain_week, play, point }
+import ./driver { previewed, proposal, waiting }
 
 // The start of 09:00 to 10:00 has been pulled up to 07:00, which was at y = 33 and is now at 360.
 fn with_night_open() -> Week {
@@ -36,10 +14,10 @@ fn with_night_open() -> Week {
 test "a shift can be drawn into tomorrow's fold, which closes at the release" {
   var week = dragging([], point(60, 757), point(60, 777))
   whole_night = timed("2027-03-01 22:00", "2027-03-02 07:00")
-  expect ghost(week) == whole_night and week.wake_at() == 600ms
+  expect previewed(week) == whole_night and week.wake_at() == 600ms
   expect week.handle(:tick, 599ms) == :nothing
   expect week.handle(:tick, 600ms) == :opened(1512)
-  expect ghost(week) == whole_night and week.wake_at() is none
+  expect previewed(week) == whole_night and week.wake_at() is none
   expect week.bounds().height == 1176 and week.fold_rects().is_empty()
   expect proposal(week.handle(:release(point(60, 1464)), 700ms))
     == timed("2027-03-01 22:00", "2027-03-02 06:00")
@@ -67,17 +45,17 @@ test "nor a press that hasn't moved" {
 test "yesterday's fold opens above the grid" {
   var week = dragging([nine_to_ten()], point(60, 133), point(60, 14))
   expect week.handle(:tick, 600ms) == :opened(-72)
-  expect ghost(week) == timed("2027-02-28 22:00", "2027-03-01 10:00")
+  expect previewed(week) == timed("2027-02-28 22:00", "2027-03-01 10:00")
 }
 
 test "the wait goes on between a night's two bands, and a move is followed before it opens" {
   var week = dragging([nine_to_ten()], point(60, 156), point(60, 758))
   expect week.handle(:move(point(180, 33)), 600ms) == :opened(360)
-  expect ghost(week) == timed("2027-03-02 06:30", "2027-03-02 07:30")
+  expect previewed(week) == timed("2027-03-02 06:30", "2027-03-02 07:30")
 }
 
 test "the wait stops outside the fold and at a side, and one fold opens alone" {
-  view = View { ..plain_week(), folds: [night, lunch] }
+  view = View { ..plain_week(), folds: [night_fold, lunch_fold] }
   var week = dragging([nine_to_ten()], point(60, 156), point(180, 278), view: view)
   expect week.bounds().height == 732 and week.wake_at() == 600ms
   _ = week.handle(:move(point(300, 280)), 300ms)
@@ -92,7 +70,7 @@ test "the wait stops outside the fold and at a side, and one fold opens alone" {
   expect week.wake_at() == 1700ms
   expect week.handle(:tick, 1700ms) == :opened(276)
   expect week.bounds().height == 768
-  expect ghost(week) == timed("2027-03-10 11:30", "2027-03-10 12:30")
+  expect previewed(week) == timed("2027-03-10 11:30", "2027-03-10 12:30")
 }
 
 test "a bar opens a fold only once its ghost is timed" {
@@ -101,7 +79,7 @@ test "a bar opens a fold only once its ghost is timed" {
   expect stretching.wake_at() is none and stretching.handle(:tick, 600ms) == :nothing
 
   var moving = dragging([bar], point(60, 10), point(180, 33))
-  expect ghost(moving) == timed("2027-03-02 07:00", "2027-03-02 08:00")
+  expect previewed(moving) == timed("2027-03-02 07:00", "2027-03-02 08:00")
   expect moving.handle(:tick, 600ms) == :opened(360)
 }
 
@@ -124,7 +102,7 @@ test "the night stays open through a turn, a view and a list" {
   expect week.bounds().height == 1176
   week.set_view(folded_week())
   week.set_appointments([nine_to_ten()])
-  expect week.bounds().height == 1176 and week.view().folds == [night]
+  expect week.bounds().height == 1176 and week.view().folds == [night_fold]
 }
 
 test "it closes however the drag ends" {
@@ -157,7 +135,7 @@ test "a new view keeps its other hours folded, and each run of them has its own 
 
 test "a fold that a new view has taken from under the pointer doesn't open" {
   var week = dragging([nine_to_ten()], point(60, 133), point(60, 33))
-  week.set_view(View { ..plain_week(), folds: [lunch] })
+  week.set_view(View { ..plain_week(), folds: [lunch_fold] })
   expect week.handle(:tick, 600ms) == :nothing and week.wake_at() is none
 }
 
@@ -176,14 +154,14 @@ test "it follows the pointer again from the drag distance on" {
 test "the pointer can go between the two points, but once it has left them they're like any other" {
   var week = with_night_open()
   _ = play(edit week, [:move(point(60, 360)), :move(point(60, 33))])
-  expect ghost(week) == on_monday("07:00", "10:00").when
+  expect previewed(week) == on_monday("07:00", "10:00").when
   _ = play(edit week, [:move(point(60, 100)), :move(point(60, 33))])
-  expect ghost(week) == on_monday("00:15", "10:00").when
+  expect previewed(week) == on_monday("00:15", "10:00").when
 }
 
 test "a fold that has shifted under the pointer has no wait until the pointer moves on" {
   // The rows 744 to 755 have the evening's band, and then this fold.
-  view = View { ..plain_week(), folds: [night, Hours { from: 15h, to: 15h + 30m }] }
+  view = View { ..plain_week(), folds: [night_fold, Hours { from: 15h, to: 15h + 30m }] }
   var week = dragging([], point(60, 200), point(60, 746), view: view)
   expect week.handle(:tick, 600ms) == :opened(1068)
   for event in [Event.tick, :move(point(60, 749))] {
@@ -199,15 +177,7 @@ test "a turn of the page takes the change along, though the pointer has hardly m
   expect week.handle(:tick, 600ms) == :opened(360)
   _ = week.handle(:move(point(824, 360)), 700ms)
   expect week.handle(:tick, 1300ms) is :turned(_)
-  expect ghost(week) == timed("2027-03-14 06:30", "2027-03-14 07:30")
-}
-
-// Moves to each point in turn, and returns the ghost at each.
-fn ghosts_at(edit week: Week, points: [Point]) -> List<When?> {
-  points.map(to => {
-    _ = week.handle(:move(to), 700ms)
-    ghost(week)
-  })
+  expect previewed(week) == timed("2027-03-14 06:30", "2027-03-14 07:30")
 }
 
 test "a start is measured from where it's now drawn" {
@@ -220,30 +190,28 @@ test "so is an end, which still stops at forbidden hours" {
   (rules, end) = each((waiting, "23:30"), (Rules { ..waiting, forbidden: late }, "23:00"))
   var week = dragging([on_monday("20:00", "21:00")], point(60, 707), point(60, 758), rules)
   expect week.handle(:tick, 600ms) == :opened(1080)
-  expect ghosts_at(edit week, [point(60, 1152), point(60, 1008)])
-    == [on_monday("20:00", end).when, on_monday("20:00", "20:30").when]
+  expect move_to(edit week, point(60, 1152), 700ms) == on_monday("20:00", end).when
+  expect move_to(edit week, point(60, 1008), 700ms) == on_monday("20:00", "20:30").when
 }
 
 test "an end that was grabbed in the fold goes both ways once it's open" {
   early = on_monday("03:00", "04:00")
   var week = dragging([early], point(60, 40), point(60, 32))
-  expect week.handle(:tick, 600ms) == :opened(360) and ghost(week) == early.when
-  expect ghosts_at(edit week, [point(60, 264), point(60, 192)])
-    == [on_monday("03:00", "05:00").when, on_monday("03:00", "03:30").when]
+  expect week.handle(:tick, 600ms) == :opened(360) and previewed(week) == early.when
+  expect move_to(edit week, point(60, 264), 700ms) == on_monday("03:00", "05:00").when
+  expect move_to(edit week, point(60, 192), 700ms) == on_monday("03:00", "03:30").when
 }
 
 test "a body that was grabbed in the fold keeps the same time under the pointer" {
   var week = dragging([on_monday("03:00", "04:00")], point(60, 35), point(180, 35))
   expect week.handle(:tick, 600ms) == :opened(216)
-  expect ghost(week) == timed("2027-03-02 03:00", "2027-03-02 04:00")
-  expect ghosts_at(edit week, [point(180, 264), point(180, 360)]) == [
-    timed("2027-03-02 04:00", "2027-03-02 05:00"),
-    timed("2027-03-02 06:00", "2027-03-02 07:00"),
-  ]
+  expect previewed(week) == timed("2027-03-02 03:00", "2027-03-02 04:00")
+  expect move_to(edit week, point(180, 264), 700ms) == timed("2027-03-02 04:00", "2027-03-02 05:00")
+  expect move_to(edit week, point(180, 360), 700ms) == timed("2027-03-02 06:00", "2027-03-02 07:00")
 }
 
 test "an odd time is kept where it's now drawn, even after a second fold and a turn" {
-  view = View { ..plain_week(), folds: [night, lunch] }
+  view = View { ..plain_week(), folds: [night_fold, lunch_fold] }
   odd = on_monday("14:07", "15:07")
   var week = dragging([odd], point(60, 360), point(60, 33), view: view)
   expect week.handle(:tick, 600ms) == :opened(360)
@@ -253,7 +221,7 @@ test "an odd time is kept where it's now drawn, even after a second fold and a t
   expect week.handle(:tick, 1900ms) == :opened(600)
 
   // The press was at 14:30.
-  expect ghosts_at(edit week, [point(60, 720)]) == [timed("2027-03-08 14:07", "2027-03-08 15:07")]
+  expect move_to(edit week, point(60, 720), 700ms) == timed("2027-03-08 14:07", "2027-03-08 15:07")
 }
 
 test "an end at a change of the clocks is measured from its tile's edge" {
@@ -262,14 +230,14 @@ test "an end at a change of the clocks is measured from its tile's edge" {
   first = booked("m", timed("2027-11-07 00:00-04:00", "2027-11-07 01:00-05:00"))
   var week = dragging([first], point(60, 35), point(60, 25), view: view)
   expect week.handle(:tick, 600ms) == :opened(24)
-  expect ghosts_at(edit week, [point(60, 96)]) == [first.when]
+  expect move_to(edit week, point(60, 96), 700ms) == first.when
 }
 
 test "a new appointment keeps its pressed slot" {
   var week = dragging([], point(60, 140), point(60, 33))
   expect week.handle(:tick, 600ms) == :opened(360)
-  expect ghosts_at(edit week, [point(60, 288), point(60, 504)])
-    == [on_monday("05:30", "09:15").when, on_monday("09:00", "10:00").when]
+  expect move_to(edit week, point(60, 288), 700ms) == on_monday("05:30", "09:15").when
+  expect move_to(edit week, point(60, 504), 700ms) == on_monday("09:00", "10:00").when
 }
 
 test "a fold opens at the furthest point, where each row is a day and the ghost is left behind" {
@@ -279,5 +247,5 @@ test "a fold opens at the furthest point, where each row is a day and the ghost 
   var week = dragging([], point(60, 24), point(180, 24), view: view)
   _ = week.handle(:move(point(180, y)), 200ms)
   expect week.handle(:tick, 600ms) == :opened(24 + (y - 24) * 2_400_000)
-  expect ghost(week) == timed("2027-03-01 00:00", "2027-03-02 00:00")
+  expect previewed(week) == timed("2027-03-01 00:00", "2027-03-02 00:00")
 }

@@ -1,7 +1,7 @@
 // The key that opens every fold for the rest of a drag.
 import weekdrag { Appointment, Event, Hours, Key, View, Week }
-import ../src/samples { booked, date, new_york, timed, whole_days }
-import ./driver { folded_week, keyed, night, on_monday, plain_week, play, point, proposal }
+import ../src/samples { booked, date, lunch_fold, new_york, night_fold, timed, whole_days }
+import ./driver { folded_week, keyed, on_monday, plain_week, play, point, previewed, proposal }
 import ./driver { week_with }
 
 fn early() -> Appointment { on_monday("07:00", "08:00") }
@@ -17,9 +17,9 @@ test "up steps through the night by slots once it's open, and a drop closes it" 
   expect keyed(early().when, [:move(:up)], folded_week()) == on_monday("00:00", "01:00").when
 
   var week = carried_with_folds_open()
-  expect week.bounds().height == 1176 and week.preview()?.change.when == early().when
+  expect week.bounds().height == 1176 and previewed(week) == early().when
   _ = play(edit week, [:key(:move(:up))])
-  expect week.preview()?.change.when == on_monday("06:45", "07:45").when
+  expect previewed(week) == on_monday("06:45", "07:45").when
   expect proposal(play(edit week, [:drop])) == on_monday("06:45", "07:45").when
   expect week.bounds().height == 768
 }
@@ -64,7 +64,7 @@ test "folds stay open through a turn, a list, refused calls and a view that adds
   expect week.begin_new(date("9999-12-31"), 24h) fails :off_calendar
   expect week.set_view(View { days: [], zone: new_york() }) fails :no_days
 
-  folds = [night, Hours { from: 12h, to: 13h }]
+  folds = [night_fold, lunch_fold]
   week.set_view(View { ..folded_week(), folds })
   expect week.bounds().height == 1176 and week.view().folds == folds
 }

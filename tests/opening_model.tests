@@ -2,7 +2,7 @@
 // are whole hours, and it lists the day's rows of pixels one by one.
 import random
 import weekdrag { Event, Hours, Outcome, Point, Rules, View, Week, When }
-import ./driver { on_monday, plain_week, play, point, week_with }
+import ./driver { on_monday, plain_week, play, point, previewed, week_with }
 
 const wait = 500ms
 const linger = 600ms
@@ -67,7 +67,7 @@ fn as_if_unfolded(folded: [Bool], pressed: Pressed, shown: View, to: Point) -> W
   var week = pressed_in(view, pressed, Rules {})
   week.set_view(View { ..view, days: shown.days })
   _ = play(edit week, [:move(point(300, 0)), :move(to)])
-  week.preview()?.change.when
+  previewed(week)
 }
 
 // Most moves go into a fold, on this day or the one before or after, or stay close to a point.
@@ -94,7 +94,7 @@ test "folds open, and the change follows, just as the model says" (seed: Int, pr
   _ = week.handle(:move(pointer), now)
 
   var fold_wait: (List<Int>, Duration)? = none, page_wait: Duration? = none
-  var resting = List<Point>(), expected = week.preview()?.change.when
+  var resting = List<Point>(), expected = previewed(week)
   for _ in 0..40 {
     now += 100ms * rng.below(6)
     is_move = rng.below(3) != 0
@@ -108,7 +108,7 @@ test "folds open, and the change follows, just as the model says" (seed: Int, pr
       expected = as_if_unfolded(folded, pressed, week.view(), pointer)
     }
 
-    expect week.preview()?.change.when == expected
+    expect previewed(week) == expected
 
     rows = rows_of(folded)
     row = rows[(pointer.y - 24).floor_mod(rows.size)]

@@ -2,17 +2,9 @@
 import weekdrag { Appointment, DuplicateId, Event, View, Week }
 import zone { Offset, Zone }
 import ../src/samples { booked, date, new_york, timed, whole_days, zone_named }
-import ./driver { plain_week, play, point, proposal, week_with }
-
-fn one_hour() -> Appointment { booked("m", timed("2027-03-01 09:00", "2027-03-01 10:00")) }
+import ./driver { dragged_to_tuesday, nine_to_ten, plain_week, play, point, proposal, week_with }
 
 fn three_hours() -> Appointment { booked("m", timed("2027-03-01 09:00", "2027-03-01 12:00")) }
-
-fn dragged_to_tuesday() -> Week {
-  var week = week_with([one_hour()], view: plain_week())
-  _ = play(edit week, [:press(point(60, 480)), :move(point(180, 480))])
-  week
-}
 
 test "a drag ends when its appointment is edited, and a fresh one has the edit" {
   var week = dragged_to_tuesday()
@@ -25,7 +17,7 @@ test "a drag ends when its appointment is edited, and a fresh one has the edit" 
 }
 
 test "so does a drag by keys" {
-  var week = week_with([one_hour()], view: plain_week())
+  var week = week_with([nine_to_ten()], view: plain_week())
   week.pick_up("m")
   week.set_appointments([three_hours()])
   expect week.handle(:key(:move(:right)), 0s) == :nothing
@@ -34,7 +26,7 @@ test "so does a drag by keys" {
 
 test "a drag goes on if its appointment is the same or missing, or the call is refused" {
   var week = dragged_to_tuesday()
-  week.set_appointments([one_hour()])
+  week.set_appointments([nine_to_ten()])
   week.set_appointments([])
   expect week.set_appointments([three_hours(), three_hours()]) fails DuplicateId { id: "m" }
   week.set_view(plain_week())
@@ -59,7 +51,7 @@ type Reload = list(Listing) | list_twice(Listing) | view(ZoneChoice) | view_of_n
 type ZoneChoice = utc | utc_from_tzdata | new_york | unnamed
 
 fn holding(hold: Hold) -> Week {
-  var week = week_with([one_hour()], view: plain_week())
+  var week = week_with([nine_to_ten()], view: plain_week())
   press = Event.press(point(60, 480))
   match hold {
     :pressed => _ = play(edit week, [press])
@@ -80,10 +72,10 @@ fn list_of(listing: Listing) -> List<Appointment> {
     other,
     match listing {
       :missing => return [other]
-      :same => one_hour()
+      :same => nine_to_ten()
       :longer => three_hours()
       :later => booked("m", timed("2028-03-01 09:00", "2028-03-01 10:00"))
-      :free => Appointment { ..one_hour(), is_busy: false }
+      :free => Appointment { ..nine_to_ten(), is_busy: false }
       :all_day => booked("m", whole_days("2027-03-01", "2027-03-01", 1h))
     },
   ]

@@ -1,13 +1,14 @@
 // Drags of a few pixels, where the nearest line may be on either side of an edge.
 import weekdrag { Grip, Hours, Point, Rules, Span, View, When }
-import ../src/samples { at, booked, date, new_york, timed }
-import ./driver { dragged, plain_week, play, point, presses, proposal, week_with }
+import ../src/samples { at, booked, date, new_york, night_fold, timed }
+import ./driver { Minute, dragged, dragged_edge, plain_week, play, point, presses, previewed }
+import ./driver { proposal, week_with }
 
 test "an end that's pulled up doesn't grow, though its tile is taller than its times" {
   short = booked("m", timed("2027-03-01 09:00", "2027-03-01 09:05"))
   var week = week_with([short], Rules { snap: 5m, min_length: 5m }, plain_week())
   _ = play(edit week, [:press(point(60, 467)), :move(point(60, 471))])
-  expect week.preview()?.change.when == timed("2027-03-01 09:00", "2027-03-01 09:20")
+  expect previewed(week) == timed("2027-03-01 09:00", "2027-03-01 09:20")
   expect week.handle(:release(point(60, 463)), 0s) == :canceled
 }
 
@@ -15,16 +16,11 @@ test "a ghost that's left behind at the calendar's end doesn't stay against the 
   late = booked("m", timed("9999-12-31 22:00", "9999-12-31 23:00"))
   var week = week_with([late], view: View { ..plain_week(), days: [date("9999-12-31")] })
   _ = play(edit week, [:press(point(60, 1104)), :move(point(60, 1056)), :move(point(60, 1200))])
-  expect week.preview()?.change.when == late.when
+  expect previewed(week) == late.when
   expect week.handle(:release(point(60, 1200)), 0s) == :canceled
 }
 
-type Minute = Int where 0 <= it < 24 * 60
 type Minutes = Int where 0 <= it <= 150
-
-fn dragged_edge(span: Span, grip: Grip) -> Moment {
-  if grip == :edge(:end) { span.end } else { span.start }
-}
 
 test "in its day's column, an edge never goes against the pointer" (
   minute: Minute,
@@ -34,7 +30,7 @@ test "in its day's column, an edge never goes against the pointer" (
 ) {
   // In New York the clocks go forward on the first of these days, and back on the second.
   day = date(each("2027-03-14", "2027-11-07"))
-  folds: List<Hours> = if has_folds { [Hours { from: 22h, to: 7h }] } else { [] }
+  folds: List<Hours> = if has_folds { [night_fold] } else { [] }
   view = View { days: [day], zone: new_york(), folds }
   rules = Rules { snap: each(5m, 1h), min_length: 5m }
   start = view.zone.start_of_day(day) + 1m * minute
@@ -46,7 +42,7 @@ test "in its day's column, an edge never goes against the pointer" (
     _ = play(edit week, [:press(press), :move(point(press.x + 9, press.y))])
     for pull in -30..=30 {
       _ = play(edit week, [:move(point(press.x, press.y + pull))])
-      some(:timed(after)) = week.preview()?.change.when else continue
+      some(:timed(after)) = previewed(week) else continue
       if pull <= 0 { expect dragged_edge(after, grip) <= before }
       if pull >= 0 { expect dragged_edge(after, grip) >= before }
     }
@@ -65,7 +61,7 @@ test "an odd end can be trimmed to the line beside it" {
     (point(180, 500), "2027-03-02 10:07"),
   ] {
     _ = play(edit week, [:move(to)])
-    expect week.preview()?.change.when == timed("2027-03-01 09:00", end)
+    expect previewed(week) == timed("2027-03-01 09:00", end)
   }
 }
 
@@ -81,7 +77,7 @@ test "an odd start can be moved to the line beside it" {
 }
 
 test "an end that's grabbed in a fold can be dragged to that end of the fold" {
-  view = View { ..plain_week(), folds: [Hours { from: 22h, to: 7h }] }
+  view = View { ..plain_week(), folds: [night_fold] }
   var week = week_with([booked("m", timed("2027-03-01 21:00", "2027-03-01 23:30"))], view: view)
   expect proposal(play(edit week, [:press(point(60, 764)), :release(point(60, 768))]))
     == timed("2027-03-01 21:00", "2027-03-02 00:00")
@@ -104,7 +100,7 @@ test "past the drag distance, an edge goes to the nearest line unless that's aga
   has_folds: Bool,
   grip: Grip,
 ) {
-  folds: List<Hours> = if has_folds { [Hours { from: 22h, to: 7h }] } else { [] }
+  folds: List<Hours> = if has_folds { [night_fold] } else { [] }
   view = View { ..plain_week(), folds }
   snap = each(5m, 15m, 1h)
   start = at("2027-03-03 00:00") + 1m * minute
@@ -133,7 +129,7 @@ test "past the drag distance, an edge goes to the nearest line unless that's aga
       }
 
       _ = play(edit week, [:move(to)])
-      expect week.preview()?.change.when == When.timed(expected)
+      expect previewed(week) == When.timed(expected)
     }
   }
 }

@@ -2,7 +2,7 @@
 import weekdrag { Direction, Event, ForbiddenHours, Grip, Hours, Key, Rules, Span, View, When }
 import zone { Offset, Zone }
 import ../src/samples { at, booked, date, new_york, timed, view_of, zone_named }
-import ./driver { keyed, play, week_with }
+import ./driver { dragged_edge, keyed, play, previewed, week_with }
 
 const right = Key.move(:right)
 const end_right = Key.stretch(:end, :right)
@@ -134,9 +134,8 @@ test "left and right keep to one time of day, in whatever order they come" (
     _ = play(edit week, [Event.key(key)])
     days += if is_right { gap } else { -gap }
 
-    some(:timed(after)) = week.preview()?.change.when else panic("it's in the grid")
-    expect (if grip == :edge(:end) { after.end } else { after.start })
-      == shown_at(zone, day, days, time)
+    some(:timed(after)) = previewed(week) else panic("it's in the grid")
+    expect dragged_edge(after, grip) == shown_at(zone, day, days, time)
   }
 }
 

@@ -1,7 +1,7 @@
 // Sideways drags that stray by less than the drag distance, in and beside a fold.
 import weekdrag { Grip, Hours, Layout, Rules, Span, View, Week, When }
-import ../src/samples { at, booked, timed }
-import ./driver { dragged, folded_week, night, play, point, presses, week_with }
+import ../src/samples { at, booked, night_fold, timed }
+import ./driver { Minute, dragged, folded_week, play, point, presses, previewed, week_with }
 
 const fine = Rules { snap: 5m }
 
@@ -38,7 +38,6 @@ fn is_folded(y: Int, week: Week) -> Bool {
   week.fold_rects().any(fold => fold.y <= row < fold.y + fold.height)
 }
 
-type Minute = Int where 0 <= it < 24 * 60
 type Small = Int where 1 <= it <= 8
 
 test "a wobble that touches a fold keeps the time of day, whatever the slots and the layout" (
@@ -52,7 +51,7 @@ test "a wobble that touches a fold keeps the time of day, whatever the slots and
 ) {
   // A wobble can cross a thin fold, or reach one over midnight.
   layout = Layout { hour_height: 3 * hour_height, fold_height, drag_distance }
-  other = each(night, Hours { from: 0h, to: 7h }, Hours { from: 20h, to: 24h })
+  other = each(night_fold, Hours { from: 0h, to: 7h }, Hours { from: 20h, to: 24h })
   view = View { ..folded_week(), layout, folds: [other, Hours { from: 12h, to: 14h }] }
   start = at("2027-03-03 00:00") + 1m * minute
   span = Span { start, end: start + 1h * hours }
@@ -69,7 +68,7 @@ test "a wobble that touches a fold keeps the time of day, whatever the slots and
       rows = List.filled_by((y - press.y).abs() + 1, i => min(y, press.y) + i)
       if (grip == :body and y < 24) or not rows.any(row => is_folded(row, week)) { continue }
       _ = play(edit week, [:move(point(press.x + 120 * columns, y))])
-      expect week.preview()?.change.when == When.timed(expected)
+      expect previewed(week) == When.timed(expected)
     }
   }
 }
