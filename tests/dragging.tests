@@ -1,5 +1,5 @@
+// A drag by pointer from its press to its end: clicks, previews, drops and the caller's layout.
 import weekdrag { DuplicateId, Event, Hit, Layout, Point, Rules, View, Week }
-import zone { Offset, Zone }
 import ../src/samples { at, between, booked, date, first_week, forbidden_nights, new_york }
 import ../src/samples { night_fold, rect, slot, strip, timed, view_of, whole_days }
 import ./driver { meeting, play, previewed, proposal, week_with }
@@ -85,23 +85,6 @@ test "a drag proposes nothing if it's canceled, loses its release or ends where 
   expect week.preview() is none and week.handle(:release(slot(2, 14h)), 0s) == :nothing
 }
 
-test "a drag into the strip and back restores the length" {
-  var week = week_with([meeting()])
-  _ = play(edit week, [:press(slot(0, 570m)), :move(strip(2))])
-  expect previewed(week) == whole_days("2027-03-03", "2027-03-03", 90m)
-  expect proposal(week.handle(:release(slot(2, 870m)), 0s))
-    == timed("2027-03-03 14:00", "2027-03-03 15:30")
-}
-
-test "so does a drop in the strip, and a later drag back" {
-  var week = week_with([meeting()])
-  saved =
-    proposal(play(edit week, [:press(slot(0, 570m)), :release(strip(2))])) else panic("proposed")
-  week = week_with([booked("meeting", saved)])
-  expect proposal(play(edit week, [:press(strip(2)), :release(slot(4, 8h))]))
-    == timed("2027-03-05 08:00", "2027-03-05 09:30")
-}
-
 test "a stretch stops at forbidden hours, while a move into them is marked and not proposed" {
   var week = week_with([meeting()], Rules { forbidden: [forbidden_nights] })
   expect proposal(play(edit week, [:press(slot(0, 628m)), :release(slot(1, 9h))]))
@@ -151,13 +134,4 @@ test "a pointer that's absurdly far away still stretches only to tonight" {
 test "a caller can cut a span at its zone's midnights" {
   night = between("2027-03-01 22:00-05:00", "2027-03-02 06:00-05:00")
   expect weekdrag.daily_pieces(night, new_york()).map(piece => piece.length()) == [2h, 6h]
-}
-
-test "a bar can be dragged where the clocks jump ahead by days, and then back" {
-  offsets = [0, 48, 0].map(hours => Offset { seconds: 3600 * hours, name: "X" })
-  changes = [(at("2027-03-01 23:00"), offsets[1]), (at("2027-03-02 01:00"), offsets[2])]
-  view = View { ..first_week(), zone: Zone.from_changes(offsets[0], changes) }
-  var week = week_with([], view: view)
-  expect proposal(play(edit week, [:press(strip(2)), :move(strip(3)), :release(strip(2))]))
-    == whole_days("2027-03-03", "2027-03-03")
 }

@@ -100,7 +100,10 @@ pub fn presses(when: When, grip: Grip, view: View) -> List<Point> {
   rows.filter(point => week.hit_at(point)?.grip == grip)
 }
 
+// Ranges for generated inputs.
 pub type Minute = Int where 0 <= it < 24 * 60
+pub type ShortMinutes = Int where 0 <= it <= 150
+pub type OneToTen = Int where 1 <= it <= 10
 
 pub fn dragged_edge(span: Span, grip: Grip) -> Moment {
   if grip == :edge(:end) { span.end } else { span.start }

@@ -1,3 +1,4 @@
+// A drag by keys from its start to its end, and how the page follows it.
 import weekdrag { Direction, Event, Key, Rules, Span, View, When }
 import ../src/samples { at, booked, date, first_week, forbidden_nights, new_york, rect, slot }
 import ../src/samples { timed, view_of, whole_days, zone_named }

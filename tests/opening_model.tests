@@ -1,5 +1,5 @@
-// Plays generated drags against a plain model of opening folds, written from the ticket. Its folds
-// are whole hours, and it lists the day's rows of pixels one by one.
+// Plays generated drags against a plain model of opening folds, written from README.md and
+// NOTES.md. Its folds are whole hours, and it lists the day's rows of pixels one by one.
 import random
 import weekdrag { Event, Hours, Outcome, Point, Rules, View, Week, When }
 import ./driver { on_monday, plain_week, play, point, previewed, week_with }

@@ -1,3 +1,4 @@
+// Pages that turn under a pointer that lingers at a side.
 import weekdrag { Outcome, Point, Rules, View, Week }
 import ../src/samples { booked, date, first_week, rect, slot, timed, view_of }
 import ./driver { meeting, play, proposal, week_with }

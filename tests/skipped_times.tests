@@ -1,8 +1,9 @@
-// What left and right do on their way over a time that the clocks skip.
+// What keys do on their way over a time that the clocks skip.
 import weekdrag { Direction, Event, ForbiddenHours, Grip, Hours, Key, Rules, Span, View, When }
 import zone { Offset, Zone }
-import ../src/samples { at, booked, date, new_york, timed, view_of, zone_named }
-import ./driver { dragged_edge, keyed, play, previewed, week_with }
+import ../src/samples { at, booked, date, new_york, night_fold, timed, view_of, whole_days }
+import ../src/samples { zone_named }
+import ./driver { OneToTen, dragged_edge, keyed, play, previewed, week_with }
 
 const right = Key.move(:right)
 const end_right = Key.stretch(:end, :right)
@@ -160,4 +161,63 @@ test "an end at a jump over midnight still skips the days that no page shows" {
   night = timed("2027-04-28 23:00+02:00", "2027-04-29 01:00+02:00")
   expect keyed(night, [end_right, end_right], view)
     == timed("2027-04-28 23:00+02:00", "2027-05-03 01:00+03:00")
+}
+
+test "a step to the left gets past a day that the clocks skip" {
+  view = view_of("2011-12-26", "2012-01-01", zone_named("Pacific/Apia"))
+  expect keyed(timed("2011-12-31 00:00+14:00", "2011-12-31 01:00+14:00"), [:move(:left)], view)
+    == timed("2011-12-29 00:00-10:00", "2011-12-29 01:00-10:00")
+}
+
+test "a step up from a skipped midnight crosses the evening's fold" {
+  page = view_of("2027-08-30", "2027-09-05", zone_named("America/Santiago"))
+  view = View { ..page, folds: [night_fold] }
+  expect keyed(timed("2027-09-05 01:00-03:00", "2027-09-05 01:30-03:00"), [:move(:up)], view)
+    == timed("2027-09-04 22:00-04:00", "2027-09-04 22:30-04:00")
+}
+
+test "steps up retrace steps down, where the clocks go forward" (slots: OneToTen, has_folds: Bool) {
+  (zone_name, day) = each(
+    ("America/New_York", "2027-03-13"),
+    ("America/Santiago", "2027-09-04"),
+    ("Australia/Lord_Howe", "2027-10-02"),
+  )
+
+  folds: List<Hours> = if has_folds { [Hours { from: 22h, to: 3h }] } else { [] }
+  view = View { ..view_of(day, day, zone_named(zone_name)), folds }
+  snap = 15m * slots
+  var week = week_with([], Rules { snap }, view), stops = List<When?>()
+  week.begin_new(view.days[0], 0h)
+  for _ in 0..36h / snap {
+    stops.push(previewed(week))
+    _ = play(edit week, [:key(:move(:down))])
+  }
+
+  for stop in reverse stops {
+    _ = play(edit week, [:key(:move(:up))])
+    expect previewed(week) == stop
+  }
+}
+
+test "keys stretch a bar past a day that the clocks skip" {
+  view = view_of("2011-12-26", "2012-01-01", zone_named("Pacific/Apia"))
+  keys = List.filled(3, Key.stretch(:end, :right))
+  expect keyed(whole_days("2011-12-29", "2011-12-29"), keys, view)
+    == whole_days("2011-12-29", "2012-01-01")
+}
+
+test "within the strip, keys do the same in every zone" (
+  keys: List<Key>,
+  first: OneToTen,
+  last: OneToTen,
+) {
+  page = view_of("2011-12-25", "2012-01-04")
+  bar = When.all_day(weekdrag.AllDay {
+    first: page.days[min(first, last)],
+    last: page.days[max(first, last)],
+  })
+
+  arrows = keys.filter(key => key != :toggle_all_day)
+  zone = zone_named(each("Pacific/Apia", "Pacific/Kiritimati", "America/New_York"))
+  expect keyed(bar, arrows, View { ..page, zone }) == keyed(bar, arrows, page)
 }

@@ -1,53 +1,8 @@
-// Drags of a few pixels, where the nearest line may be on either side of an edge.
-import weekdrag { Grip, Hours, Point, Rules, Span, View, When }
-import ../src/samples { at, booked, date, new_york, night_fold, timed }
-import ./driver { Minute, dragged, dragged_edge, plain_week, play, point, presses, previewed }
-import ./driver { proposal, week_with }
-
-test "an end that's pulled up doesn't grow, though its tile is taller than its times" {
-  short = booked("m", timed("2027-03-01 09:00", "2027-03-01 09:05"))
-  var week = week_with([short], Rules { snap: 5m, min_length: 5m }, plain_week())
-  _ = play(edit week, [:press(point(60, 467)), :move(point(60, 471))])
-  expect previewed(week) == timed("2027-03-01 09:00", "2027-03-01 09:20")
-  expect week.handle(:release(point(60, 463)), 0s) == :canceled
-}
-
-test "a ghost that's left behind at the calendar's end doesn't stay against the pointer" {
-  late = booked("m", timed("9999-12-31 22:00", "9999-12-31 23:00"))
-  var week = week_with([late], view: View { ..plain_week(), days: [date("9999-12-31")] })
-  _ = play(edit week, [:press(point(60, 1104)), :move(point(60, 1056)), :move(point(60, 1200))])
-  expect previewed(week) == late.when
-  expect week.handle(:release(point(60, 1200)), 0s) == :canceled
-}
-
-type Minutes = Int where 0 <= it <= 150
-
-test "in its day's column, an edge never goes against the pointer" (
-  minute: Minute,
-  length: Minutes,
-  has_folds: Bool,
-  grip: Grip,
-) {
-  // In New York the clocks go forward on the first of these days, and back on the second.
-  day = date(each("2027-03-14", "2027-11-07"))
-  folds: List<Hours> = if has_folds { [night_fold] } else { [] }
-  view = View { days: [day], zone: new_york(), folds }
-  rules = Rules { snap: each(5m, 1h), min_length: 5m }
-  start = view.zone.start_of_day(day) + 1m * minute
-  span = Span { start, end: start + 1m * length }
-  before = dragged_edge(span, grip)
-
-  var week = week_with([booked("m", :timed(span))], rules, view)
-  for press in presses(:timed(span), grip, view) {
-    _ = play(edit week, [:press(press), :move(point(press.x + 9, press.y))])
-    for pull in -30..=30 {
-      _ = play(edit week, [:move(point(press.x, press.y + pull))])
-      some(:timed(after)) = previewed(week) else continue
-      if pull <= 0 { expect dragged_edge(after, grip) <= before }
-      if pull >= 0 { expect dragged_edge(after, grip) >= before }
-    }
-  }
-}
+// Which line a move or stretch goes to, even if it's short or its tile is taller than its times.
+import weekdrag { Grip, Hours, Layout, Point, Rules, Span, View, When }
+import ../src/samples { at, booked, first_week, night_fold, timed }
+import ./driver { Minute, OneToTen, ShortMinutes, dragged, dragged_edge, plain_week, play, point }
+import ./driver { presses, previewed, proposal, shifted, week_with }
 
 test "an odd end can be trimmed to the line beside it" {
   odd = timed("2027-03-01 09:00", "2027-03-01 10:07")
@@ -96,7 +51,7 @@ fn time_at(place: Point, has_folds: Bool) -> Moment {
 
 test "past the drag distance, an edge goes to the nearest line unless that's against the pointer" (
   minute: Minute,
-  length: Minutes,
+  length: ShortMinutes,
   has_folds: Bool,
   grip: Grip,
 ) {
@@ -134,12 +89,30 @@ test "past the drag distance, an edge goes to the nearest line unless that's aga
   }
 }
 
-test "a drag to another day keeps its time of day until it has gone half a slot up or down" {
-  odd = timed("2027-03-01 09:07", "2027-03-01 10:07")
-  (pull, time) = each((-6, "09:00"), (-5, "09:07"), (5, "09:07"), (6, "09:15"))
-  start = at("2027-03-02 {time}")
+test "a reminder that's dragged up gets earlier" {
+  // It has no length, but its tile has the rows 432 to 443.
+  view = View { ..first_week(), layout: Layout { top: -24 } }
+  reminder = timed("2027-03-01 09:00", "2027-03-01 09:00")
+  rules = Rules { snap: 5m }
+  expect dragged(reminder, Point { x: 60, y: 439 }, Point { x: 60, y: 435 }, view, rules)
+    == timed("2027-03-01 08:55", "2027-03-01 08:55")
+}
 
-  // Tuesday is in the next column, and also below the grid.
-  to = each(point(180, 480 + pull), point(60, 480 + 1152 + pull))
-  expect dragged(odd, point(60, 480), to, plain_week()) == :timed(Span { start, end: start + 1h })
+test "a tile moves as far as the pointer, however tall it's drawn and wherever it's grabbed" (
+  length: OneToTen,
+  height: OneToTen,
+  count: OneToTen,
+) {
+  view = View { ..first_week(), layout: Layout { min_tile_height: 4 * height } }
+
+  // The last slot's tile is pushed up, to stay in the grid.
+  start = at(each("2027-03-02 09:00", "2027-03-02 23:55"))
+  span = Span { start, end: start + 5m * (length - 1) }
+  steps = each(count, -count)
+  for press in presses(:timed(span), :body, view) {
+    to = Point { x: press.x, y: press.y + 4 * steps }
+    if to.y < view.layout.strip_height { continue }
+    expect dragged(:timed(span), press, to, view, Rules { snap: 5m })
+      == shifted(span, :body, 5m * steps)
+  }
 }

@@ -1,7 +1,8 @@
-// Which days a timed appointment gets when the pointer takes it into the strip.
+// Drags by pointer into the all-day strip, within it and out of it.
 import weekdrag { Span, View }
-import ../src/samples { booked, date, timed, whole_days, zone_named }
-import ./driver { dragged, plain_week, play, point, previewed, proposal, week_with }
+import zone { Offset, Zone }
+import ../src/samples { at, booked, date, first_week, slot, strip, timed, whole_days, zone_named }
+import ./driver { dragged, meeting, plain_week, play, point, previewed, proposal, week_with }
 
 test "a conference that's pulled straight up from its last day keeps its days" {
   conference = booked("m", timed("2027-03-01 09:00", "2027-03-03 17:00"))
@@ -74,4 +75,30 @@ test "from any tile to any column, the bar has the pressed day there, or else it
       expect (bar_days.get(days_in) else bar.last) == day
     }
   }
+}
+
+test "a drag into the strip and back restores the length" {
+  var week = week_with([meeting()])
+  _ = play(edit week, [:press(slot(0, 570m)), :move(strip(2))])
+  expect previewed(week) == whole_days("2027-03-03", "2027-03-03", 90m)
+  expect proposal(week.handle(:release(slot(2, 870m)), 0s))
+    == timed("2027-03-03 14:00", "2027-03-03 15:30")
+}
+
+test "so does a drop in the strip, and a later drag back" {
+  var week = week_with([meeting()])
+  saved =
+    proposal(play(edit week, [:press(slot(0, 570m)), :release(strip(2))])) else panic("proposed")
+  week = week_with([booked("meeting", saved)])
+  expect proposal(play(edit week, [:press(strip(2)), :release(slot(4, 8h))]))
+    == timed("2027-03-05 08:00", "2027-03-05 09:30")
+}
+
+test "a bar can be dragged where the clocks jump ahead by days, and then back" {
+  offsets = [0, 48, 0].map(hours => Offset { seconds: 3600 * hours, name: "X" })
+  changes = [(at("2027-03-01 23:00"), offsets[1]), (at("2027-03-02 01:00"), offsets[2])]
+  view = View { ..first_week(), zone: Zone.from_changes(offsets[0], changes) }
+  var week = week_with([], view: view)
+  expect proposal(play(edit week, [:press(strip(2)), :move(strip(3)), :release(strip(2))]))
+    == whole_days("2027-03-03", "2027-03-03")
 }

@@ -1,7 +1,9 @@
-// Sideways drags that stray by less than the drag distance, in and beside a fold.
-import weekdrag { Grip, Hours, Layout, Rules, Span, View, Week, When }
-import ../src/samples { at, booked, night_fold, timed }
-import ./driver { Minute, dragged, folded_week, play, point, presses, previewed, week_with }
+// Which drags are only sideways, and so keep their time of day. A wobble is one that strays up or
+// down by less than the drag distance.
+import weekdrag { Grip, Hours, Layout, Point, Rules, Span, View, Week, When }
+import ../src/samples { at, booked, first_week, night_fold, timed }
+import ./driver { Minute, OneToTen, dragged, folded_week, plain_week, play, point, presses }
+import ./driver { previewed, shifted, week_with }
 
 const fine = Rules { snap: 5m }
 
@@ -71,4 +73,50 @@ test "a wobble that touches a fold keeps the time of day, whatever the slots and
       expect previewed(week) == When.timed(expected)
     }
   }
+}
+
+test "a pixel's wobble in a fold doesn't change the time of day" {
+  // The evening's fold has the rows 732 to 743, and the tile covers them all.
+  view = View { ..first_week(), layout: Layout { top: -24 }, folds: [night_fold] }
+  late = timed("2027-03-01 22:30", "2027-03-01 23:30")
+  expect dragged(late, Point { x: 60, y: 737 }, Point { x: 180, y: 738 }, view)
+    == timed("2027-03-02 22:30", "2027-03-02 23:30")
+}
+
+test "a sideways drag keeps the time of day, wherever the tile is grabbed" (
+  minute: Minute,
+  length: OneToTen,
+  fold_height: OneToTen,
+) {
+  layout = Layout { fold_height: each(1, 4) * fold_height }
+  folds = [night_fold, Hours { from: 12h, to: 14h }]
+  view = View { ..first_week(), layout, folds }
+  start = at("2027-03-02 00:00") + 1m * minute
+  span = Span { start, end: start + 10m * length }
+  for press in presses(:timed(span), :body, view) {
+    for y in max(press.y - 3, layout.strip_height)..=press.y + 3 {
+      expect dragged(:timed(span), press, Point { x: press.x + layout.day_width, y }, view)
+        == shifted(span, :body, 24h)
+    }
+  }
+}
+
+test "a drag isn't a wobble once it has gone the drag distance, or half a slot" {
+  view = View { ..first_week(), layout: Layout { top: -24 }, folds: [night_fold] }
+  evening = timed("2027-03-01 21:00", "2027-03-01 22:00")
+  end = Point { x: 60, y: 731 }
+  expect dragged(evening, end, Point { x: 60, y: 740 }, view, Rules { snap: 1h })
+    == timed("2027-03-01 21:00", "2027-03-02 00:00")
+  expect dragged(evening, end, Point { x: 70, y: 728 }, view, Rules { snap: 5m })
+    == timed("2027-03-01 21:00", "2027-03-01 21:55")
+}
+
+test "a drag to another day keeps its time of day until it has gone half a slot up or down" {
+  odd = timed("2027-03-01 09:07", "2027-03-01 10:07")
+  (pull, time) = each((-6, "09:00"), (-5, "09:07"), (5, "09:07"), (6, "09:15"))
+  start = at("2027-03-02 {time}")
+
+  // Tuesday is in the next column, and also below the grid.
+  to = each(point(180, 480 + pull), point(60, 480 + 1152 + pull))
+  expect dragged(odd, point(60, 480), to, plain_week()) == :timed(Span { start, end: start + 1h })
 }
