@@ -2,7 +2,7 @@
 import weekdrag { DuplicateId, Event, Hit, Layout, Point, Rules, View, Week }
 import ../src/samples { at, between, booked, date, first_week, forbidden_nights, new_york }
 import ../src/samples { night_fold, rect, slot, strip, timed, view_of, whole_days }
-import ./driver { meeting, play, previewed, proposal, week_with }
+import ./driver { meeting, plain_view, play, point, previewed, proposal, week_with }
 
 test "a drag shows ghosts and conflicts, and its release proposes the change" {
   var week = week_with([meeting(), booked("flight", timed("2027-03-03 00:00", "2027-03-03 04:00"))])
@@ -83,6 +83,15 @@ test "a drag proposes nothing if it's canceled, loses its release or ends where 
   ending = each(Event.cancel, :press(slot(7, 9h)), :release(slot(0, 570m)))
   expect play(edit week, [:press(slot(0, 570m)), :move(slot(2, 14h)), ending]) == :canceled
   expect week.preview() is none and week.handle(:release(slot(2, 14h)), 0s) == :nothing
+}
+
+test "a drop is proposed on a day that no page shows, where it has no ghost" {
+  evening = booked("m", timed("2027-03-05 20:00", "2027-03-05 21:00"))
+  var week = week_with([evening], view: plain_view("2027-03-01", "2027-03-05", "UTC"))
+  _ = play(edit week, [:press(point(540, 1008)), :move(point(540, 1300))])
+  expect week.preview()?.ghosts.size == 0
+  expect proposal(week.handle(:release(point(540, 1300)), 0s))
+    == timed("2027-03-06 02:00", "2027-03-06 03:00")
 }
 
 test "a stretch stops at forbidden hours, while a move into them is marked and not proposed" {

@@ -1,7 +1,7 @@
 // Helpers for the tests in this folder, which use the package as a caller would.
 import weekdrag { Appointment, Event, Grip, Key, Layout, Outcome, Point, Rules, Span, View, Week }
 import weekdrag { When }
-import ../src/samples { booked, first_week, night_fold, timed }
+import ../src/samples { booked, first_week, night_fold, timed, view_of, zone_named }
 
 pub fn meeting() -> Appointment {
   booked("meeting", timed("2027-03-01 09:00", "2027-03-01 10:30"))
@@ -44,6 +44,11 @@ pub fn plain_week() -> View { View { ..first_week(), layout: Layout {} } }
 // The same with the night folded, which makes it 768 high and not 1176. The night's bands have the
 // rows 24 to 35 and 756 to 767.
 pub fn folded_week() -> View { View { ..plain_week(), folds: [night_fold] } }
+
+// Any days in any zone, with the default layout.
+pub fn plain_view(first: Str, last: Str, zone_name: Str) -> View {
+  View { ..view_of(first, last, zone_named(zone_name)), layout: Layout {} }
+}
 
 // The appointment m, on the first Monday.
 pub fn on_monday(start: Str, end: Str) -> Appointment {

@@ -1,13 +1,9 @@
-// Moving an appointment that ends as the clocks change, so that its end isn't drawn at the time
+// Dragging an appointment that ends as the clocks change, so that its end isn't drawn at the time
 // that they then show.
-import weekdrag { Hours, Layout, Span, View }
+import weekdrag { Hours, Span, View }
 import zone { Zone }
-import ../src/samples { at, booked, night_fold, timed, view_of, zone_named }
-import ./driver { dragged, play, point, presses, shifted, week_with }
-
-fn plain_view(first: Str, last: Str, zone_name: Str) -> View {
-  View { ..view_of(first, last, zone_named(zone_name)), layout: Layout {} }
-}
+import ../src/samples { at, booked, night_fold, timed }
+import ./driver { dragged, plain_view, play, point, presses, shifted, week_with }
 
 test "an hour that ends as the clocks go back is moved or copied as on any other day" {
   hour = booked("m", timed("2027-11-07 05:00", "2027-11-07 06:00"))
@@ -37,6 +33,16 @@ test "so is an evening that ends after the clocks have gone back across midnight
   evening = timed("2010-11-06 22:00-03:00", "2010-11-06 23:15-04:00")
   expect dragged(evening, point(660, 1164), point(420, 588), view)
     == timed("2010-11-04 10:00-03:00", "2010-11-04 12:15-03:00")
+}
+
+test "but its end is stretched from what the clocks show, and not from where it's drawn" {
+  early = booked("m", timed("2027-03-14 00:00-05:00", "2027-03-14 03:00-04:00"))
+  var week = week_with([early], view: plain_view("2027-03-14", "2027-03-20", "America/New_York"))
+  tile = week.tiles()[0].piece.rect
+  expect tile.y + tile.height == week.y_of(2h)
+  expect play(edit week, [:press(point(60, 119)), :release(point(180, 119))]) is :proposed(change)
+    and change.action == :stretch
+    and change.when == timed("2027-03-14 00:00-05:00", "2027-03-15 03:00-04:00")
 }
 
 type Slots = Int where 0 <= it <= 24

@@ -1,9 +1,9 @@
 // Folds that open under a move or stretch that's only sideways.
 import random
-import weekdrag { Grip, Hours, Span, View }
+import weekdrag { Event, Grip, Hours, Span, View }
 import ../src/samples { at, booked, date, night_fold, timed, whole_days }
 import ./driver { dragging, folded_week, move_to, on_monday, play, point, presses, proposal }
-import ./driver { week_with }
+import ./driver { waiting, week_with }
 
 test "a move is told where its held time is drawn, and goes on sideways from there" {
   var week = dragging([on_monday("03:00", "04:00")], point(60, 35), point(300, 35))
@@ -42,6 +42,27 @@ test "a move that has gone a whole day up stays timed at its y, though that's in
     == timed("2027-03-03 22:30", "2027-03-03 23:30")
   expect move_to(edit week, point(420, each(-4, 4)), 700ms)
     == whole_days("2027-03-04", "2027-03-04", 1h)
+}
+
+test "but where its y is the grid's first row, the strip begins just above that" {
+  shift = booked("m", timed("2027-03-01 22:00", "2027-03-02 06:00"))
+  var week = week_with([shift], waiting, folded_week())
+  _ = play(edit week, [:press(point(180, 25)), :move(point(300, 25))])
+  expect week.handle(:tick, 500ms) == :opened(24)
+  expect move_to(edit week, point(304, 24), 500ms) == timed("2027-03-02 22:00", "2027-03-03 06:00")
+  expect proposal(week.handle(:release(point(304, 22)), 500ms))
+    == whole_days("2027-03-03", "2027-03-03", 8h)
+}
+
+test "back in the pressed column, a drag that would be snapped keeps its time after an opening" {
+  var week = week_with([on_monday("01:00", "02:00")], waiting, folded_week())
+  sideways: List<Event> = [:press(point(60, 31)), :move(point(300, 35))]
+  _ = play(edit week, sideways)
+  expect proposal(week.handle(:release(point(60, 35)), 0ms)) == on_monday("06:00", "07:00").when
+
+  _ = play(edit week, sideways)
+  expect week.handle(:tick, 500ms) == :opened(120)
+  expect week.handle(:release(point(60, 120)), 500ms) == :canceled
 }
 
 type Slot = Int where 0 <= it < 24 * 4

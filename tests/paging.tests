@@ -1,7 +1,7 @@
 // Pages that turn under a pointer that lingers at a side.
 import weekdrag { Outcome, Point, Rules, View, Week }
 import ../src/samples { booked, date, first_week, rect, slot, timed, view_of }
-import ./driver { meeting, play, proposal, week_with }
+import ./driver { meeting, plain_week, play, point, proposal, week_with }
 
 const left_side = Point { x: 15, y: 570 }
 const right_side = Point { x: 684, y: 570 }
@@ -78,6 +78,16 @@ test "crossing straight to the other side counts as leaving" {
   var week = week_with([meeting()])
   _ = play(edit week, [:press(left_side), :move(right_side)])
   expect week.handle(:tick, 600ms) == turned("2027-03-08", "2027-03-14")
+}
+
+test "so does going straight below the grid" {
+  late = booked("m", timed("2027-03-07 22:00", "2027-03-07 23:00"))
+  var week = week_with([late], view: plain_week())
+  _ = play(edit week, [:press(point(830, 1127)), :move(point(830, 1224))])
+  expect week.handle(:tick, 600ms) == turned("2027-03-08", "2027-03-14")
+  expect week.handle(:release(point(830, 1224)), 600ms) is :proposed(change)
+    and change.action == :stretch
+    and change.when == timed("2027-03-07 22:00", "2027-03-15 01:00")
 }
 
 test "a stretch can reach into the next page, which the caller's page length sets" {

@@ -1,8 +1,8 @@
 // Which line a move or stretch goes to, even if it's short or its tile is taller than its times.
 import weekdrag { Grip, Hours, Layout, Point, Rules, Span, View, When }
 import ../src/samples { at, booked, first_week, night_fold, timed }
-import ./driver { Minute, OneToTen, ShortMinutes, dragged, dragged_edge, plain_week, play, point }
-import ./driver { presses, previewed, proposal, shifted, week_with }
+import ./driver { Minute, OneToTen, ShortMinutes, dragged, dragged_edge, folded_week, on_monday }
+import ./driver { plain_week, play, point, presses, previewed, proposal, shifted, week_with }
 
 test "an odd end can be trimmed to the line beside it" {
   odd = timed("2027-03-01 09:00", "2027-03-01 10:07")
@@ -36,6 +36,12 @@ test "an end that's grabbed in a fold can be dragged to that end of the fold" {
   var week = week_with([booked("m", timed("2027-03-01 21:00", "2027-03-01 23:30"))], view: view)
   expect proposal(play(edit week, [:press(point(60, 764)), :release(point(60, 768))]))
     == timed("2027-03-01 21:00", "2027-03-02 00:00")
+}
+
+test "in a fold that isn't opened, a few pixels can be hours" {
+  var week = week_with([on_monday("03:00", "04:00")], view: folded_week())
+  expect proposal(play(edit week, [:press(point(60, 34)), :release(point(180, 29))]))
+    == timed("2027-03-01 23:00", "2027-03-02 00:00")
 }
 
 // The time at a point of plain_week, in which 22:00 to 07:00 may be folded into 12 rows at each

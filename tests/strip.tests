@@ -2,7 +2,8 @@
 import weekdrag { Span, View }
 import zone { Offset, Zone }
 import ../src/samples { at, booked, date, first_week, slot, strip, timed, whole_days, zone_named }
-import ./driver { dragged, meeting, plain_week, play, point, previewed, proposal, week_with }
+import ./driver { dragged, meeting, plain_view, plain_week, play, point, previewed, proposal }
+import ./driver { week_with }
 
 test "a conference that's pulled straight up from its last day keeps its days" {
   conference = booked("m", timed("2027-03-01 09:00", "2027-03-03 17:00"))
@@ -30,6 +31,13 @@ test "a bar with too few days for the pressed one has its last under the pointer
   two_nights = timed("2027-03-01 22:00", "2027-03-03 04:00")
   expect dragged(two_nights, point(300, 120), point(300, 10), plain_week())
     == whole_days("2027-03-02", "2027-03-03", 30h)
+}
+
+test "a day of 25 hours becomes two in the strip" {
+  sunday = booked("m", timed("2027-11-07 00:00-04:00", "2027-11-08 00:00-05:00"))
+  var week = week_with([sunday], view: plain_view("2027-11-01", "2027-11-07", "America/New_York"))
+  expect proposal(play(edit week, [:press(point(780, 480)), :release(point(780, 10))]))
+    == whole_days("2027-11-07", "2027-11-08", 25h)
 }
 
 test "a bar that can't follow the pointer to the calendar's end doesn't stay on other days" {
@@ -92,6 +100,27 @@ test "so does a drop in the strip, and a later drag back" {
   week = week_with([booked("meeting", saved)])
   expect proposal(play(edit week, [:press(strip(2)), :release(slot(4, 8h))]))
     == timed("2027-03-05 08:00", "2027-03-05 09:30")
+}
+
+test "a bar enters the grid by its start, whichever day is held" {
+  conference = booked("m", whole_days("2027-03-01", "2027-03-03", 56h))
+  var week = week_with([conference], view: plain_week())
+  expect proposal(play(edit week, [:press(point(300, 10)), :release(point(300, 456))]))
+    == timed("2027-03-03 09:00", "2027-03-05 17:00")
+}
+
+test "a bar that remembers no length loses its days in the grid" {
+  var week = week_with([booked("m", whole_days("2027-03-01", "2027-03-05"))], view: plain_week())
+  expect proposal(play(edit week, [:press(point(300, 21)), :release(point(300, 25))]))
+    == timed("2027-03-03 00:00", "2027-03-03 01:00")
+}
+
+test "with more bars on a day than the strip has pixels, some can't be pressed" {
+  bars = List.filled_by(30, i => booked("{i}", whole_days("2027-03-01", "2027-03-01")))
+  week = week_with(bars, view: plain_week())
+  hits = List.filled_by(24, y => week.hit_at(point(60, y)))
+  expect week.tiles().size == 30
+  expect Set.of(hits.filter_map(hit => hit?.id)).size == 24
 }
 
 test "a bar can be dragged where the clocks jump ahead by days, and then back" {
