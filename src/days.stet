@@ -12,9 +12,13 @@ pub type WallTime = Duration
 const max_offset = 170h
 
 // Arithmetic on Moments is clamped, so this is the last that there is.
-const last_moment = Moment.epoch() + 1us * (1 << 60)
+const max_moment = Moment.epoch() + 1us * (1 << 60)
 
-// A day is numbered as by Date.day_number, but may lie outside the years that a Date can hold.
+// The calendar is the days that a Date can hold. These are the numbers of its first and last.
+pub const first_calendar_day = Date { year: 0, month: 1, day: 1 }.day_number()
+pub const last_calendar_day = Date { year: 9999, month: 12, day: 31 }.day_number()
+
+// A day is numbered as by Date.day_number, but may lie outside the calendar.
 pub fn date_of(day: Int) -> Date? { Date.from_day_number(try DayNumber.of(day)) }
 
 pub fn midnight(day: Int) -> WallTime { 24h * day }
@@ -39,12 +43,12 @@ pub fn moment_at(zone: Zone, wall: WallTime) -> Moment {
     if earlier < result { wall_time_at(zone, earlier) < wall }
   }
 
-  claim wall <= wall_time_at(zone, result) or result == last_moment
+  claim wall <= wall_time_at(zone, result) or result == max_moment
 
   // Each pass tries the time from one change of the clocks to the next.
   var from = Moment.epoch() + (wall - max_offset)
   loop {
-    decreases (last_moment - from).micros()
+    decreases (max_moment - from).micros()
     invariant every earlier: Moment {
       if earlier < from { wall_time_at(zone, earlier) < wall }
     }

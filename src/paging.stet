@@ -1,7 +1,7 @@
 // Works out which days another page has.
 
 import time { Date }
-import ./days { date_of }
+import ./days { date_of, first_calendar_day, last_calendar_day }
 import ./view { View }
 
 pub type Side = left | right
@@ -27,10 +27,9 @@ pub fn pages_to(view: View, day: Int) -> Int? {
   nearest / view.page_length
 }
 
-// The limits are the numbers of 0000-01-01 and 9999-12-31.
 pub spec fn has_page(view: View, pages: Int) -> Bool {
   every date in view.days {
-    -719_528 <= date.day_number() + pages * view.page_length <= 2_932_896
+    first_calendar_day <= date.day_number() + pages * view.page_length <= last_calendar_day
   }
 }
 

@@ -3,6 +3,7 @@
 import zone { Zone }
 import ./appointment { AllDay, When, all_day }
 import ./days { NearMoment, WallTime, moment_at, wall_time_at }
+import ./days { first_calendar_day, last_calendar_day }
 import ./hours { ForbiddenHours, is_forbidden }
 import ./rules { Rules }
 import ./span { Span, covers }
@@ -97,7 +98,7 @@ pub fn stretched_days(dates: AllDay, edge: Edge, target: Int) -> AllDay? {
   claim if result is some(after) { is_fair_day_stretch(dates, after, edge) }
 
   // Within the calendar, the edge gets to its target unless the other edge is in the way.
-  claim if -719_528 <= target <= 2_932_896 {
+  claim if first_calendar_day <= target <= last_calendar_day {
     result is some(after) and match edge {
       :start => after.first.day_number() == min(target, dates.last.day_number())
       :end => after.last.day_number() == max(target, dates.first.day_number())
