@@ -1,6 +1,7 @@
 import ./hours { Hours }
 import ./samples { booked, first_week, forbidden_lunch, new_york, timed, view_of, whole_days }
 import ./view { View }
+import ./appointment { When }
 
 fn after(when: When, keys: [Key], view: View = first_week()) -> When? {
   grid = Grid.new(view)

@@ -2,7 +2,7 @@
 
 import zone { Zone }
 import ./appointment { AllDay, When, all_day }
-import ./days { NearMoment, WallTime, moment_at, wall_time_at }
+import ./days { NearMoment, WallTime, day_at, moment_at, wall_time_at }
 import ./days { first_calendar_day, last_calendar_day }
 import ./hours { ForbiddenHours, is_forbidden }
 import ./rules { Rules }
@@ -16,6 +16,14 @@ pub fn edge_of(span: Span, edge: Edge) -> Moment {
 
 pub fn edge_day(dates: AllDay, edge: Edge) -> Int {
   if edge == :start { dates.first.day_number() } else { dates.last.day_number() }
+}
+
+// Returns the day in whose column an edge is drawn.
+pub fn day_of_edge(when: When, edge: Edge, zone: Zone) -> Int {
+  match when {
+    :timed(span) => day_at(zone, if edge == :start { span.start } else { span.last_moment() })
+    :all_day(dates) => edge_day(dates, edge)
+  }
 }
 
 // Returns the moment that's meant when an edge is taken to a time on the clock. A repeated time

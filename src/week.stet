@@ -8,12 +8,13 @@ import ./conflicts { trespasses_at }
 import ./days { NearMoment, midnight, moment_at }
 import ./grid { Grid, Piece, has_days_in_order, is_at_side }
 import ./hours { ClockTime, Hours }
-import ./keys { Carry, Key, focus_day }
+import ./keys { Carry, Key }
 import ./linger { Linger, watch }
 import ./paging { Side, has_page, is_turned, pages_to }
 import ./pointer { Grab, Held }
 import ./rules { Rules }
 import ./span { Span }
+import ./stretch { day_of_edge }
 import ./tiles { Hit, Tile, hit_at, lay_out }
 import ./view { Point, Rect, View, ViewError }
 
@@ -581,17 +582,24 @@ fn Week.release(edit self, point: Point) -> Outcome {
 fn Week.apply_key(edit self, key: Key) -> Outcome {
   :carrying(carry) = @gesture else return :nothing
   if @is_copying and key is :stretch(_, _) { return @ignore(key) }
-  if key == :open_folds { @grid.open(Hours { from: 0h, to: 24h }) }
   next = carry.after(key, @rules, @grid) else return @ignore(key)
-  if not next.change.is_in_calendar(@view().zone) { return @ignore(key) }
 
-  pages = pages_to(@view(), focus_day(next.change.when, key, @view().zone))
+  when = next.change.when
   @gesture = :carrying(next)
-  if pages is some(count) and count != 0 and @grid.turn(count) {
-    :turned(@view().days)
-  } else {
-    :nothing
+  match key {
+    :move(_) | :toggle_all_day => @turn_to(day_of_edge(when, :start, @view().zone))
+    :stretch(edge, _) => @turn_to(day_of_edge(when, edge, @view().zone))
+    :open_folds => {
+      @grid.open(Hours { from: 0h, to: 24h })
+      :nothing
+    }
   }
+}
+
+// Turns to the nearest page that shows a day, if any does.
+fn Week.turn_to(edit self, day: Int) -> Outcome {
+  pages = pages_to(@view(), day) else return :nothing
+  if pages != 0 and @grid.turn(pages) { :turned(@view().days) } else { :nothing }
 }
 
 fn Week.ignore(edit self, key: Key) -> Outcome {
@@ -771,13 +779,11 @@ spec fn left_behind(point: Point, drag: Drag, week: Week) -> Change? {
   Change.picking_up(try last.original)
 }
 
-// What's in hand after an event. A key is ignored if it would leave the calendar, or stretch a
-// copy.
+// What's in hand after an event. A key is ignored if it leads nowhere, or would stretch a copy.
 spec fn carried_by(event: Event, carry: Carry, week: Week) -> Carry {
   :key(key) = event else return carry
   if week.is_copying and key is :stretch(_, _) { return carry.ignoring(key) }
-  next = carry.after(key, week.rules, week.grid) else return carry.ignoring(key)
-  if next.change.is_in_calendar(week.grid.view.zone) { next } else { carry.ignoring(key) }
+  carry.after(key, week.rules, week.grid) else carry.ignoring(key)
 }
 
 spec fn linger_in(gesture: Gesture) -> Linger<Side>? {
