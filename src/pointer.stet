@@ -43,7 +43,7 @@ pub fn Grab.new(take held: Held, pressed: Spot) -> Grab { Grab { held, pressed, 
 pub fn Grab.days_down(self, spot: Spot, rules: Rules, grid: Grid) -> Int? {
   :appointment(appointment, grip) = @held else return none
   if appointment.when is :all_day(_) or (grip == :body and @is_in_strip(spot, grid)) { return none }
-  (try sideways_travel(@origin, spot, rules, grid)) / 24h - (spot.day - @origin.day)
+  (try sideways_days(@origin, spot, rules, grid)) - (spot.day - @origin.day)
 }
 
 // A sideways move that has gone a day up may have been told to carry on above the grid. There it
@@ -84,59 +84,72 @@ pub fn Grab.change_at(self, spot: Spot, rules: Rules, grid: Grid) -> Change? {
     :appointment(appointment, :edge(edge)) => stretch(appointment, edge, @origin, spot, rules, grid)
   }
 
-  @unless_contrary(change, spot)
+  @unless_at_odds(change, spot)
 }
 
-// Returns what stays in hand when a spot's change would run off the calendar. That's the last
-// change, unless it's now at odds with the pointer.
-pub fn Grab.left_behind(self, take last: Change, spot: Spot) -> Change {
-  if @held is :appointment(appointment, :body) and appointment.when is :timed(_) {
-    is_on_other_days = spot.is_above_grid
-      and last.when is :all_day(bar)
-      and not (bar.first.day_number() <= spot.day <= bar.last.day_number())
-    if is_on_other_days { return Change.picking_up(appointment) }
+// Returns the change, unless it's at odds with the pointer. Then the appointment goes back to how
+// it was grabbed.
+pub fn Grab.unless_at_odds(self, take change: Change, spot: Spot) -> Change {
+  :appointment(appointment, grip) = @held else return change
+  :timed(before) = appointment.when else return change
+  is_at_odds = match change.when {
+    // In the pressed day's column, the dragged edge has gone against the pointer.
+    :timed(after) => {
+      edge = grip.dragged_edge()
+      direction = (edge_of(after, edge) - edge_of(before, edge)).micros().sign()
+      spot.day == @pressed.day and direction * (spot.y - @origin.y) < 0
+    }
+
+    // The bar has been left on other days, since it couldn't follow at an end of the calendar.
+    :all_day(bar) =>
+      spot.is_above_grid and not (bar.first.day_number() <= spot.day <= bar.last.day_number())
   }
 
-  @unless_contrary(last, spot)
+  if is_at_odds { Change.picking_up(appointment) } else { change }
 }
 
-// Returns the change, unless it takes the dragged edge against the pointer in the pressed day's
-// column. Then the appointment stays as it was grabbed.
-fn Grab.unless_contrary(self, take change: Change, spot: Spot) -> Change {
-  :appointment(appointment, grip) = @held else return change
-  (:timed(before), :timed(after)) = (appointment.when, change.when) else return change
-  edge = grip.dragged_edge()
-  shift = (edge_of(after, edge) - edge_of(before, edge)).micros().sign()
-  is_contrary = spot.day == @pressed.day and shift * (spot.y - @origin.y) < 0
-  if is_contrary { Change.picking_up(appointment) } else { change }
-}
-
-// A new appointment begins at the minimum length, and is stretched away from the pressed slot.
 fn create(pressed: Spot, spot: Spot, rules: Rules, zone: Zone) -> Change? {
   if pressed.is_above_grid {
     dates = try all_day(min(pressed.day, spot.day), max(pressed.day, spot.day))
-    return Change.creating(:all_day(dates))
-  }
-
-  // A press in a fold is at one end of it, and not in a slot.
-  top = if pressed.is_in_fold {
-    rules.snapped(pressed.wall)
+    Change.creating(:all_day(dates))
+  } else if pressed.is_in_fold {
+    create_from_fold(pressed, spot, rules, zone)
   } else {
-    rules.slot_start(pressed.wall)
+    create_from_slot(pressed, spot, rules, zone)
   }
-
-  bottom = if pressed.is_in_fold { top } else { rules.slot_end(pressed.wall) }
-  slot = Span.between(moment_at(zone, top), moment_at(zone, bottom))
-  edge: Edge = if spot.wall < top { :start } else { :end }
-  seed = try (free_seed(slot, pressed, edge, rules, zone) else seed_in(slot, edge, rules))
-  target = moment_at(zone, rules.snapped(spot.wall))
-  Change.creating(:timed(seed)).stretched_to_time(edge, target, rules, zone)
 }
 
-// Returns the minimum length, with the edge that isn't dragged at that end of the span.
-fn seed_in(span: Span, dragged: Edge, rules: Rules) -> Span? {
-  start = if dragged == :start { span.end - rules.min_length } else { span.start }
+// A press in a fold is at one end of it, and not in a slot. So it starts from the nearest line.
+fn create_from_fold(pressed: Spot, spot: Spot, rules: Rules, zone: Zone) -> Change? {
+  line = rules.snapped(pressed.wall)
+  dragged: Edge = if spot.wall < line { :start } else { :end }
+  seed = try seed_at(moment_at(zone, line), dragged, rules)
+  grown(seed, dragged, spot, rules, zone)
+}
+
+fn create_from_slot(pressed: Spot, spot: Spot, rules: Rules, zone: Zone) -> Change? {
+  top = rules.slot_start(pressed.wall)
+  slot = Span.between(moment_at(zone, top), moment_at(zone, rules.slot_end(pressed.wall)))
+  dragged: Edge = if spot.wall < top { :start } else { :end }
+  seed = try (free_seed(slot, pressed, dragged, rules, zone) else seed_in(slot, dragged, rules))
+  grown(seed, dragged, spot, rules, zone)
+}
+
+// A new timed appointment begins as a seed of the minimum length, which the pointer stretches.
+fn grown(seed: Span, dragged: Edge, spot: Spot, rules: Rules, zone: Zone) -> Change? {
+  target = moment_at(zone, rules.snapped(spot.wall))
+  Change.creating(:timed(seed)).stretched_to_time(dragged, target, rules, zone)
+}
+
+// Returns the seed whose other edge is at this moment.
+fn seed_at(moment: Moment, dragged: Edge, rules: Rules) -> Span? {
+  start = if dragged == :start { moment - rules.min_length } else { moment }
   Span.lasting(start, rules.min_length)
+}
+
+// Returns the seed whose other edge is at that end of the span.
+fn seed_in(span: Span, dragged: Edge, rules: Rules) -> Span? {
+  seed_at(if dragged == :start { span.end } else { span.start }, dragged, rules)
 }
 
 // If a slot is partly forbidden, returns the seed in its free part around the press. Returns none
@@ -153,6 +166,11 @@ fn free_seed(slot: Span, pressed: Spot, dragged: Edge, rules: Rules, zone: Zone)
 }
 
 fn Grab.move(self, appointment: Appointment, spot: Spot, rules: Rules, grid: Grid) -> Change? {
+  // A new bar covers the pointer's day by itself, and never has to be put back.
+  claim if appointment.when is :timed(_) and result?.when is some(:all_day(bar)) {
+    bar.first.day_number() <= spot.day <= bar.last.day_number()
+  }
+
   zone = grid.view.zone
   change = Change.picking_up(appointment)
   match appointment.when {
@@ -169,8 +187,8 @@ fn Grab.move(self, appointment: Appointment, spot: Spot, rules: Rules, grid: Gri
     :timed(span) => {
       wanted =
         spot.wall - (grabbed_time(span, @pressed, grid.view) - wall_time_at(zone, span.start))
-      sideways = sideways_travel(@origin, spot, rules, grid)
-      start = follow(span, :start, wanted, sideways, rules, zone)
+      sideways = sideways_days(@origin, spot, rules, grid)
+      start = landing(span, :start, wanted, sideways, rules, zone)
       change.moved_to_time(start, rules.starting_length())
     }
   }
@@ -200,41 +218,53 @@ fn stretch(
   match appointment.when {
     :all_day(dates) => change.stretched_to_day(edge, edge_day(dates, edge) + spot.day - origin.day)
     :timed(span) => {
-      sideways = sideways_travel(origin, spot, rules, grid)
-      target = follow(span, edge, spot.wall, sideways, rules, zone)
+      sideways = sideways_days(origin, spot, rules, grid)
+      target = landing(span, edge, spot.wall, sideways, rules, zone)
       change.stretched_to_time(edge, target, rules, zone)
     }
   }
 }
 
-// Returns the whole days that the pointer has traveled, if that's all, to within half a slot. But
-// within the pressed day and its column, the drag distance up or down is enough to be snapped.
-fn sideways_travel(origin: Spot, spot: Spot, rules: Rules, grid: Grid) -> Duration? {
-  layout = grid.view.layout
-  wobble = (spot.y - origin.y).abs()
+// If a drag is only sideways, returns the days that it has gone, across the columns and along them.
+fn sideways_days(origin: Spot, spot: Spot, rules: Rules, grid: Grid) -> Int? {
+  if is_wobble(origin, spot, rules, grid) { return spot.day - origin.day }
+  days = try whole_days_in(spot.wall - origin.wall, rules)
 
-  // A wobble that touches a fold never counts, since one pixel there can be hours.
-  is_slight = layout.duration_of(wobble) * 2 < rules.snap or grid.has_fold_between(origin, spot)
-  if wobble < layout.drag_distance and is_slight { return 24h * (spot.day - origin.day) }
-
-  travel = spot.wall - origin.wall
-  sideways = (travel + 12h).round_down(24h)
-  if spot.day == origin.day and sideways == 0s and wobble >= layout.drag_distance { return none }
-  if (travel - sideways).abs() * 2 < rules.snap { sideways } else { none }
+  // A short pull within the pressed day is how an odd time is taken to the line beside it.
+  if days == 0 and is_pull_in_column(origin, spot, grid) { none } else { days }
 }
 
-// Snaps a dragged edge to where it's wanted. But if the pointer has only traveled sideways, it
-// keeps its time of day, so that 09:07 can move to another day or stay put.
-fn follow(
+// Says whether the pointer is too little above or below the origin for that to count. One pixel of
+// a fold can be hours, so the slot's length doesn't matter there.
+fn is_wobble(origin: Spot, spot: Spot, rules: Rules, grid: Grid) -> Bool {
+  layout = grid.view.layout
+  pixels = (spot.y - origin.y).abs()
+  pixels < layout.drag_distance
+    and (layout.duration_of(pixels) * 2 < rules.snap or grid.has_fold_between(origin, spot))
+}
+
+// Returns the nearest whole number of days, if that's less than half a slot away.
+fn whole_days_in(travel: Duration, rules: Rules) -> Int? {
+  nearest = (travel + 12h).round_down(24h)
+  if (travel - nearest).abs() * 2 < rules.snap { nearest / 24h } else { none }
+}
+
+fn is_pull_in_column(origin: Spot, spot: Spot, grid: Grid) -> Bool {
+  spot.day == origin.day and (spot.y - origin.y).abs() >= grid.view.layout.drag_distance
+}
+
+// Returns where a dragged edge lands, which is the line that's nearest to where it's wanted. But if
+// it has only gone some days sideways, it keeps its time of day, so that 09:07 can stay 09:07.
+fn landing(
   span: Span,
   edge: Edge,
   wanted: WallTime,
-  sideways: Duration?,
+  sideways: Int?,
   rules: Rules,
   zone: Zone,
 ) -> Moment {
   wall = match sideways {
-    some(days) => wall_time_at(zone, edge_of(span, edge)) + days
+    some(days) => wall_time_at(zone, edge_of(span, edge)) + 24h * days
     none => rules.snapped(wanted)
   }
 

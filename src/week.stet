@@ -518,7 +518,8 @@ fn Week.follow(edit self, point: Point) {
     if change?.is_in_calendar(@grid.view.zone) == true {
       drag.change = change
     } else if drag.change is some(last) {
-      drag.change = drag.grab.left_behind(last, spot)
+      // The pointer has left the calendar, so the last change stays in hand.
+      drag.change = drag.grab.unless_at_odds(last, spot)
     }
   }
 }
