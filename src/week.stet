@@ -11,7 +11,7 @@ import ./hours { ClockTime, Hours }
 import ./keys { Carry, Key }
 import ./linger { Linger, watch }
 import ./paging { Side, has_page, is_turned, pages_to }
-import ./pointer { Grab, Held }
+import ./pointer/grab { Grab, Held }
 import ./rules { Rules }
 import ./span { Span }
 import ./stretch { day_of_edge }

@@ -1,9 +1,10 @@
-import ./appointment { When }
-import ./grid { Grid }
-import ./hours { Hours }
-import ./samples { booked, first_week, forbidden_lunch, new_york, night_fold, slot, strip, timed }
-import ./samples { view_of, whole_days }
-import ./view { Point, View }
+import ../appointment { When }
+import ../grid { Grid }
+import ../hours { Hours }
+import ../samples { booked, first_week, forbidden_lunch, new_york, night_fold, slot, strip, timed }
+import ../samples { view_of, whole_days }
+import ../stretch { Edge }
+import ../view { Point, View }
 
 const usual_rules = Rules { min_length: 30m, forbidden: [forbidden_lunch] }
 

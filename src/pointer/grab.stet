@@ -1,0 +1,153 @@
+// Works out the change that a pointer asks for, from where it was pressed and where it is now.
+// Nothing in between matters but the folds that open, so dragging back undoes dragging away.
+
+import zone { Zone }
+import ../appointment { Appointment }
+import ../change { Change }
+import ../days { drawn_end, wall_time_at }
+import ../grid { Grid, Spot }
+import ../rules { Rules }
+import ../span { Span }
+import ../stretch { edge_of, is_stretch_of, stops_at_forbidden }
+import ../tiles { Grip, Hit }
+import ./creating { create }
+import ./moving { grabbed_time, is_in_strip, move_body }
+import ./snapping { sideways_days }
+import ./stretching { stretch_edge }
+
+pub type Held = empty_slot | appointment(Appointment, Grip)
+
+pub fn Held.hit(self) -> Hit? {
+  match self {
+    :empty_slot => none
+    :appointment(appointment, grip) => Hit { id: appointment.id, grip }
+  }
+}
+
+pub fn Held.original(self) -> Appointment? {
+  if self is :appointment(appointment, _) { appointment } else { none }
+}
+
+// Distance and direction are measured from origin. That's the pressed spot, until a fold opens.
+pub data Grab {
+  held: Held,
+  pressed: Spot,
+  origin: Spot,
+
+  // If the drag was only sideways when a fold last opened, this is where it carries on.
+  sideways_y: Int? = none,
+}
+
+pub fn Grab.new(take held: Held, pressed: Spot) -> Grab { Grab { held, pressed, origin: pressed } }
+
+// If a move or stretch in the grid is only sideways, returns the whole days that it has gone down
+// its column.
+pub fn Grab.days_down(self, spot: Spot, rules: Rules, grid: Grid) -> Int? {
+  :appointment(appointment, grip) = @held else return none
+  if appointment.when is :all_day(_) or (grip == :body and is_in_strip(self, spot, grid)) {
+    return none
+  }
+
+  (try sideways_days(@origin, spot, rules, grid)) - (spot.day - @origin.day)
+}
+
+// Returns the grab as if the press had been where this grid draws the time that's held. days_down
+// is from the grid as it was.
+pub fn Grab.redrawn(self, grid: Grid, days_down: Int?) -> Grab {
+  :appointment(appointment, grip) = @held else return self
+  :timed(span) = appointment.when else return self
+  zone = grid.view.zone
+  held_time = match grip {
+    :body => grabbed_time(span, @pressed, grid.view)
+    :edge(:start) => wall_time_at(zone, span.start)
+    :edge(:end) => drawn_end(span, zone)
+  }
+
+  origin = grid.spot_of(@pressed.day, held_time)
+  Grab { ..self, origin, sideways_y: days_down.map(days => origin.y + days * grid.axis.height) }
+}
+
+// Returns none if the change would run off the calendar.
+pub fn Grab.change_at(self, spot: Spot, rules: Rules, grid: Grid) -> Change? {
+  claim if result is some(change) { @held.allows(change, rules.min_length) }
+  claim if result is some(change) { @held.stops_in_time(change, rules, grid.view.zone) }
+  claim if result is some(change) { @goes_with_pointer(change, spot) }
+  claim if result is some(change) { @keeps_bar_under_pointer(change, spot) }
+
+  change = try match @held {
+    :empty_slot => create(@pressed, spot, rules, grid.view.zone)
+    :appointment(appointment, :body) => move_body(self, appointment, spot, rules, grid)
+    :appointment(appointment, :edge(edge)) =>
+      stretch_edge(appointment, edge, @origin, spot, rules, grid)
+  }
+
+  @unless_at_odds(change, spot)
+}
+
+// Returns the change, unless it's at odds with the pointer. Then the appointment goes back to how
+// it was grabbed.
+pub fn Grab.unless_at_odds(self, take change: Change, spot: Spot) -> Change {
+  :appointment(appointment, grip) = @held else return change
+  :timed(before) = appointment.when else return change
+  is_at_odds = match change.when {
+    // In the pressed day's column, the dragged edge has gone against the pointer.
+    :timed(after) => {
+      edge = grip.dragged_edge()
+      direction = (edge_of(after, edge) - edge_of(before, edge)).micros().sign()
+      spot.day == @pressed.day and direction * (spot.y - @origin.y) < 0
+    }
+
+    // The bar has been left on other days, since it couldn't follow at an end of the calendar.
+    :all_day(bar) =>
+      spot.is_above_grid and not (bar.first.day_number() <= spot.day <= bar.last.day_number())
+  }
+
+  if is_at_odds { Change.picking_up(appointment) } else { change }
+}
+
+// The body is only moved, an edge is only stretched, and a new appointment is long enough.
+pub spec fn Held.allows(self, change: Change, min_length: Duration) -> Bool {
+  match self {
+    :empty_slot => change.action == :create
+      and if change.when is :timed(span) { span.end - span.start >= min_length }
+    :appointment(appointment, grip) => change.original == some(appointment) and match grip {
+      :body => change.action == :move
+      :edge(edge) => is_stretch_of(appointment.when, change.when, edge, min_length)
+    }
+  }
+}
+
+// In the pressed day's column, pulling up never makes the dragged edge later, and pulling down
+// never makes it earlier. A move drags the start.
+pub spec fn Grab.goes_with_pointer(self, change: Change, spot: Spot) -> Bool {
+  :appointment(appointment, grip) = @held else return true
+  if spot.day == @pressed.day and appointment.when is :timed(span) and change.when is :timed(next) {
+    (from, to) = if grip == :edge(:end) { (span.end, next.end) } else { (span.start, next.start) }
+    (if spot.y < @origin.y { to <= from }) and (if spot.y > @origin.y { to >= from })
+  }
+}
+
+// A timed appointment that's been moved into the strip covers the day that the pointer is on.
+pub spec fn Grab.keeps_bar_under_pointer(self, change: Change, spot: Spot) -> Bool {
+  :appointment(appointment, :body) = @held else return true
+  if spot.is_above_grid and appointment.when is :timed(_) and change.when is :all_day(bar) {
+    bar.first.day_number() <= spot.day <= bar.last.day_number()
+  }
+}
+
+// An edge stops at forbidden hours. So does a new appointment, beyond the minimum length at one
+// end.
+pub spec fn Held.stops_in_time(self, change: Change, rules: Rules, zone: Zone) -> Bool {
+  match self {
+    :empty_slot => if change.when is :timed(span) {
+      any seed: Span {
+        seed.end - seed.start == rules.min_length
+          and (seed.start == span.start or seed.end == span.end)
+          and stops_at_forbidden(:timed(seed), change.when, rules.forbidden, zone)
+      }
+    }
+    :appointment(_, :body) => true
+    :appointment(appointment, :edge(_)) =>
+      stops_at_forbidden(appointment.when, change.when, rules.forbidden, zone)
+  }
+}
