@@ -3,7 +3,7 @@
 import ./appointment { When }
 import ./axis { Axis }
 import ./days { WallTime, daily_pieces, day_at, drawn_end, midnight, start_of_day, wall_time_at }
-import ./hours { Hours }
+import ./hours { ClockTime, Hours }
 import ./paging { Side, turned_days }
 import ./span { Span }
 import ./view { Layout, Point, Rect, View, ViewError }
@@ -18,6 +18,10 @@ pub type Grid {
 // What a point means. day is its column's day, while wall runs on into tomorrow below the grid,
 // and back into yesterday above it.
 pub data Spot { day: Int, wall: WallTime, y: Int, is_above_grid: Bool, is_in_fold: Bool }
+
+// A height in a column, as a time of day and the whole days below the column's own. Unlike a y, it
+// stays the same when a fold opens.
+pub data Level { time: ClockTime, days_down: Int = 0 }
 
 // A rectangle for part of an appointment. has_start and has_end say which of the appointment's own
 // edges it has, as opposed to cuts at midnight or at the side of the page.
@@ -47,15 +51,6 @@ pub fn Grid.closed_axis(self) -> Axis { axis_of(@view.folds, @view.layout, []) }
 pub fn Grid.open(edit self, hours: Hours) {
   @opened.push_unique(hours)
   @axis = axis_of(@view.folds, @view.layout, @opened)
-}
-
-// Opens the hours, and returns where the time that a point meant is drawn now, on the same day.
-pub fn Grid.open_under(edit self, hours: Hours, point: Point) -> Int {
-  depth = point.y - @top()
-  days = depth.floor_div(@axis.height)
-  time = @axis.time_at(depth.floor_mod(@axis.height))
-  @open(hours)
-  @top() + days * @axis.height + @axis.y_of(time)
 }
 
 pub fn Grid.close_folds(edit self) {
@@ -93,10 +88,8 @@ pub fn Grid.spot_at(self, point: Point) -> Spot {
   @spot_on(@day_of(column), point.y)
 }
 
-// Returns the spot where a day's column draws a time. The day needn't be on this page.
-pub fn Grid.spot_of(self, day: Int, wall: WallTime) -> Spot {
-  @spot_on(day, @top() + @row_of(day, wall))
-}
+// The day needn't be on this page.
+pub fn Grid.spot_of(self, day: Int, level: Level) -> Spot { @spot_on(day, @y_of(level)) }
 
 fn Grid.spot_on(self, day: Int, y: Int) -> Spot {
   depth = y - @top()
@@ -108,6 +101,22 @@ fn Grid.spot_on(self, day: Int, y: Int) -> Spot {
     is_above_grid: depth < 0,
     is_in_fold: @axis.band_at(row).is_folded,
   }
+}
+
+pub fn Grid.level_at(self, y: Int) -> Level {
+  depth = y - @top()
+  time = @axis.time_at(depth.floor_mod(@axis.height))
+  Level { time, days_down: depth.floor_div(@axis.height) }
+}
+
+pub fn Grid.y_of(self, level: Level) -> Int {
+  @top() + level.days_down * @axis.height + @axis.y_of(level.time)
+}
+
+// Returns where a day's column draws a time. Clocks that go back across midnight show a time before
+// their day's, which is drawn at the top.
+pub fn level_on(day: Int, wall: WallTime) -> Level {
+  Level { time: (wall - midnight(day)).clamp(0s, 24h) }
 }
 
 // Tomorrow's folds are below the grid, and yesterday's are above it.
@@ -192,10 +201,7 @@ fn Grid.timed_rect(self, column: Int, part: Span) -> Rect {
   Rect { x: @x_of(column), y, width: @view.layout.day_width, height }
 }
 
-// Clocks that go back across midnight show a time before their day's, which is drawn at the top.
-fn Grid.row_of(self, day: Int, wall: WallTime) -> Int {
-  @axis.y_of((wall - midnight(day)).clamp(0s, 24h))
-}
+fn Grid.row_of(self, day: Int, wall: WallTime) -> Int { @axis.y_of(level_on(day, wall).time) }
 
 fn Grid.x_of(self, column: Int) -> Int { @view.layout.left + column * @view.layout.day_width }
 

@@ -12,6 +12,7 @@ import ./keys { Carry, Key }
 import ./linger { Linger, watch }
 import ./paging { Side, has_page, is_turned, pages_to }
 import ./pointer/grab { Grab, Held }
+import ./pointer/opening { open_fold }
 import ./rules { Rules }
 import ./span { Span }
 import ./stretch { day_of_edge }
@@ -69,17 +70,14 @@ data Drag {
   linger: Linger<Side>? = none,
   fold_linger: Linger<Hours>? = none,
 
-  // After a fold opens, the change stays as it was until the page turns or the pointer moves on.
-  shift: Shift? = none,
+  // An opening pauses the drag, so that its change stays as it was until the page turns or the
+  // pointer moves on. Meanwhile this is where the pointer was when the fold opened.
+  paused_at: Point? = none,
 
   // A press that happens to be near a side doesn't ask for a new page. So this holds that side
   // until the pointer has left it, or left the view.
   pressed_side: Side?,
 }
-
-// The pointer was at this point when a fold opened, and the time that it meant went to this y. A
-// caller who scrolls keeps the pointer there, and one who doesn't leaves it where it was.
-data Shift { point: Point, y: Int }
 
 pub type Week {
   grid: Grid,
@@ -97,6 +95,9 @@ pub type Week {
 
   // No wait runs at the side where the drag began.
   claim if @gesture is :dragging(drag) { drag.pressed_side is none or drag.linger is none }
+
+  // Only an opening pauses a drag.
+  claim if pause_in(@gesture) is not none { grab_in(@gesture)?.last_opening is not none }
 
   // Each id is listed once, and what's in hand is never listed differently.
   claim not repeats_an_id(@appointments)
@@ -294,7 +295,7 @@ pub fn Week.handle(edit self, event: Event, now: Duration) -> Outcome {
       press.point == point
         and press.grab.pressed == @grid.spot_at(point)
         and press.grab.origin == press.grab.pressed
-        and press.grab.sideways_y is none
+        and press.grab.last_opening is none
         and if press.grab.held is :appointment(held, _) { @appointments.has(held) }
     } else {
       @gesture == old @gesture
@@ -314,14 +315,14 @@ pub fn Week.handle(edit self, event: Event, now: Duration) -> Outcome {
       and if result is not :opened(_) { drag.grab == grab }
   }
 
-  // Its ghost follows the pointer, unless that's resting after an opening. A move goes by the grid
+  // Its ghost follows the pointer, unless it's paused after an opening. A move goes by the grid
   // as it was, so the change is the same whether or not a fold then opens.
-  spec stays = is_resting(event, old self) and result is not :turned(_)
+  spec is_paused = keeps_pause(event, old self) and result is not :turned(_)
 
   claim if @gesture is :dragging(drag) and grab_in(old @gesture) is some(grab) {
     if result is :turned(_) {
       if aimed_at(drag.point, grab, self) is some(change) { drag.change == change }
-    } else if event is :move(point) and not stays {
+    } else if event is :move(point) and not is_paused {
       drag.change == followed(point, old self)
     } else {
       drag.change == change_in(old @gesture)
@@ -330,7 +331,7 @@ pub fn Week.handle(edit self, event: Event, now: Duration) -> Outcome {
 
   // Neither the ghost nor what's released goes against the pointer, or is a bar on other days.
   claim if event is :move(point) | :release(point) and grab_in(old @gesture) is some(grab) {
-    if not stays and (change_of(result) else change_in(@gesture)) is some(change) {
+    if not is_paused and (change_of(result) else change_in(@gesture)) is some(change) {
       spot = if result is :turned(_) { @grid.spot_at(point) } else { (old @grid).spot_at(point) }
       grab.goes_with_pointer(change, spot) and grab.keeps_bar_under_pointer(change, spot)
     }
@@ -388,11 +389,12 @@ pub fn Week.handle(edit self, event: Event, now: Duration) -> Outcome {
     }
   }
 
-  // The pointer rests from an opening until it has moved on, or the page turns.
+  // A pause lasts from an opening until the pointer has moved on, or the page turns.
   claim if @gesture is :dragging(drag) {
-    drag.shift == match result {
-      :opened(y) => Shift { point: drag.point, y }
-      else => if stays { shift_in(old @gesture) } else { none }
+    if result is :opened(y) {
+      drag.paused_at == drag.point and drag.grab.last_opening?.y == y
+    } else {
+      drag.paused_at == if is_paused { pause_in(old @gesture) } else { none }
     }
   }
 
@@ -508,11 +510,9 @@ fn Week.follow(edit self, point: Point) {
 
   if edit @gesture is :dragging(drag) {
     drag.point = point
-    if drag.shift is some(shift) and shift.is_near(point, @grid.view.layout.drag_distance) {
-      return
-    }
+    if drag.stays_paused(@grid.view.layout.drag_distance) { return }
 
-    drag.shift = none
+    drag.paused_at = none
     spot = @grid.spot_at(point)
     change = drag.grab.change_at(spot, @rules, @grid)
     if change?.is_in_calendar(@grid.view.zone) == true {
@@ -524,9 +524,11 @@ fn Week.follow(edit self, point: Point) {
   }
 }
 
-fn Shift.is_near(self, point: Point, distance: Int) -> Bool {
-  (point.x - @point.x).abs() < distance
-    and min((point.y - @point.y).abs(), (point.y - @y).abs()) < distance
+// A caller who scrolls has put the pointer at the opening's y, and one who doesn't has left it.
+fn Drag.stays_paused(self, distance: Int) -> Bool {
+  (some(paused_at), some(opening)) = (@paused_at, @grab.last_opening) else return false
+  (@point.x - paused_at.x).abs() < distance
+    and min((@point.y - paused_at.y).abs(), (@point.y - opening.y).abs()) < distance
 }
 
 // The page goes first, since no fold's wait runs while a page's does.
@@ -544,26 +546,21 @@ fn Week.turn_if_due(edit self, now: Duration) -> Outcome {
 
   toward = watch(edit drag.linger, side, now, @rules.linger) else return :nothing
   if not @grid.turn(if toward == :left { -1 } else { 1 }) { return :nothing }
-  drag.shift = none
+  drag.paused_at = none
   @follow(point)
   :turned(@view().days)
 }
 
-// If a fold opens, returns where the time that the pointer meant is drawn now. In a drag that's
-// only sideways, it means the held time.
+// If a fold opens, returns the y to report.
 fn Week.open_if_due(edit self, now: Duration) -> Int? {
   wait = try @rules.fold_wait
   :dragging(drag) = edit @gesture else return none
-  may_wait = drag.change?.when is some(:timed(_)) and drag.linger is none and drag.shift is none
+  may_wait = drag.change?.when is some(:timed(_)) and drag.linger is none and drag.paused_at is none
   place = if may_wait { @grid.fold_at(drag.point) } else { none }
   fold = try watch(edit drag.fold_linger, place, now, wait)
   drag.fold_linger = none
-  days_down = drag.grab.days_down(@grid.spot_at(drag.point), @rules, @grid)
-  meant_y = @grid.open_under(fold, drag.point)
-  drag.grab = drag.grab.redrawn(@grid, days_down)
-  y = drag.grab.sideways_y else meant_y
-  drag.shift = Shift { point: drag.point, y }
-  y
+  drag.paused_at = drag.point
+  open_fold(fold, edit drag.grab, @grid.spot_at(drag.point), @rules, edit @grid)
 }
 
 fn Week.release(edit self, point: Point) -> Outcome {
@@ -714,7 +711,7 @@ spec fn change_of(outcome: Outcome) -> Change? {
 spec fn dropped_by(event: Event, week: Week) -> Change? {
   match event {
     :drop => change_in(week.gesture)
-    :release(point) => if is_resting(event, week) {
+    :release(point) => if keeps_pause(event, week) {
       change_in(week.gesture)
     } else {
       followed(point, week)
@@ -738,12 +735,13 @@ spec fn is_far(point: Point, x: Int, y: Int, week: Week) -> Bool {
   not (-limit < point.x - x < limit and -limit < point.y - y < limit)
 }
 
-// A fold has opened, and this event doesn't take the pointer away from both of its points.
-spec fn is_resting(event: Event, week: Week) -> Bool {
-  shift = shift_in(week.gesture) else return false
+// The drag is paused, and this event doesn't take the pointer away from both of its points.
+spec fn keeps_pause(event: Event, week: Week) -> Bool {
+  paused_at = pause_in(week.gesture) else return false
+  opening = grab_in(week.gesture)?.last_opening else return false
   (:move(point) | :release(point)) = event else return true
-  not (is_far(point, shift.point.x, shift.point.y, week)
-    and is_far(point, shift.point.x, shift.y, week))
+  not (is_far(point, paused_at.x, paused_at.y, week)
+    and is_far(point, paused_at.x, opening.y, week))
 }
 
 // The fold whose wait runs after a move or a tick, if there's one.
@@ -752,7 +750,7 @@ spec fn awaited_fold(event: Event, before: Week, after: Gesture) -> Hours? {
   may_wait = event is :move(_) | :tick
     and drag.change?.when is some(:timed(_))
     and drag.linger is none
-    and not is_resting(event, before)
+    and not keeps_pause(event, before)
   if may_wait { before.grid.fold_at(drag.point) } else { none }
 }
 
@@ -795,8 +793,8 @@ spec fn fold_linger_in(gesture: Gesture) -> Linger<Hours>? {
   if gesture is :dragging(drag) { drag.fold_linger } else { none }
 }
 
-spec fn shift_in(gesture: Gesture) -> Shift? {
-  if gesture is :dragging(drag) { drag.shift } else { none }
+spec fn pause_in(gesture: Gesture) -> Point? {
+  if gesture is :dragging(drag) { drag.paused_at } else { none }
 }
 
 spec fn pointer_after(event: Event, gesture: Gesture) -> Point? {

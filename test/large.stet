@@ -80,7 +80,7 @@ fn open_folds(count: Int) {
   _ = week.handle(:press(Point { x: 60, y: week.y_of(12h) }), 0s)
   began = Clock.monotonic()
   for i, fold in folds {
-    // It changes columns each time, so that the pointer never rests.
+    // It changes columns each time, so that no pause lasts.
     _ = week.handle(:move(Point { x: 60 + 120 * (i % 2), y: week.y_of(fold.from) }), 1s * i)
     if week.handle(:tick, 1s * i + 500ms) is not :opened(_) { panic("the wait is over") }
     if week.preview() is none { panic("it's being dragged") }

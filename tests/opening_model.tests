@@ -94,17 +94,20 @@ test "folds open, and the change follows, just as the model says" (seed: Int, pr
   _ = week.handle(:move(pointer), now)
 
   var fold_wait: (List<Int>, Duration)? = none, page_wait: Duration? = none
-  var resting = List<Point>(), expected = previewed(week)
+  var pause_points = List<Point>(), expected = previewed(week)
   for _ in 0..40 {
     now += 100ms * rng.below(6)
     is_move = rng.below(3) != 0
-    if is_move { pointer = some_point(edit rng, week, [pointer] + resting) }
+    if is_move {
+      pointer = some_point(edit rng, week, [pointer] + pause_points)
+    }
+
     outcome = week.handle(if is_move { Event.move(pointer) } else { :tick }, now)
 
     turns = pointer.x >= 824 and page_wait is some(since) and now - since >= linger
     page_wait = if pointer.x < 824 { none } else if turns { now } else { page_wait else now }
-    if turns or not resting.any(rest => is_near(rest, pointer)) { resting = [] }
-    if resting.is_empty() {
+    if turns or not pause_points.any(each => is_near(each, pointer)) { pause_points = [] }
+    if pause_points.is_empty() {
       expected = as_if_unfolded(folded, pressed, week.view(), pointer)
     }
 
@@ -112,7 +115,7 @@ test "folds open, and the change follows, just as the model says" (seed: Int, pr
 
     rows = rows_of(folded)
     row = rows[(pointer.y - 24).floor_mod(rows.size)]
-    may_wait = expected is some(:timed(_)) and page_wait is none and resting.is_empty()
+    may_wait = expected is some(:timed(_)) and page_wait is none and pause_points.is_empty()
     fold = if may_wait { row.folded_hour.map(hour => fold_around(hour, folded)) } else { none }
     if fold != fold_wait?.0 { fold_wait = fold.map(hours => (hours, now)) }
 
@@ -123,7 +126,7 @@ test "folds open, and the change follows, just as the model says" (seed: Int, pr
         + (pointer.y - 24).floor_div(rows.size) * open.size
         + (open.find_where(each => each.time == row.time) else open.size)
       expect outcome == :opened(y)
-      resting = [pointer, point(pointer.x, y)]
+      pause_points = [pointer, point(pointer.x, y)]
       fold_wait = none
     } else {
       expect outcome == if turns { Outcome.turned(week.view().days) } else { :nothing }

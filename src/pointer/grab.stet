@@ -4,15 +4,14 @@
 import zone { Zone }
 import ../appointment { Appointment }
 import ../change { Change }
-import ../days { drawn_end, wall_time_at }
 import ../grid { Grid, Spot }
 import ../rules { Rules }
 import ../span { Span }
 import ../stretch { edge_of, is_stretch_of, stops_at_forbidden }
 import ../tiles { Grip, Hit }
 import ./creating { create }
-import ./moving { grabbed_time, is_in_strip, move_body }
-import ./snapping { sideways_days }
+import ./moving { move_body }
+import ./opening { Opening }
 import ./stretching { stretch_edge }
 
 pub type Held = empty_slot | appointment(Appointment, Grip)
@@ -28,44 +27,16 @@ pub fn Held.original(self) -> Appointment? {
   if self is :appointment(appointment, _) { appointment } else { none }
 }
 
-// Distance and direction are measured from origin. That's the pressed spot, until a fold opens.
 pub data Grab {
   held: Held,
   pressed: Spot,
-  origin: Spot,
 
-  // If the drag was only sideways when a fold last opened, this is where it carries on.
-  sideways_y: Int? = none,
+  // Distance and direction are measured from here. It's the pressed spot, until a fold opens.
+  origin: Spot,
+  last_opening: Opening? = none,
 }
 
 pub fn Grab.new(take held: Held, pressed: Spot) -> Grab { Grab { held, pressed, origin: pressed } }
-
-// If a move or stretch in the grid is only sideways, returns the whole days that it has gone down
-// its column.
-pub fn Grab.days_down(self, spot: Spot, rules: Rules, grid: Grid) -> Int? {
-  :appointment(appointment, grip) = @held else return none
-  if appointment.when is :all_day(_) or (grip == :body and is_in_strip(self, spot, grid)) {
-    return none
-  }
-
-  (try sideways_days(@origin, spot, rules, grid)) - (spot.day - @origin.day)
-}
-
-// Returns the grab as if the press had been where this grid draws the time that's held. days_down
-// is from the grid as it was.
-pub fn Grab.redrawn(self, grid: Grid, days_down: Int?) -> Grab {
-  :appointment(appointment, grip) = @held else return self
-  :timed(span) = appointment.when else return self
-  zone = grid.view.zone
-  held_time = match grip {
-    :body => grabbed_time(span, @pressed, grid.view)
-    :edge(:start) => wall_time_at(zone, span.start)
-    :edge(:end) => drawn_end(span, zone)
-  }
-
-  origin = grid.spot_of(@pressed.day, held_time)
-  Grab { ..self, origin, sideways_y: days_down.map(days => origin.y + days * grid.axis.height) }
-}
 
 // Returns none if the change would run off the calendar.
 pub fn Grab.change_at(self, spot: Spot, rules: Rules, grid: Grid) -> Change? {

@@ -10,6 +10,8 @@ import ../view { View }
 import ./grab { Grab }
 import ./snapping { landing, sideways_days }
 
+pub type Area = strip | grid
+
 pub fn move_body(
   grab: Grab,
   appointment: Appointment,
@@ -24,18 +26,18 @@ pub fn move_body(
 
   zone = grid.view.zone
   change = Change.picking_up(appointment)
-  match appointment.when {
-    :timed(span) if is_in_strip(grab, spot, grid) => {
+  match (appointment.when, area_at(grab, spot, grid)) {
+    (:timed(span), :strip) => {
       // The pressed day stays under the pointer, or the bar's last if it has too few.
       days_in = (grab.pressed.day - day_at(zone, span.start)).clamp(0, days_in_strip(span) - 1)
       change.moved_to_day(spot.day - days_in)
     }
-    :all_day(dates) if spot.is_above_grid => {
+    (:all_day(dates), :strip) => {
       change.moved_to_day(dates.first.day_number() + spot.day - grab.pressed.day)
     }
-    :all_day(_) =>
+    (:all_day(_), :grid) =>
       change.moved_to_time(moment_at(zone, rules.snapped(spot.wall)), rules.starting_length())
-    :timed(span) => {
+    (:timed(span), :grid) => {
       wanted =
         spot.wall - (grabbed_time(span, grab.pressed, grid.view) - wall_time_at(zone, span.start))
       sideways = sideways_days(grab.origin, spot, rules, grid)
@@ -45,13 +47,12 @@ pub fn move_body(
   }
 }
 
-// A sideways move that has gone a day up may have been told to carry on above the grid. There it
-// has to keep its times.
-pub fn is_in_strip(grab: Grab, spot: Spot, grid: Grid) -> Bool {
-  carries_on = grab.sideways_y is some(y)
-    and y < grid.top()
-    and (spot.y - y).abs() < grid.view.layout.drag_distance
-  spot.is_above_grid and not carries_on
+// A move is in the strip when the user has taken it above the grid. An opening can put it there
+// too, which doesn't count.
+pub fn area_at(grab: Grab, spot: Spot, grid: Grid) -> Area {
+  if not spot.is_above_grid { return :grid }
+  is_lifted = grab.last_opening is some(opening) and opening.has_lifted(spot, grid)
+  if is_lifted { :grid } else { :strip }
 }
 
 // Returns the time that stays under the pointer. A tile can be drawn taller than its times, so the
