@@ -6,13 +6,14 @@ import ./change { Change }
 import ./conflicts { Conflict, conflicts_of, lists_clashes, lists_trespasses, trespasses }
 import ./conflicts { trespasses_at }
 import ./days { NearMoment, midnight, moment_at }
+import ./gesture { Gesture }
 import ./grid { Grid, Piece, has_days_in_order, is_at_side }
 import ./hours { ClockTime, Hours }
 import ./keys { Carry, Key }
-import ./linger { Linger, watch }
+import ./linger { Linger }
 import ./paging { Side, has_page, is_turned, pages_to }
+import ./pointer/drag { Drag, Press }
 import ./pointer/grab { Grab, Held }
-import ./pointer/opening { open_fold }
 import ./rules { Rules }
 import ./span { Span }
 import ./stretch { day_of_edge }
@@ -58,27 +59,6 @@ PickUpError is Shown {
   }
 }
 
-// A drag has its own copy of its appointment, which may leave the caller's list when a page turns.
-type Gesture = idle | pressed(Press) | dragging(Drag) | carrying(Carry)
-
-data Press { point: Point, grab: Grab }
-
-data Drag {
-  grab: Grab,
-  point: Point,
-  change: Change? = none,  // The latest one that was inside the calendar.
-  linger: Linger<Side>? = none,
-  fold_linger: Linger<Hours>? = none,
-
-  // An opening pauses the drag, so that its change stays as it was until the page turns or the
-  // pointer moves on. Meanwhile this is where the pointer was when the fold opened.
-  paused_at: Point? = none,
-
-  // A press that happens to be near a side doesn't ask for a new page. So this holds that side
-  // until the pointer has left it, or left the view.
-  pressed_side: Side?,
-}
-
 pub type Week {
   grid: Grid,
   rules: Rules,
@@ -92,12 +72,6 @@ pub type Week {
   claim if @gesture is :dragging(drag) and drag.change is some(change) {
     drag.grab.held.allows(change, @rules.min_length)
   }
-
-  // No wait runs at the side where the drag began.
-  claim if @gesture is :dragging(drag) { drag.pressed_side is none or drag.linger is none }
-
-  // Only an opening pauses a drag.
-  claim if pause_in(@gesture) is not none { grab_in(@gesture)?.last_opening is not none }
 
   // Each id is listed once, and what's in hand is never listed differently.
   claim not repeats_an_id(@appointments)
@@ -166,7 +140,8 @@ pub fn Week.set_appointments(edit self, take appointments: List<Appointment>) fa
     if not ids.add(appointment.id) { fail DuplicateId { id: appointment.id } }
   }
 
-  if @held() is some(held) and appointments.any(each => each.id == held.id and each != held) {
+  if @gesture.held() is some(held)
+      and appointments.any(each => each.id == held.id and each != held) {
     @end_drag()
   }
 
@@ -209,15 +184,13 @@ pub fn Week.preview(self) -> Preview? {
 
 // Returns when the page will turn, or a fold will open, if the pointer stays where it is.
 pub fn Week.wake_at(self) -> Duration? {
-  claim result == match (linger_in(@gesture), fold_linger_in(@gesture), @rules.fold_wait) {
+  claim result == match (side_linger_in(@gesture), fold_linger_in(@gesture), @rules.fold_wait) {
     (some(linger), _, _) => some(linger.since + @rules.linger)
     (none, some(linger), some(wait)) => some(linger.since + wait)
     else => none
   }
 
-  :dragging(drag) = @gesture else return none
-  if drag.linger is some(linger) { return linger.since + @rules.linger }
-  (try drag.fold_linger).since + (try @rules.fold_wait)
+  if @gesture is :dragging(drag) { drag.wake_at(@rules) } else { none }
 }
 
 // Begins a drag by keys, in place of any that's under way.
@@ -361,15 +334,15 @@ pub fn Week.handle(edit self, event: Event, now: Duration) -> Outcome {
   claim if @gesture is :dragging(drag) {
     some(drag.point) == pointer_after(event, old @gesture)
       and if event is :move(_) | :tick {
-        is_timed_from(
+        side_wait_follows(
           drag,
-          linger_in(old @gesture),
+          side_linger_in(old @gesture),
           due_turn(event, now, old self),
           now,
           @grid.view,
         )
       } else {
-        drag.linger == linger_in(old @gesture)
+        drag.side_linger == side_linger_in(old @gesture)
       }
   }
 
@@ -452,33 +425,8 @@ pub fn Week.handle(edit self, event: Event, now: Duration) -> Outcome {
 }
 
 fn Week.change(self) -> Change? {
-  change = match @gesture {
-    :idle | :pressed(_) => return none
-    :dragging(drag) => try drag.change
-    :carrying(carry) => carry.change
-  }
-
+  change = try @gesture.change()
   if @is_copying { change.as_copy() } else { change }
-}
-
-// The pointer goes by its grip, since an edge that's still where it was has the action move too.
-fn Gesture.is_move(self) -> Bool {
-  match self {
-    :idle => false
-    :pressed(press) => press.grab.held is :appointment(_, :body)
-    :dragging(drag) => drag.grab.held is :appointment(_, :body)
-    :carrying(carry) => carry.change.action == :move
-  }
-}
-
-// Returns the appointment that's in hand, as it was grabbed.
-fn Week.held(self) -> Appointment? {
-  match @gesture {
-    :idle => none
-    :pressed(press) => press.grab.held.original()
-    :dragging(drag) => drag.grab.held.original()
-    :carrying(carry) => carry.change.original
-  }
 }
 
 // A drag that's still under way has lost its release, so it's canceled. If that closes a fold, what
@@ -502,65 +450,19 @@ fn Week.held_at(self, point: Point) -> Held {
 }
 
 fn Week.follow(edit self, point: Point) {
-  if @gesture is :pressed(press) {
-    distance = max((point.x - press.point.x).abs(), (point.y - press.point.y).abs())
-    if distance < @view().layout.drag_distance { return }
-    @gesture = :dragging(Drag { grab: press.grab, point, pressed_side: @grid.side_at(press.point) })
+  if @gesture is :pressed(press) and press.dragged_to(point, @grid) is some(drag) {
+    @gesture = :dragging(drag)
   }
 
-  if edit @gesture is :dragging(drag) {
-    drag.point = point
-    if drag.stays_paused(@grid.view.layout.drag_distance) { return }
-
-    drag.paused_at = none
-    spot = @grid.spot_at(point)
-    change = drag.grab.change_at(spot, @rules, @grid)
-    if change?.is_in_calendar(@grid.view.zone) == true {
-      drag.change = change
-    } else if drag.change is some(last) {
-      // The pointer has left the calendar, so the last change stays in hand.
-      drag.change = drag.grab.unless_at_odds(last, spot)
-    }
-  }
-}
-
-// A caller who scrolls has put the pointer at the opening's y, and one who doesn't has left it.
-fn Drag.stays_paused(self, distance: Int) -> Bool {
-  (some(paused_at), some(opening)) = (@paused_at, @grab.last_opening) else return false
-  (@point.x - paused_at.x).abs() < distance
-    and min((@point.y - paused_at.y).abs(), (@point.y - opening.y).abs()) < distance
+  if edit @gesture is :dragging(drag) { drag.follow(point, @rules, @grid) }
 }
 
 // The page goes first, since no fold's wait runs while a page's does.
 fn Week.run_waits(edit self, now: Duration) -> Outcome {
-  outcome = @turn_if_due(now)
-  if @open_if_due(now) is some(y) { :opened(y) } else { outcome }
-}
-
-fn Week.turn_if_due(edit self, now: Duration) -> Outcome {
   :dragging(drag) = edit @gesture else return :nothing
-  point = drag.point
-  side = @grid.side_at(point)
-  if side != drag.pressed_side or not @grid.bounds().contains(point) { drag.pressed_side = none }
-  if drag.pressed_side is not none { return :nothing }
-
-  toward = watch(edit drag.linger, side, now, @rules.linger) else return :nothing
-  if not @grid.turn(if toward == :left { -1 } else { 1 }) { return :nothing }
-  drag.paused_at = none
-  @follow(point)
-  :turned(@view().days)
-}
-
-// If a fold opens, returns the y to report.
-fn Week.open_if_due(edit self, now: Duration) -> Int? {
-  wait = try @rules.fold_wait
-  :dragging(drag) = edit @gesture else return none
-  may_wait = drag.change?.when is some(:timed(_)) and drag.linger is none and drag.paused_at is none
-  place = if may_wait { @grid.fold_at(drag.point) } else { none }
-  fold = try watch(edit drag.fold_linger, place, now, wait)
-  drag.fold_linger = none
-  drag.paused_at = drag.point
-  open_fold(fold, edit drag.grab, @grid.spot_at(drag.point), @rules, edit @grid)
+  has_turned = drag.turn_if_due(now, @rules, edit @grid)
+  if drag.open_if_due(now, @rules, edit @grid) is some(y) { return :opened(y) }
+  if has_turned { :turned(@view().days) } else { :nothing }
 }
 
 fn Week.release(edit self, point: Point) -> Outcome {
@@ -749,7 +651,7 @@ spec fn awaited_fold(event: Event, before: Week, after: Gesture) -> Hours? {
   :dragging(drag) = after else return none
   may_wait = event is :move(_) | :tick
     and drag.change?.when is some(:timed(_))
-    and drag.linger is none
+    and drag.side_linger is none
     and not keeps_pause(event, before)
   if may_wait { before.grid.fold_at(drag.point) } else { none }
 }
@@ -785,8 +687,8 @@ spec fn carried_by(event: Event, carry: Carry, week: Week) -> Carry {
   carry.after(key, week.rules, week.grid) else carry.ignoring(key)
 }
 
-spec fn linger_in(gesture: Gesture) -> Linger<Side>? {
-  if gesture is :dragging(drag) { drag.linger } else { none }
+spec fn side_linger_in(gesture: Gesture) -> Linger<Side>? {
+  if gesture is :dragging(drag) { drag.side_linger } else { none }
 }
 
 spec fn fold_linger_in(gesture: Gesture) -> Linger<Hours>? {
@@ -804,7 +706,7 @@ spec fn pointer_after(event: Event, gesture: Gesture) -> Point? {
 
 // The pages to turn by, if this event finds the pointer still at its side after the whole wait.
 spec fn due_turn(event: Event, now: Duration, week: Week) -> Int? {
-  linger = try linger_in(week.gesture)
+  linger = try side_linger_in(week.gesture)
   point = try pointer_after(event, week.gesture)
   is_due = event is :move(_) | :tick
     and is_at_side(week.grid.view, point, linger.place)
@@ -814,14 +716,14 @@ spec fn due_turn(event: Event, now: Duration, week: Week) -> Int? {
 
 // A wait runs whenever the pointer is at a side, other than the one where it was pressed. It
 // carries on from before if the side is the same and no turn was due, and otherwise starts now.
-spec fn is_timed_from(
+spec fn side_wait_follows(
   drag: Drag,
   before: Linger<Side>?,
   turn: Int?,
   now: Duration,
   view: View,
 ) -> Bool {
-  match drag.linger {
+  match drag.side_linger {
     some(linger) => is_at_side(view, drag.point, linger.place)
       and if before?.place == linger.place and turn is none {
         before == linger
