@@ -52,9 +52,9 @@ pub fn Drag.follow(edit self, point: Point, rules: Rules, grid: Grid) {
   change = @grab.change_at(spot, rules, grid)
   if change?.is_in_calendar(grid.view.zone) == true {
     @change = change
-  } else if @change is some(last) {
-    // The pointer has left the calendar, so the last change stays in hand.
-    @change = @grab.unless_at_odds(last, spot)
+  } else if @change is some(last) and @grab.is_at_odds(last, spot) {
+    // The pointer has left the calendar, and the last change can't stay in hand either.
+    @change = @grab.put_back()
   }
 }
 

@@ -52,28 +52,30 @@ pub fn Grab.change_at(self, spot: Spot, rules: Rules, grid: Grid) -> Change? {
       stretch_edge(appointment, edge, @origin, spot, rules, grid)
   }
 
-  @unless_at_odds(change, spot)
+  if @is_contrary(change, spot) { @put_back() } else { change }
 }
 
-// Returns the change, unless it's at odds with the pointer. Then the appointment goes back to how
-// it was grabbed.
-pub fn Grab.unless_at_odds(self, take change: Change, spot: Spot) -> Change {
-  :appointment(appointment, grip) = @held else return change
-  :timed(before) = appointment.when else return change
-  is_at_odds = match change.when {
-    // In the pressed day's column, the dragged edge has gone against the pointer.
-    :timed(after) => {
-      edge = grip.dragged_edge()
-      direction = (edge_of(after, edge) - edge_of(before, edge)).micros().sign()
-      spot.day == @pressed.day and direction * (spot.y - @origin.y) < 0
-    }
+// Returns the change that leaves the appointment as it was grabbed. A new one has none.
+pub fn Grab.put_back(self) -> Change? { Change.picking_up(try @held.original()) }
 
-    // The bar has been left on other days, since it couldn't follow at an end of the calendar.
-    :all_day(bar) =>
-      spot.is_above_grid and not (bar.first.day_number() <= spot.day <= bar.last.day_number())
-  }
+// Says whether a change from an earlier spot has to be put back, now that the pointer is here.
+pub fn Grab.is_at_odds(self, earlier: Change, spot: Spot) -> Bool {
+  @is_contrary(earlier, spot) or @is_bar_on_other_days(earlier, spot)
+}
 
-  if is_at_odds { Change.picking_up(appointment) } else { change }
+// Says whether the change takes the dragged edge against the pointer, in the pressed day's column.
+fn Grab.is_contrary(self, change: Change, spot: Spot) -> Bool {
+  :appointment(appointment, grip) = @held else return false
+  (:timed(before), :timed(after)) = (appointment.when, change.when) else return false
+  edge = grip.dragged_edge()
+  direction = (edge_of(after, edge) - edge_of(before, edge)).micros().sign()
+  spot.day == @pressed.day and direction * (spot.y - @origin.y) < 0
+}
+
+fn Grab.is_bar_on_other_days(self, change: Change, spot: Spot) -> Bool {
+  :appointment(appointment, :body) = @held else return false
+  (:timed(_), :all_day(bar)) = (appointment.when, change.when) else return false
+  spot.is_above_grid and not (bar.first.day_number() <= spot.day <= bar.last.day_number())
 }
 
 // The body is only moved, an edge is only stretched, and a new appointment is long enough.
