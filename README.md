@@ -1,9 +1,16 @@
 # weekdrag
-Creates, moves and stretches appointments by dragging on a week view, with overnight spans, folded
-hours, an all-day strip and time zones. You send it pointer and key events, and it returns ghost
-rectangles, conflict marks and a proposed change. It draws nothing, saves nothing and reads no clock.
+weekdrag is a Stet package for programs that show a calendar's week. It works out what happens when a
+user drags to create, move, copy or stretch an appointment. It handles overnight appointments, time
+zones, the all-day *strip* above the grid, and *folds*, which are hours that are shrunk to a thin band.
 
-Add it to a project with `stet add PATH/TO/THIS/FOLDER calendar/weekdrag`.
+You give it the visible days and the appointments, and send it pointer and key events. It tells you
+where to draw the *ghost* of what's being dragged, what that conflicts with, and which change to save
+when it's dropped. It draws nothing, saves nothing and reads no clock.
+
+## A first drag
+Add the package to your project with `stet add PATH/TO/THIS/FOLDER calendar/weekdrag`. Then save this
+program as src/main.stet, and run it with `stet run src/main.stet`. It drags Monday's eight-hour shift
+to Tuesday night, and prints `2 ghosts` and `Wed 06:00`.
 
 ```stet
 import time { Date }
@@ -30,8 +37,14 @@ fn main() {
 }
 ```
 
-demo/main.stet plays one drag of each kind. With the argument `picture` it prints an SVG of a drag,
-which demo/picture.stet draws.
+## The demo
+Run these in the package's own folder. The first plays one drag of each kind, and prints what came of
+it. The second draws a drag that's under way, as a picture that a browser can open.
+
+```sh
+stet run demo/main.stet
+stet run demo/main.stet -- picture > drag.svg
+```
 
 ## Setting it up
 `Week.new(view, rules)` takes two records. Their fields and defaults are in src/view.stet and
@@ -45,13 +58,10 @@ src/rules.stet.
 - **`set_appointments`** takes what's already booked, including the days around the page. When you
   save an all-day appointment, save its `timed_length` too, since that's what a drag back restores.
 
-Both `set_appointments` and `set_view` may be called during a drag. It ends at once if the list gives
-its appointment with anything different from what was grabbed, or the zone has a different name. So
+You may call `set_appointments` and `set_view` during a drag. The drag ends at once if the list gives
+its appointment with anything different from what was grabbed, or if the zone has a different name. So
 does a press that hasn't moved yet. There's then no preview and no wait, and the rest of its events
-return `:nothing`. A call that's refused ends nothing. Two things aren't noticed:
-- **A deletion.** The drag goes on if its appointment is missing, since a page may have turned. So
-  check that it still exists before you save a change to it.
-- **A swap of unnamed zones,** such as two from `Zone.from_changes`. `Zone.named` gives them names.
+return `:nothing`. A call that's refused ends nothing.
 
 ## Events
 Call `week.handle(event, now)`, where `now` is the time since any fixed moment, and then redraw.
@@ -72,7 +82,8 @@ Call `week.handle(event, now)`, where `now` is the time since any fixed moment, 
 | `:turned(days)` | Load those days' appointments. The drag goes on |
 | `:opened(y)` | If your view scrolls, put `y` under the pointer. The drag goes on |
 | `:clicked(hit)` | Open the appointment, if there's one |
-| `:canceled`, `:nothing` | Nothing |
+| `:canceled` | Save nothing. The drag was given up, or left its appointment where it was |
+| `:nothing` | Just redraw |
 
 ## Copying
 `:copy(true)` makes a move a copy, by pointer or by keys, and `:copy(false)` makes it a move again.
@@ -109,17 +120,20 @@ fn main() {
 }
 ```
 
-A drag of an edge, a new appointment and a drag by keys that has stretched all ignore the event, and
-the stretch keys do nothing while it's on. A copy is busy just if its original is. That stays where it
-is, so the copy can clash with it, and may not take up forbidden hours even where the original does.
-A copy that's dropped at its original's own times is canceled.
+Only a move can be copied. So the event is ignored by a drag of an edge, a new appointment and a drag
+by keys that has stretched, and the stretch keys do nothing while copying is on.
+
+A copy is busy if its original is. The original stays where it is, so the copy can clash with it. A
+copy may not take up forbidden hours, even those that its original is in. If it's dropped at its
+original's own times, it's always canceled.
 
 ## Opening folds
 A drag can open folded hours, which close again when it ends. Meanwhile every call for drawing shows
 them at full height, so read the frame and the hour lines afresh each time. `view()` keeps your folds.
 
-With `fold_wait` in the rules, a fold opens once a drag with a timed ghost has stayed in it that long.
-By default the pointer opens nothing. A drag by keys opens them all with `:open_folds`, wait or no wait.
+If the rules have a `fold_wait`, a fold opens once a drag with a timed ghost has stayed in it that long.
+That includes tomorrow's folds below the grid, and yesterday's above it. By default the pointer opens
+nothing. A drag by keys opens every fold with `:open_folds`, which needs no `fold_wait`.
 
 ```stet
 import time { Date }
@@ -159,9 +173,10 @@ fn main() {
 a move or stretch that's only sideways, that's the time that it holds, so going on sideways at `y`
 keeps its time of day. `y` may be outside the frame, as it is for yesterday's or tomorrow's fold.
 
-You needn't scroll, since the change stays as it was until the page turns, or the pointer is
-`drag_distance` from both its last point and that point at `y`. The frame shrinks when the drag ends,
-so set your scroll offset again then. A press that closes a fold returns `:canceled` and starts nothing.
+You needn't scroll, since an opening *pauses* the drag. Its change stays as it was, even for a release,
+until the page turns or the pointer is `drag_distance` from both where it was and that point at `y`.
+The frame shrinks when the drag ends, so set your scroll offset again then. A press that closes a fold
+returns `:canceled` and starts nothing.
 
 ## Drawing
 | Call | What it gives |
@@ -172,96 +187,69 @@ so set your scroll offset again then. A press that closes a fold returns `:cance
 | `hit_at(point)` | What a press would grab, for choosing a cursor |
 | `daily_pieces(span, zone)` | A span cut at each midnight, whether or not it's on the page |
 
-With 100,000 appointments, a move and its preview take about a millisecond. `tiles`, `hit_at` and a
-press lay the page out afresh, which takes 20 to 90 ms at that size. Looking for forbidden hours takes
-time for each day that an appointment gains.
+## Known limits
+- In a fold that isn't opened, a few pixels can move an appointment by hours.
+- A drag that begins at a side and goes straight below the grid can turn the page.
+- A drop can be proposed where there's no ghost, such as on a hidden Saturday below Friday's column.
+- An all-day bar enters the grid by its start, whichever day is held. If it remembers no length, it
+  gets the default one and loses its days.
+- An end that's just at a change of the clocks is stretched from what they show, and not from where
+  it's drawn. A day of 25 hours becomes two days in the strip.
+- A tile doesn't show a repeated hour, so it can look shorter than it is.
+- If a day has more all-day appointments than the strip has pixels, some can't be pressed.
+- Deleting an appointment doesn't end its drag, so check that it still exists before you save.
+- Swapping one unnamed zone for another doesn't end a drag either. `Zone.named` gives them names.
+- Among 100,000 timed appointments with few clashes, a move and its preview take about a millisecond.
+  That grows to about 20 ms if they're all-day, and 300 ms if each spans the page. `tiles`, `hit_at`
+  and a press take 20 to 90 ms at that size, or half a second if each spans the page.
+- With forbidden hours that never stop it, a stretch of thousands of years takes seconds.
 
 ## What's proved
-These hold for every call that returns. The numbers are those of the rules in NOTES.md.
-- **Moving (1, 3).** A move or a copy keeps a timed appointment's exact length, however often it goes
-  through the all-day strip, in one drag or several. An all-day one keeps its number of days in the
-  strip. Dragging the body is always a move or a copy. The move and all-day keys keep the length even
-  of an appointment that's new or has been stretched, and give it its days back after a visit to the
-  grid.
-- **Into the strip (14).** If a timed appointment that's moved or copied has a bar, and the pointer is
-  above the grid, the bar covers the pointer's day. That holds each time the drag follows the pointer:
-  at a move, a release or a turn of the page. That it becomes a bar is only tested.
-- **Copying (12, 13).** `:copy` returns `:nothing`, and changes nothing but whether copying is on. It
-  works just on a press or drag of a body, or a drag by keys whose action is still move. Each drag
-  begins with copying off, and once it's on, it lasts until it's turned off or the drag ends. The
-  preview and the drop then give the move's times and original, with the action copy. The stretch keys
-  leave a copy and the page alone. Any other event that turns no page gives a copy the same times as
-  it gives the move.
-- **Daily pieces (2).** The pieces from `daily_pieces` follow one another with no gap, and add up to
-  the span's length. Every cut is at a midnight, and no piece has a midnight inside it.
-- **Stretching (4).** By pointer or key, it leaves the other edge alone, in the grid or the strip, and
-  never shrinks a timed appointment below the minimum length. A timed one that's drawn with the
-  pointer, or begun by `begin_new`, is at least that long.
-- **Direction (9).** In the pressed day's column, a timed appointment's dragged edge (its start, in a
-  move) is never later than when it was grabbed while the pointer is above the press, nor earlier while
-  it's below. This is checked on every move and release, and an appointment that would break it stays
-  as it was grabbed. It doesn't cover a move that's in the strip. Once a fold has opened, it's only
-  tested that up and down are measured from the right place.
-- **Stopping.** Stretching a timed appointment, by pointer or key, adds no forbidden time to it. A new
-  timed one that's drawn has none, except within the minimum length at one of its ends.
-- **Dropping (5).** `handle` never proposes a timed appointment that takes up new forbidden time, and
-  reports a change as `:forbidden` only if it does. This is checked on every drop, by a search that's
-  proved too. All of a copy's forbidden time is new. Forbidden hours don't apply to an all-day
-  appointment, even if they cover its whole day. A drop returns the change that was being dragged,
-  unless that has its original's own times.
-- **Conflicts (6).** If the dragged appointment is busy or new, a preview lists each other busy one in
-  your latest list that shares time with it, and that time. For a copy, that includes its original. It
-  also lists all of the new forbidden time, and nothing else.
-- **Pages (7).** Keys aside, the page turns only when a move or a tick finds a drag still at the same
-  side after your `linger`. It turns by one page, toward that side, and the wait starts again. Once a
-  wait has started, `wake_at` is when it ends, and the page does turn then, if there's one to turn to.
-  That reaching a side starts a wait is only tested.
-- **Opening (10).** The pointer opens a fold just when a move or a tick finds a drag with a timed ghost
-  still in it after your `fold_wait`, with no page's wait running. `wake_at` is when that wait ends.
-  Opening a fold, by pointer or key, never changes the times of what's dragged. After the pointer opens
-  one, the times stay as they are, even for a release, and no fold's wait starts. That lasts until the
-  page turns, or the pointer is `drag_distance` from both where it was and that point at the reported
-  `y`.
-- **Closing (11).** Opened hours stay open until the drag ends, and only a wait or the key opens any.
-  With no drag under way, or one that has just been picked up or begun, the hours are laid out from
-  your folds alone. A press that closes a fold cancels the drag and starts nothing.
-- **Reloading (8).** A drop never returns a change to an appointment that your latest list gives
-  differently, though it may to one that the list leaves out. `set_appointments` ends a drag just if it
-  accepts a list that gives its appointment differently, and `set_view` just if it accepts a zone with
-  a different name. Events then return `:nothing` until the next press, `pick_up` or `begin_new`.
-- **Setting up.** `Week.new` and `set_view` refuse a view just if it has no days, or they're repeated or
-  out of order. No call alters the rules, view or appointments that you last gave, apart from turning
-  the page.
-- **Points.** A point's column and side are right for any `Layout`.
-- **Clocks.** A midnight, or either end of forbidden hours, is the first moment at which the zone's
-  clocks show that time or a later one.
+`stet prove` shows that these hold for every call that returns. They limit what a drag may do, but
+don't say just where it lands. They would still hold if it went to the wrong time, or didn't move.
+That no midnight or forbidden hour is missed is proved for the years 0 to 9999, in any zone.
 
-### Where the proofs stop
-- That no midnight or forbidden hour is missed is proved for the years 0 to 9999, in any zone.
-- The proofs limit what a drag may do to an appointment, but don't say just where it lands. They would
-  still hold if it went to the wrong time, or didn't move at all.
+- **A move or a copy keeps its length,** however often it goes through the strip. An all-day
+  appointment that's moved within the strip keeps its number of days.
+- **Daily pieces add up.** They have no gap or overlap, and are cut at each midnight and nowhere else.
+- **A stretch leaves the other edge alone.** It adds no forbidden time, and never shrinks a timed
+  appointment below the minimum length, or at all if it's already shorter. A new timed one starts out
+  at least that long.
+- **Nothing that's proposed takes up new forbidden time,** and nothing else is reported as forbidden.
+  This is checked on every drop, by a search that's proved too. Forbidden hours don't apply to all-day
+  appointments.
+- **A preview lists the right conflicts.** They're all of the new forbidden time and, if what's
+  dragged is busy or new, each other busy appointment in your list that shares time with it.
+- **A timed appointment's edge never goes against the pointer** in the pressed day's column of the
+  grid. This is checked each time the drag follows the pointer.
+- **A timed appointment that becomes a bar covers the pointer's day,** while that's above the grid.
+- **A drop never undoes an edit** that's in your latest list. A new list or view ends a drag just when
+  it gives the appointment differently, or a zone with another name.
+- **A copy has the same times as the move,** after any event but a stretch key or a turn of the page.
+  Copying stays on until you turn it off or the drag ends, and neither turning it on nor off changes
+  the times.
+- **The pointer turns one page just when its wait at a side is over,** at a move or a tick, if
+  there's a page to turn to.
+- **The pointer opens a fold just when its wait there is over,** at a move or a tick. That wait
+  doesn't run during a pause or a page's wait, and opening never changes the times.
+- **Opened hours stay open until the drag ends,** and then every fold is as you gave it.
+- **Your rules, view and appointments are left alone,** apart from turns of the page.
 
-### What's only tested
-- That a drag gives a change, and goes to the right snapped time or day, with folds and across changes
-  of the clocks. That it stays within the years 0 to 9999.
-- That a stretched edge goes all the way, unless it meets forbidden hours or the minimum length. The
-  step that stops it is proved, but not how the pointer and the keys use that step.
-- That a release, a drop or a cancel ends a drag, and that a move, a tick or a key doesn't.
-- Which appointment and handle a press is on, clicks and where `begin_new` starts.
-- That a wobble which touches a fold keeps the time of day, and that a new appointment starts from the
-  free part of its slot.
-- How many days a timed appointment gets in the strip, which of them is under the pointer, and the time
-  of day that it comes back to.
-- That left and right remember a time that the clocks skip, and other keys forget it.
-- That the page follows the keys, and when a drag that began at a side may start to turn it.
-- Whether a point is in a fold and which, how folds are joined and laid out, and the `y` of an opening.
-- That going on sideways at that `y` gives the times that it would with no opening (15).
-- That the page turns under a copy, and takes it along, just as it does a move.
-- How keys step through opened hours, and leave the strip while they're open.
-- Every rectangle: ghosts, marks, tiles and folds.
-- Freedom from panics.
+## What's only tested
+`stet test` checks the rest with examples, generated sessions and plain models, in real and made-up
+time zones.
 
-Besides examples, the tests play generated sessions in weeks when the clocks change and in made-up
-zones, reloads during each kind of drag, drags from each row of a tile, walks by keys over jumps of the
-clocks, copies beside the same moves, sideways drags with and without an opening, and drags against
-plain models of snapping, of drawing beside forbidden hours, of the page turns and of opening folds.
+- A drag lands on the right snapped time or day, with folds and across changes of the clocks. A
+  sideways drag keeps its time of day, and a stretched edge goes as far as it may.
+- A press takes the right appointment and handle, and a new appointment starts in the right place.
+- A release, a drop or a cancel ends a drag, and a move, a tick or a key doesn't.
+- An appointment that's taken to the strip becomes a bar with the right days, and comes back at the
+  right time.
+- Keys go to the right slot or day, remember a time that the clocks skip, and take the page along.
+- Reaching a side starts a wait, and a turn of the page takes a copy along as it does a move.
+- The right fold is found under the pointer, the right `y` is reported, and the drag is measured from
+  the right place afterward.
+- Ghosts, marks, tiles and folds have the right rectangles.
+- A drag stays within the years 0 to 9999, and nothing panics.
+
+NOTES.md has the finer rules, and AGENTS.md says where things are in the code.
